@@ -1,0 +1,45 @@
+// The order of the evening, as the host plans it.
+import json { Json }
+import ./night { NightTime }
+import ./words { Words }
+
+pub type ActId = distinct Int
+pub type Minutes = Int where 1 <= it <= 1440
+
+pub data Act { key id: ActId, title: Words, minutes: Minutes }
+
+// An id is never used twice, so a gift whose act was removed can't end up in a new one.
+pub data Program {
+  association: Text = "",
+  starts_at: NightTime = night.at(19, 0),
+  acts: List<Act> = [],
+  next_id: Int = 0,
+}
+
+Program is Json
+
+pub fn Program.act(self, id: ActId) -> Act? { @acts.first_where(act => act.id == id) }
+
+pub fn Program.add(edit self, title: Words, minutes: Minutes) -> ignorable ActId {
+  id = ActId(@next_id)
+  @acts.push(Act { id, title, minutes })
+  @next_id += 1
+  id
+}
+
+pub fn Program.revise(edit self, revised: Act) {
+  if edit @acts.first_where(act => act.id == revised.id) is some(act) { act = revised }
+}
+
+pub fn Program.remove(edit self, id: ActId) { @acts.retain(act => act.id != id) }
+
+test "acts are added, revised and removed by id" {
+  var program = Program {}
+  dinner = program.add(Words("la cena", "dinner"), 45)
+  raffle = program.add(Words("la rifa", "the raffle"), 10)
+  program.revise(Act { id: dinner, title: Words("la cena", "supper"), minutes: 60 })
+  program.remove(raffle)
+  expect program.acts == [Act { id: dinner, title: Words("la cena", "supper"), minutes: 60 }]
+  expect program.add(Words("el vals", "the waltz"), 5) != raffle
+  expect program.act(raffle) is none
+}
