@@ -1,0 +1,153 @@
+// The record of the dance. Its claims are the promise that the page makes, and since only this file
+// can change the sponsors or the cards that were read, no handler can break it.
+import json { Json }
+import ./night { NightTime }
+import ./program { Act, ActId, Program }
+import ./sponsors { Presence, Sponsor, SponsorId }
+
+pub type Occasion = before_act(ActId) | pause | closing
+
+// A card holds ids and never names, so erasing a donor's name erases it from past cards too.
+pub data Card { occasion: Occasion, sponsors: List<SponsorId> }
+Card is Json
+
+pub data Reading { card: Card, at: NightTime }
+
+pub type Evening {
+  pub program: Program = Program {},
+  pub readonly sponsors: Map<SponsorId, Sponsor> = Map(),
+  pub readonly readings: List<Reading> = [],
+  next_id: Int = 0,
+}
+  // Nobody is thanked on two cards.
+  // allow(slow-guard): a dance has a few hundred sponsors at most.
+  claim every id, _ in @sponsors { times_thanked(@readings, id) <= 1 }
+  // Nobody is thanked twice on one card.
+  // allow(slow-guard): a dance has a few hundred sponsors at most.
+  claim every reading in @readings {
+    every id in reading.card.sponsors { reading.card.mentions(id) == 1 }
+  }
+  // The evening can't close until everybody has been thanked.
+  // allow(slow-guard): a dance has a few hundred sponsors at most.
+  claim if has_closed(@readings) {
+    every id, _ in @sponsors { times_thanked(@readings, id) == 1 }
+  }
+  // No card follows the closing.
+  claim every i in 0..@readings.size - 1 { @readings[i].card.occasion is not :closing }
+  // Whoever has been thanked stays on the list, and a new sponsor never gets an old id.
+  claim every reading in @readings {
+    every id in reading.card.sponsors { @sponsors.has(id) }
+  }
+  claim every id, _ in @sponsors { Int(id) < @next_id }
+
+pub Evening is Json
+
+pub fn times_thanked(readings: [Reading], id: SponsorId) -> Int {
+  readings.count(reading => reading.card.sponsors.has(id))
+}
+
+pub fn Card.mentions(self, id: SponsorId) -> Int { @sponsors.count(other => other == id) }
+
+fn has_closed(readings: [Reading]) -> Bool {
+  readings.last() is some(reading) and reading.card.occasion is :closing
+}
+
+pub fn Evening.new() -> Evening { Evening {} }
+
+pub fn Evening.is_over(self) -> Bool { has_closed(@readings) }
+
+pub fn Evening.is_thanked(self, id: SponsorId) -> Bool { times_thanked(@readings, id) > 0 }
+
+// An act begins when the card that introduces it has been read.
+pub fn Evening.has_begun(self, act: ActId) -> Bool {
+  @readings.any(reading => reading.card.occasion == :before_act(act))
+}
+
+pub fn Evening.upcoming_acts(self) -> List<Act> {
+  @program.acts.filter(act => not @has_begun(act.id))
+}
+
+pub type Refusal = evening_over | already_thanked | unknown_sponsor
+
+pub fn Evening.add_sponsor(edit self, sponsor: Sponsor) -> ignorable SponsorId {
+  claim fails == old @is_over()
+  claim if succeeds { @sponsors.get(result) == sponsor and not @is_thanked(result) }
+  claim every id, other in old @sponsors { @sponsors.get(id) == other }
+
+  if @is_over() { fail Refusal.evening_over }
+  id = SponsorId(@next_id)
+  @sponsors[id] = sponsor
+  @next_id += 1
+  id
+}
+
+// Changes everything but whether they're in the hall. A donor who was thanked anonymously can't be
+// given a name, since it would count as thanked though nobody had said it.
+pub fn Evening.revise_sponsor(edit self, id: SponsorId, revised: Sponsor) {
+  claim if succeeds { @sponsors.get(id) is some(now) and now.name == revised.name }
+  claim if old @is_thanked(id) and (old @sponsors).get(id) is some(was) and was.name is none {
+    @sponsors.get(id) is some(now) and now.name is none
+  }
+
+  sponsor = @sponsors.get(id) else fail Refusal.unknown_sponsor
+  if @is_thanked(id) and sponsor.name is none and revised.name is not none {
+    fail Refusal.already_thanked
+  }
+
+  @sponsors[id] = Sponsor { ..revised, presence: sponsor.presence }
+}
+
+pub fn Evening.remove_sponsor(edit self, id: SponsorId) {
+  claim fails == old @is_thanked(id)
+
+  if @is_thanked(id) { fail Refusal.already_thanked }
+  @sponsors.retain((other, _) => other != id)
+}
+
+pub fn Evening.mark(edit self, id: SponsorId, presence: Presence) {
+  if edit @sponsors.get(id) is some(sponsor) { sponsor.presence = presence }
+}
+
+// Whatever composed the card, and however long ago, this decides whether it may be read now.
+pub fn Evening.accepts(self, card: Card) -> Bool {
+  fits_occasion = match card.occasion {
+    :before_act(act) => @upcoming_acts().first()?.id == act
+    :pause => not card.sponsors.is_empty()
+    :closing => @sponsors.all((id, _) => @is_thanked(id) or card.sponsors.has(id))
+  }
+
+  not @is_over() and fits_occasion and card.sponsors.all(id => @may_be_on(card, id))
+}
+
+fn Evening.may_be_on(self, card: Card, id: SponsorId) -> Bool {
+  sponsor = @sponsors.get(id) else return false
+  if sponsor.is_absent() and card.occasion is not :closing { return false }
+  card.mentions(id) == 1 and not @is_thanked(id)
+}
+
+// Notes that the host has read this card aloud. Returns false if it's out of date.
+pub fn Evening.record(edit self, card: Card, at: NightTime) -> Bool {
+  claim result == old @accepts(card)
+  claim if result { @readings == old @readings + [Reading { card, at }] }
+  claim if not result { identical(self, old self) }
+
+  // Only the last card names a family that isn't there to hear it.
+  claim if result and card.occasion is not :closing {
+    every id in card.sponsors {
+      @sponsors.get(id) is some(sponsor) and not sponsor.is_absent()
+    }
+  }
+
+  if not @accepts(card) { return false }
+  @readings.push(Reading { card, at })
+  true
+}
+
+// Takes back the latest card, for when it was marked as read by mistake.
+pub fn Evening.take_back(edit self) { _ = @readings.pop() }
+
+// Keeps the program and the sponsors, and forgets the rest, as after a rehearsal.
+pub fn Evening.restart(edit self) {
+  @readings.clear()
+  for id in @sponsors.keys() { @mark(id, :expected) }
+}

@@ -1,0 +1,68 @@
+import ./fixtures { dinner, family, three_acts, waltz }
+
+fn pause(ids: List<SponsorId>) -> Card { Card { occasion: :pause, sponsors: ids } }
+fn closing(ids: List<SponsorId>) -> Card { Card { occasion: :closing, sponsors: ids } }
+
+test "a sponsor can't be thanked twice, on one card or on two" {
+  var dance = three_acts()
+  ruiz = dance.add_sponsor(family("Ruiz"))
+  expect not dance.record(pause([ruiz, ruiz]), 0)
+  expect dance.record(pause([ruiz]), 0)
+  expect not dance.record(pause([ruiz]), 0)
+  expect not dance.record(closing([ruiz]), 0)
+}
+
+test "an absent family is only on the last card, which can't leave them out" {
+  var dance = three_acts()
+  ruiz = dance.add_sponsor(family("Ruiz", presence: each(Presence.expected, Presence.gone)))
+  expect not dance.record(pause([ruiz]), 0)
+  expect not dance.record(closing([]), 0)
+  expect dance.record(closing([ruiz]), 0)
+  expect dance.is_over()
+  expect dance.add_sponsor(family("Vega")) fails Refusal.evening_over
+}
+
+test "acts are introduced in order, once each" {
+  var dance = three_acts()
+  expect not dance.record(Card { occasion: :before_act(waltz), sponsors: [] }, 0)
+  expect dance.record(Card { occasion: :before_act(dinner), sponsors: [] }, 0)
+  expect not dance.record(Card { occasion: :before_act(dinner), sponsors: [] }, 0)
+}
+
+test "taking a card back makes its sponsors wait again" {
+  var dance = three_acts()
+  ruiz = dance.add_sponsor(family("Ruiz"))
+  expect dance.record(closing([ruiz]), 0)
+  expect dance.remove_sponsor(ruiz) fails Refusal.already_thanked
+  dance.take_back()
+  expect not dance.is_over() and not dance.is_thanked(ruiz)
+}
+
+test "a sponsor who turns anonymous leaves no name behind" {
+  var dance = three_acts()
+  ruiz = dance.add_sponsor(family("Ruiz"))
+  expect dance.record(pause([ruiz]), 0)
+  dance.revise_sponsor(ruiz, Sponsor { name: none })
+  expect not json.encode(dance).contains("Ruiz")
+  expect dance.revise_sponsor(ruiz, family("Ruiz")) fails Refusal.already_thanked
+}
+
+test "a restart keeps the sponsors and empties the hall" {
+  var dance = three_acts()
+  ruiz = dance.add_sponsor(family("Ruiz"))
+  expect dance.record(pause([ruiz]), 0)
+  dance.restart()
+  expect dance.readings.is_empty()
+  expect dance.sponsors.values() == [family("Ruiz", presence: :expected)]
+}
+
+test "a saved evening reads back, unless it was edited to break a rule" {
+  var dance = three_acts()
+  ruiz = dance.add_sponsor(family("Ruiz"))
+  expect dance.record(closing([ruiz]), 0)
+  saved = json.encode(dance)
+  expect json.try_decode<Evening>(saved) == dance
+  edited =
+    saved.replace(`"sponsors":[0]`, each(`"sponsors":[]`, `"sponsors":[0,0]`, `"sponsors":[0,7]`))
+  expect json.try_decode<Evening>(edited) is none
+}

@@ -1,0 +1,36 @@
+// The padrinos, and what they gave.
+import json { Json }
+import ./night { NightTime }
+import ./program { ActId }
+import ./words { Words }
+
+pub type SponsorId = distinct Int
+
+// `act` is when the gift appears. It's none for one that's there all evening, such as the hall.
+pub data Gift { what: Words, act: ActId? = none }
+
+// A family that's `leaving` is still in the hall, but has its coats on.
+pub type Presence = expected | here | leaving | gone
+
+// An anonymous donor is a sponsor with no name. There's no hidden name to leak, on a card or
+// anywhere else.
+pub data Sponsor {
+  name: Text?,
+  gifts: List<Gift> = [],
+  leaves_at: NightTime? = none,
+  presence: Presence = :expected,
+}
+
+Sponsor is Json
+
+pub fn Sponsor.is_in_hall(self) -> Bool { @presence is :here | :leaving }
+
+// Nobody checks an anonymous donor in, since that would give them away. So they never count as
+// absent.
+pub fn Sponsor.is_absent(self) -> Bool {
+  claim result == (@name is not none and @presence is :expected | :gone)
+
+  @name is not none and not @is_in_hall()
+}
+
+pub fn Sponsor.gave_for(self, act: ActId) -> Bool { @gifts.any(gift => gift.act == act) }
