@@ -58,6 +58,10 @@ pub fn Evening.is_over(self) -> Bool { has_closed(@readings) }
 
 pub fn Evening.is_thanked(self, id: SponsorId) -> Bool { times_thanked(@readings, id) > 0 }
 
+pub fn Evening.unthanked(self) -> List<SponsorId> {
+  @sponsors.keys().filter(id => not @is_thanked(id))
+}
+
 // An act begins when the card that introduces it has been read.
 pub fn Evening.has_begun(self, act: ActId) -> Bool {
   @readings.any(reading => reading.card.occasion == :before_act(act))

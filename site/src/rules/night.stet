@@ -12,9 +12,14 @@ pub fn at(hour: time.Hour, minute: time.MinuteOrSecond) -> NightTime {
   (hour * 60 + minute - dawn).floor_mod(minutes_a_day)
 }
 
+// No dance goes on past dawn, so this stops there.
+pub fn later(start: NightTime, minutes: Size) -> NightTime {
+  min(start + minutes, minutes_a_day - 1)
+}
+
 pub fn from_clock(clock: TimeOfDay) -> NightTime { at(clock.hour, clock.minute) }
 
-pub fn to_clock(minutes: Int) -> TimeOfDay {
+pub fn to_clock(minutes: NightTime) -> TimeOfDay {
   since_midnight = (minutes + dawn).floor_mod(minutes_a_day)
   TimeOfDay { hour: since_midnight / 60, minute: since_midnight % 60, second: 0, ms: 0 }
 }
@@ -23,4 +28,4 @@ pub proof fn reads_back(minutes: NightTime) { claim from_clock(to_clock(minutes)
 
 expect at(19, 0) < at(23, 59) < at(0, 0) < at(5, 59)
 expect at(0, 10) - at(23, 50) == 20
-expect to_clock(at(23, 30) + 45) == TimeOfDay.of(0, 15, 0)
+expect to_clock(later(at(23, 30), 45)) == TimeOfDay.of(0, 15, 0)

@@ -1,0 +1,36 @@
+import ./evening { Card }
+import ./fixtures { dinner, family, three_acts }
+import ./night { at }
+import ./sponsors { Presence }
+
+test "the next card is due when the act on stage ends, counted from when it really began" {
+  var dance = three_acts()
+  expect next_card_at(dance, at(18, 20)) == at(19, 0)
+  expect dance.record(Card { occasion: :before_act(dinner), sponsors: [] }, at(19, 25))
+  expect next_card_at(dance, at(19, 30)) == at(20, 25)
+  expect next_card_at(dance, at(20, 40)) == at(20, 40)
+}
+
+test "the warning comes a quarter of an hour ahead, even across midnight" {
+  var dance = three_acts()
+  ruiz = dance.add_sponsor(Sponsor { ..family("Ruiz"), leaves_at: at(0, 5) })
+  expect at_risk(dance, at(23, 49)).is_empty()
+  expect at_risk(dance, at(23, 50)) == [ruiz]
+  expect at_risk(dance, at(0, 30)) == [ruiz]
+}
+
+test "a family that will leave during this act is warned of at once" {
+  var dance = three_acts()
+  expect dance.record(Card { occasion: :before_act(dinner), sponsors: [] }, at(19, 0))
+  ruiz = dance.add_sponsor(Sponsor { ..family("Ruiz"), leaves_at: at(19, 50) })
+  expect at_risk(dance, at(19, 5)) == [ruiz]
+  expect dance.record(Card { occasion: :pause, sponsors: [ruiz] }, at(19, 6))
+  expect at_risk(dance, at(19, 7)).is_empty()
+}
+
+test "there's no warning of a family that isn't in the hall" {
+  var dance = three_acts()
+  ruiz = family("Ruiz", presence: each(Presence.expected, Presence.gone))
+  dance.add_sponsor(Sponsor { ..ruiz, leaves_at: at(19, 0) })
+  expect at_risk(dance, at(19, 0)).is_empty()
+}
