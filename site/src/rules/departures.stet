@@ -18,10 +18,21 @@ pub fn next_card_at(dance: Evening, now: NightTime) -> NightTime {
   max(now, due)
 }
 
-pub fn may_leave_by(sponsor: Sponsor, time: NightTime) -> Bool {
+fn may_leave_by(sponsor: Sponsor, time: NightTime) -> Bool {
   if sponsor.name is none or not sponsor.is_in_hall() { return false }
   sponsor.presence is :leaving
     or (sponsor.leaves_at is some(leaves_at) and leaves_at <= time + margin_minutes)
+}
+
+pub fn leaving_by(dance: Evening, time: NightTime) -> List<SponsorId> {
+  claim every id: SponsorId {
+    result.has(id)
+      == (dance.sponsors.get(id) is some(sponsor)
+        and may_leave_by(sponsor, time)
+        and not dance.is_thanked(id))
+  }
+
+  dance.unthanked().filter(id => may_leave_by(dance.sponsors[id], time))
 }
 
 // The families to warn the host about.
@@ -33,6 +44,5 @@ pub fn at_risk(dance: Evening, now: NightTime) -> List<SponsorId> {
     }
   }
 
-  next_card = next_card_at(dance, now)
-  dance.unthanked().filter(id => may_leave_by(dance.sponsors[id], next_card))
+  leaving_by(dance, next_card_at(dance, now))
 }

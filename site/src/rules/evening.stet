@@ -59,6 +59,12 @@ pub fn Evening.is_over(self) -> Bool { has_closed(@readings) }
 pub fn Evening.is_thanked(self, id: SponsorId) -> Bool { times_thanked(@readings, id) > 0 }
 
 pub fn Evening.unthanked(self) -> List<SponsorId> {
+  claim every id: SponsorId {
+    result.has(id) == (@sponsors.has(id) and not @is_thanked(id))
+  }
+
+  claim every id in result { result.count(other => other == id) == 1 }
+
   @sponsors.keys().filter(id => not @is_thanked(id))
 }
 

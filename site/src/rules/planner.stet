@@ -1,0 +1,136 @@
+// Chooses who goes on each card.
+import ./departures { leaving_by, next_card_at }
+import ./evening { Card, Evening, Reading }
+import ./night { NightTime }
+import ./program { Act, ActId }
+import ./sponsors { SponsorId }
+
+// A room stops listening after about this many names, so a card only has more when it must.
+const comfortable_size = 4
+
+// Where a sponsor's gifts stand in the program. One that's still to come counts first.
+type Timing = passed | any_time | to_come
+
+fn timing(dance: Evening, id: SponsorId) -> Timing {
+  acts = dance.program.acts.filter(act => dance.sponsors[id].gave_for(act.id))
+  if acts.is_empty() { return :any_time }
+  if acts.all(act => dance.has_begun(act.id)) { :passed } else { :to_come }
+}
+
+// Those who haven't been thanked, and could be right now.
+fn waiting(dance: Evening) -> List<SponsorId> {
+  dance.unthanked().filter(id => not dance.sponsors[id].is_absent())
+}
+
+fn waiting_for(dance: Evening, act: ActId) -> List<SponsorId> {
+  claim every id, sponsor in dance.sponsors {
+    result.has(id)
+      == (sponsor.gave_for(act) and not sponsor.is_absent() and not dance.is_thanked(id))
+  }
+
+  waiting(dance).filter(id => dance.sponsors[id].gave_for(act))
+}
+
+fn waiting_with(dance: Evening, wanted: Timing) -> List<SponsorId> {
+  waiting(dance).filter(id => timing(dance, id) == wanted)
+}
+
+fn fill(edit chosen: Set<SponsorId>, candidates: [SponsorId], size: Int) {
+  claim every id in old chosen { chosen.has(id) }
+
+  for id in candidates {
+    if chosen.size < size { chosen.add(id) }
+  }
+}
+
+// Lists the chosen in the order that they were entered.
+fn in_order(dance: Evening, chosen: Set<SponsorId>) -> List<SponsorId> {
+  claim every id in result { result.count(other => other == id) == 1 }
+
+  dance.unthanked().filter(id => chosen.has(id) and not dance.sponsors[id].is_absent())
+}
+
+// The card to read when the act on stage ends.
+pub fn next_card(dance: Evening, now: NightTime) -> Card {
+  // The host is never stuck with a card that can't be recorded.
+  claim dance.is_over() or dance.accepts(result)
+  claim every id in departures.at_risk(dance, now) { result.sponsors.has(id) }
+
+  // A family in the hall never watches its gift appear without having been thanked.
+  claim if result.occasion is :before_act(act) {
+    every id, sponsor in dance.sponsors {
+      if sponsor.gave_for(act) and not sponsor.is_absent() {
+        dance.is_thanked(id) or result.sponsors.has(id)
+      }
+    }
+  }
+
+  act = dance.upcoming_acts().first() else return last_card(dance)
+  chosen = choose_for_act(dance, act, now)
+  Card { occasion: :before_act(act.id), sponsors: in_order(dance, chosen) }
+}
+
+fn choose_for_act(dance: Evening, act: Act, now: NightTime) -> Set<SponsorId> {
+  claim every id in departures.at_risk(dance, now) { result.has(id) }
+  claim every id in waiting_for(dance, act.id) { result.has(id) }
+
+  act_ends = night.later(next_card_at(dance, now), act.minutes)
+  cannot_wait = leaving_by(dance, act_ends) + waiting_for(dance, act.id)
+
+  // Each card takes its share of the rest, so that they don't pile up at the end.
+  share = waiting(dance).size.ceil_div(dance.upcoming_acts().size)
+  var chosen = Set.of(cannot_wait)
+  fill(edit chosen, waiting_with(dance, :passed), max(share, comfortable_size))
+  fill(edit chosen, waiting_with(dance, :any_time), share)
+  chosen
+}
+
+// A card for right now, or none if there's nobody to thank.
+pub fn pause_card(dance: Evening, now: NightTime) -> Card? {
+  claim if result is some(card) { dance.accepts(card) }
+  claim every id in departures.at_risk(dance, now) {
+    result is some(card) and card.sponsors.has(id)
+  }
+
+  ids = in_order(dance, choose_for_pause(dance, now))
+  if ids.is_empty() { none } else { Card { occasion: :pause, sponsors: ids } }
+}
+
+fn choose_for_pause(dance: Evening, now: NightTime) -> Set<SponsorId> {
+  claim every id in departures.at_risk(dance, now) { result.has(id) }
+
+  var chosen = Set.of(departures.at_risk(dance, now))
+  fill(edit chosen, waiting_with(dance, :passed), comfortable_size)
+  fill(edit chosen, waiting_with(dance, :any_time), comfortable_size)
+
+  // Thanks that come early are better than silence, but they're the last resort.
+  if chosen.is_empty() { fill(edit chosen, soonest_due(dance), comfortable_size) }
+  chosen
+}
+
+fn soonest_due(dance: Evening) -> List<SponsorId> {
+  for act in dance.upcoming_acts() {
+    due = waiting_for(dance, act.id)
+    if not due.is_empty() { return due }
+  }
+
+  []
+}
+
+// The closing, which may come early. It has everyone who's left, whether or not they came.
+pub fn last_card(dance: Evening) -> Card {
+  claim dance.is_over() or dance.accepts(result)
+
+  Card { occasion: :closing, sponsors: dance.unthanked() }
+}
+
+// The cards still to come, if every act keeps to time and nobody else arrives.
+pub fn forecast(dance: Evening, now: NightTime) -> List<Reading> {
+  var future = copy dance
+  while not future.is_over() {
+    due = next_card_at(future, now)
+    if not future.record(next_card(future, due), due) { panic("the next card is always accepted") }
+  }
+
+  future.readings[dance.readings.size..]
+}
