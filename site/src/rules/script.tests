@@ -1,0 +1,65 @@
+import ./fixtures { dinner, family, three_acts }
+import ./planner
+import ./sponsors { Gift }
+
+fn read(dance: Evening, card: Card, language: Language) -> List<Text> {
+  script(dance, card).map(line => line.in_language(language))
+}
+
+fn cook(name: Text?) -> Sponsor {
+  Sponsor {
+    name,
+    gifts: [Gift { what: Words("el arroz", "the rice"), act: dinner }],
+    presence: :here,
+  }
+}
+
+test "those who shared a gift share a sentence, which leads into their act" {
+  var dance = three_acts()
+  dance.program.association = "Club Jerez"
+  ids = [cook(none), cook("Ma. de la O"), family("PEÑA  & hijos"), cook("Vega"), cook(none)].map(
+    sponsor => dance.add_sponsor(sponsor)
+  )
+  card = Card { occasion: :before_act(dinner), sponsors: ids }
+  expect read(dance, card, :spanish) == [
+    "¡Buenas noches! Club Jerez les da la bienvenida.",
+    "Por las flores, gracias a",
+    "PEÑA  & hijos",
+    "Por el arroz, gracias a",
+    "Ma. de la O",
+    "Vega",
+    "2 donantes que prefieren no dar su nombre",
+    "¡Un fuerte aplauso, por favor!",
+    "Y ahora: la cena",
+  ]
+  expect read(dance, card, :english) == [
+    "Good evening! Club Jerez welcomes you.",
+    "For the flowers, we thank", "PEÑA  & hijos",
+    "For the rice, we thank", "Ma. de la O", "Vega", "2 donors who prefer not to be named",
+    "A big round of applause, please!", "And now: dinner",
+  ]
+}
+
+test "the last card thanks those in the hall, then the absent, and then says good night" {
+  var dance = three_acts()
+  dance.add_sponsor(family("Luna", presence: :expected))
+  dance.add_sponsor(family("Ruiz"))
+  dance.add_sponsor(family("Soto", presence: :gone))
+  expect read(dance, planner.last_card(dance), :english) == [
+    "Before we say good night, we have some thanks to give.",
+    "For the flowers, we thank",
+    "Ruiz",
+    "We send a hug to those who aren't in the hall.",
+    "For the flowers, we thank",
+    "Luna",
+    "Soto",
+    "A big round of applause, please!",
+    "Thank you all for coming. Get home safely!",
+  ]
+}
+
+test "a card with nobody to thank only introduces the act" {
+  var dance = three_acts()
+  expect dance.record(planner.next_card(dance, 0), 0)
+  expect read(dance, planner.next_card(dance, 0), :spanish) == ["Y ahora: el vals"]
+}
