@@ -1,0 +1,77 @@
+// Plays generated evenings, and judges them only by what the room hears.
+import ./evening { Card, Evening }
+import ./fixtures { family, three_acts }
+import ./night
+import ./planner
+import ./program { ActId }
+import ./script { script }
+import ./sponsors { Presence, Sponsor, SponsorId }
+import ./words { Language, Words }
+
+type Few = Int where 0 <= it <= 4
+
+type Step =
+  | enroll(act: Few?, presence: Presence)
+  | mark(Few, Presence)
+  | turn_anonymous(Few)
+  | withdraw(Few)
+  | add_act
+  | cut_act(Few)
+  | read_next
+  | pause
+  | take_back
+
+const nine = night.at(21, 0)
+
+// `heard` has the names on each card that was read, and `owed` those of the named sponsors.
+type Hall { dance: Evening, heard: List<List<Text>> = [], owed: Map<Int, Text> = Map() }
+
+fn Hall.read(edit self, card: Card) {
+  lines = script(@dance, card)
+  [spanish, english] = Language.all.map(language => {
+    lines.map(line => line.in_language(language)).filter(line => line.contains("Núñez"))
+  }) else panic("there are two languages")
+
+  expect spanish == english
+  expect spanish.all(name => @owed.values().has(name))
+  expect @dance.record(card, nine)
+  @heard.push(spanish)
+}
+
+fn Hall.play(edit self, step: Step, name: Str) {
+  match step {
+    :enroll(act, presence) => {
+      id = @dance.add_sponsor(family(name, act: act.map(n => ActId(n)), presence: presence))
+      @owed[Int(id)] = name
+    }
+    :mark(n, presence) => @dance.mark(SponsorId(n), presence)
+    :turn_anonymous(n) => if @owed.swap_remove(n) is not none {
+      @dance.revise_sponsor(SponsorId(n), Sponsor { name: none })
+    }
+    :withdraw(n) => {
+      @dance.remove_sponsor(SponsorId(n)) catch :already_thanked { return }
+      @owed.swap_remove(n)
+    }
+    :add_act => _ = @dance.program.add(Words("la rifa", "the raffle"), 10)
+    :cut_act(n) => @dance.program.remove(ActId(n))
+    :read_next => @read(planner.next_card(@dance, nine))
+    :pause => if planner.pause_card(@dance, nine) is some(card) { @read(card) }
+    :take_back => {
+      @dance.take_back()
+      _ = @heard.pop()
+    }
+  }
+}
+
+test "whatever happens, the room hears each name once, and no name that was withheld" (
+  steps: List<Step>,
+) {
+  var hall = Hall { dance: three_acts() }
+  for i, step in steps {
+    if step is :take_back or not hall.dance.is_over() { hall.play(step, " Núñez  {i}") }
+  }
+
+  while not hall.dance.is_over() { hall.play(:read_next, "") }
+  heard = hall.heard.flat_map(names => names)
+  for _, name in hall.owed { expect heard.count(other => other == name) == 1 }
+}
