@@ -73,6 +73,8 @@ pub fn Evening.has_begun(self, act: ActId) -> Bool {
   @readings.any(reading => reading.card.occasion == :before_act(act))
 }
 
+pub fn Evening.begun_acts(self) -> List<Act> { @program.acts.filter(act => @has_begun(act.id)) }
+
 pub fn Evening.upcoming_acts(self) -> List<Act> {
   @program.acts.filter(act => not @has_begun(act.id))
 }

@@ -4,7 +4,7 @@ import ./night { NightTime }
 import ./words { Words }
 
 pub type ActId = distinct Int
-pub type Minutes = Int where 1 <= it <= 1440
+pub type Minutes = Int where 1 <= it <= 1440, "An act lasts from 1 to 1440 minutes."
 
 pub data Act { key id: ActId, title: Words, minutes: Minutes }
 

@@ -1,0 +1,39 @@
+// What the page keeps in the browser, and the only ways to change it.
+import json { Json }
+import storage
+import extra/sortable
+import ./rules/evening { Evening }
+import ./rules/night { NightTime }
+import ./rules/program { Act, ActId, Minutes }
+import ./rules/words { Words }
+
+data Saved { dance: Evening }
+Saved is Json
+
+// The area :unsent outlasts a crash. Losing the last card would get its families thanked twice.
+live saved = storage.slot("dance", Saved { dance: Evening() }, area: :unsent)
+
+pub live dance = @saved.value.dance
+
+pub fn name_association(name: Text) {
+  @saved.change(it => it.dance.program.association = copy name)
+}
+
+pub fn set_start(start: NightTime) { @saved.change(it => it.dance.program.starts_at = start) }
+
+pub fn add_act(title: Words, minutes: Minutes) {
+  _ = @saved.change(it => it.dance.program.add(title, minutes))
+}
+
+pub fn revise_act(act: Act) { @saved.change(it => it.dance.program.revise(act)) }
+
+pub fn remove_act(id: ActId) { @saved.change(it => it.dance.program.remove(id)) }
+
+pub fn move_act(move: sortable.Move<ActId>) {
+  @saved.change(it => {
+    // Only the acts to come can be dragged, so the move is among those.
+    var upcoming = it.dance.upcoming_acts()
+    move.apply(edit upcoming, act => act.id)
+    it.dance.program.acts = it.dance.begun_acts() + upcoming
+  })
+}

@@ -1,0 +1,7 @@
+.sheet { max-width: 52rem; margin-inline: auto }
+.act { display: flex; flex: 1; align-items: center; gap: 0.5rem; min-width: 0 }
+.act.begun { padding: 0.5rem 1rem 0.5rem 3rem; color: var(--muted-foreground) }
+.act .number { white-space: nowrap }
+.title { display: grid; flex: 1; overflow-wrap: anywhere }
+.title small { color: var(--muted-foreground) }
+.minutes { width: 6rem }

@@ -1,0 +1,174 @@
+// Where the host enters the order of the evening.
+import icons { Icon }
+import messages
+import extra/sortable { Sortable }
+import widgets/dialog
+import ../rules/night
+import ../rules/program { Act, Minutes }
+import ../rules/words { Words }
+import ../state
+import ./reader
+
+table Say                  | text: Literal? {
+  heading                  | `The program`
+  lead                     | `You'll get a card to read before each act, and one more to close the night.`
+  association              | `Association`
+  starts_at                | `First act starts at`
+  acts                     | `Acts`
+  no_acts                  | `No acts yet. Add them in the order that they'll happen.`
+  begun                    | `Introduced`
+  spanish                  | `Act in Spanish`
+  english                  | `Act in English`
+  minutes                  | `Minutes`
+  length(minutes: Int)     | `{minutes} min`
+  add                      | `Add act`
+  save                     | `Save act`
+  cancel                   | `Cancel`
+  change(act: Text)        | `Edit {act}`
+  remove(act: Text)        | `Remove {act}`
+  ask_to_remove(act: Text) | `Remove {act}?`
+  removal                  | `Its padrinos will still be thanked, at another moment.`
+  confirm_removal          | `Remove`
+}
+
+Say is translated
+
+pub view ProgramScreen() {
+  live upcoming = state.dance.upcoming_acts()
+
+  <section class="sheet stack">
+    <hgroup><h2>{say(:heading)}</h2><p>{say(:lead)}</p></hgroup>
+    <Occasion/>
+    if state.dance.program.acts.is_empty() { <p class="empty">{say(:no_acts)}</p> }
+    <div class="acts">
+      for act in state.dance.begun_acts() {
+        <div class="act begun">
+          <Title act={act}/><span class="badge success">{say(:begun)}</span>
+        </div>
+      }
+      if not @upcoming.is_empty() {
+        <Sortable
+          items={@upcoming}
+          id={act => act.id}
+          name={act => reader.text(act.title)}
+          label={say(:acts)}
+          on.move={state.move_act(value)}
+        >
+          view row(act) { <ActRow act={act}/> }
+        </Sortable>
+      }
+    </div>
+    <ActForm id="new-act" on.save={state.add_act(value.0, value.1)}>
+      <button class="primary"><Icon name={icons.plus}/>{say(:add)}</button>
+    </ActForm>
+  </section>
+}
+
+view Occasion() {
+  <div class="fields">
+    <label class="grow">
+      {say(:association)}
+      <input
+        placeholder="Club San Miguel"
+        value={state.dance.program.association}
+        on.input={state.name_association(value)}
+      />
+    </label>
+    <label>
+      {say(:starts_at)}
+      <input
+        type="time"
+        value={night.to_clock(state.dance.program.starts_at)}
+        on.change={state.set_start(night.from_clock(value))}
+      />
+    </label>
+  </div>
+}
+
+view Title(act: Act) {
+  <div class="title">
+    <strong lang="es">{act.title.in_language(:spanish)}</strong>
+    <small lang="en">{act.title.in_language(:english)}</small>
+  </div>
+}
+
+view ActRow(act: Act) {
+  var is_editing = false
+  live title = reader.text(act.title)
+
+  <div class="act">
+    <Title act={act}/>
+    <span class="muted number">{say(:length(act.minutes))}</span>
+    <button class="ghost icon" aria-label={say(:change(@title))} on.click={@is_editing = true}>
+      <Icon name={icons.pencil}/>
+    </button>
+    <button class="ghost icon" aria-label={say(:remove(@title))} on.click={ask_to_remove(act)}>
+      <Icon name={icons.trash_2}/>
+    </button>
+  </div>
+  if @is_editing {
+    <dialog.AlertDialog aria-label={say(:change(@title))} on.close={@is_editing = false}>
+      <h2>{say(:change(@title))}</h2>
+      <ActForm
+        id="edited-act"
+        act={act}
+        on.save={
+          state.revise_act(Act { id: act.id, title: value.0, minutes: value.1 })
+          @is_editing = false
+        }
+      >
+        <button type="button" on.click={@is_editing = false}>{say(:cancel)}</button>
+        <button class="primary">{say(:save)}</button>
+      </ActForm>
+    </dialog.AlertDialog>
+  }
+}
+
+action ask_to_remove(act: Act) {
+  skip if running
+
+  question = say(:ask_to_remove(reader.text(act.title)))
+  if await dialog.confirm(
+    question,
+    detail: say(:removal),
+    accept: say(:confirm_removal),
+    is_destructive: true,
+  ) {
+    state.remove_act(act.id)
+  }
+}
+
+// `children` are the form's buttons.
+view ActForm(id: HtmlName, act: Act? = none, on.save: (Words, Minutes), children: view()) {
+  var title = act?.title else Words {}
+  var minutes: Minutes? = act?.minutes else 20
+
+  fn submit() {
+    if @minutes is some(minutes) and not @title.is_blank() {
+      on.save((@title, minutes))
+      @title = Words {}
+    }
+
+    if act is none { Window.focus(id) }
+  }
+
+  <form class="fields" on.submit={submit()}>
+    <label class="grow">
+      {say(:spanish)}
+      <input
+        id={id}
+        lang="es"
+        placeholder="La coronación"
+        required={@title.is_blank()}
+        value={edit @title.spanish}
+      />
+    </label>
+    <label class="grow">
+      {say(:english)} <input lang="en" placeholder="The coronation" value={edit @title.english}/>
+    </label>
+    <label class="minutes">
+      {say(:minutes)} <input inputmode="numeric" required value={edit @minutes}/>
+    </label>
+    children()
+  </form>
+}

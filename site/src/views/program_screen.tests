@@ -1,0 +1,48 @@
+import test_tabs { BrowserTab, css, open_tab }
+import ../host { add_act }
+
+with test_tabs
+
+fn two_acts() -> BrowserTab {
+  tab = open_tab("/")
+  add_act(tab, "La cena", "Dinner", "45")
+  add_act(tab, "", "Raffle", "10")
+  tab
+}
+
+fn titles(tab: BrowserTab) -> List<Text> { tab.texts(css(".act strong")) }
+
+test "the program is kept after a reload" {
+  tab = two_acts()
+  tab.type("Association", "Club Jerez")
+  tab.type("First act starts at", "20:30")
+  tab.press("enter")
+  tab.reload()
+  expect titles(tab) == ["La cena", "Raffle"]
+  expect tab.texts(css(".act .number")) == ["45 min", "10 min"]
+  expect (tab.value("Association"), tab.value("First act starts at")) == ("Club Jerez", "20:30")
+}
+
+test "an act needs a title and a length, and a second press adds nothing" {
+  tab = two_acts()
+  tab.click("Add act")
+  add_act(tab, " ", "", "10")
+  add_act(tab, "El vals", "", each("", "0", "soon"))
+  expect titles(tab) == ["La cena", "Raffle"]
+}
+
+test "an act is edited, moved and removed" {
+  tab = two_acts()
+  tab.click("Edit Raffle")
+  tab.type(css("#edited-act"), "La rifa")
+  tab.click("Save act")
+  tab.press_in(css(".acts li:first-child button:not(.icon)"), "space")
+  tab.press("down")
+  tab.press("space")
+  expect titles(tab) == ["La rifa", "La cena"]
+  tab.click("Remove Dinner")
+  tab.click("Cancel")
+  tab.click("Remove Raffle")
+  tab.click("Remove")
+  expect titles(tab) == ["La cena"]
+}
