@@ -5,6 +5,7 @@ import extra/sortable
 import ./rules/evening { Evening }
 import ./rules/night { NightTime }
 import ./rules/program { Act, ActId, Minutes }
+import ./rules/sponsors { Sponsor, SponsorId }
 import ./rules/words { Words }
 
 data Saved { dance: Evening }
@@ -37,3 +38,16 @@ pub fn move_act(move: sortable.Move<ActId>) {
     it.dance.program.acts = it.dance.begun_acts() + upcoming
   })
 }
+
+// `id` is none for a new sponsor.
+pub fn save_sponsor(id: SponsorId?, sponsor: Sponsor) {
+  @saved.change(it => {
+    if id is some(known) {
+      it.dance.revise_sponsor(known, sponsor)
+    } else {
+      _ = it.dance.add_sponsor(sponsor)
+    }
+  })
+}
+
+pub fn remove_sponsor(id: SponsorId) { @saved.change(it => it.dance.remove_sponsor(id)) }

@@ -1,7 +1,16 @@
 // Shows the host's entries in the language that she has chosen for the controls.
 import locale
+import messages
 import ../rules/night { NightTime }
+import ../rules/phrases
+import ../rules/sponsors { Sponsor }
 import ../rules/words { Language, Words }
+
+table Say   | text: Literal? {
+  anonymous | `Anonymous donor`
+}
+
+Say is translated
 
 pub fn language() -> Language {
   if locale.language().starts_with("es") { :spanish } else { :english }
@@ -10,3 +19,9 @@ pub fn language() -> Language {
 pub fn text(entry: Words) -> Text { entry.in_language(language()) }
 
 pub fn time(at: NightTime) -> Text { locale.time(night.to_clock(at)) }
+
+pub fn name(sponsor: Sponsor) -> Text { sponsor.name else say(:anonymous) }
+
+pub fn gifts(sponsor: Sponsor) -> Text {
+  phrases.listed(sponsor.gifts.map(gift => gift.what), language())
+}

@@ -1,0 +1,112 @@
+// The dialog in which a sponsor is entered or changed.
+import icons { Icon }
+import messages
+import time { TimeOfDay }
+import widgets/dialog
+import ../rules/evening { Refusal }
+import ../rules/night
+import ../rules/sponsors { Gift, Sponsor, SponsorId }
+import ../rules/words { Words }
+import ../state
+import ./gift_fields { GiftFields }
+
+table Say         | text: Literal? {
+  new_heading     | `New padrino`
+  edit_heading    | `Edit padrino`
+  name            | `Name, as you'll say it`
+  anonymous       | `Keep this donor anonymous`
+  anonymous_hint  | `No name is kept, so none can slip onto a card.`
+  was_thanked     | `They've already been thanked, and won't be on another card.`
+  another_gift    | `Add another gift`
+  leaves_at       | `Leaving early? At what time`
+  cancel          | `Cancel`
+  save            | `Save padrino`
+  evening_over    | `The last card has been read. Take it back to add someone.`
+  already_thanked | `This donor has already been thanked anonymously.`
+  unknown_sponsor | `This padrino is no longer on the list.`
+}
+
+Say is translated
+
+table explain(refusal: Refusal) -> Say {
+  :evening_over    => :evening_over
+  :already_thanked => :already_thanked
+  :unknown_sponsor => :unknown_sponsor
+}
+
+const blank_gift = Gift { what: Words {} }
+
+// `id` is none for a new sponsor.
+pub view SponsorForm(id: SponsorId?, on.close) {
+  live saved = (if id is some(known) { state.dance.sponsors.get(known) } else { none })
+    else Sponsor { name: "" }
+  live is_thanked = id is some(known) and state.dance.is_thanked(known)
+  live heading = say(if id is none { :new_heading } else { :edit_heading })
+
+  var name = @saved.name else ""
+  var is_anonymous = @saved.name is none
+  var gifts: List<Gift> = if @saved.gifts.is_empty() { [blank_gift] } else { @saved.gifts }
+  var leaves_at: TimeOfDay? = @saved.leaves_at.map(at => night.to_clock(at))
+  var refusal: Refusal? = none
+
+  live entered = Sponsor {
+    name: if @is_anonymous { none } else { @name },
+    gifts: @gifts.filter(gift => not gift.what.is_blank()),
+    leaves_at: if @is_anonymous { none } else { @leaves_at.map(at => night.from_clock(at)) },
+  }
+
+  fn save() {
+    state.save_sponsor(id, @entered) catch reason {
+      @refusal = reason
+      return
+    }
+
+    on.close()
+  }
+
+  <dialog.AlertDialog class="sponsor-form" aria-label={@heading} on.close={on.close()}>
+    <form on.submit={save()}>
+      <h2>{@heading}</h2>
+      if @is_thanked { <p class="alert success">{say(:was_thanked)}</p> }
+      if @is_anonymous {
+        <p class="alert">{say(:anonymous_hint)}</p>
+      } else {
+        <label>
+          {say(:name)}
+          <input
+            required
+            pattern=`.*\S.*`
+            autocomplete="off"
+            spellcheck="false"
+            placeholder="Familia Ortega Luna"
+            value={edit @name}
+          />
+        </label>
+      }
+      <label>
+        <input
+          type="checkbox"
+          disabled={@is_thanked and @saved.name is none}
+          checked={edit @is_anonymous}
+        />
+        {say(:anonymous)}
+      </label>
+      for i, _ in @gifts key i {
+        <GiftFields number={i + 1} gift={edit @gifts[i]} on.remove={_ = @gifts.remove(i)}/>
+      }
+      <button type="button" class="ghost" on.click={@gifts.push(blank_gift)}>
+        <Icon name={icons.plus}/>{say(:another_gift)}
+      </button>
+      if not @is_anonymous {
+        <label>{say(:leaves_at)} <input type="time" value={edit @leaves_at}/></label>
+      }
+      if @refusal is some(refusal) {
+        <p class="alert danger" role="alert">{say(explain(refusal))}</p>
+      }
+      <footer>
+        <button type="button" on.click={on.close()}>{say(:cancel)}</button>
+        <button class="primary">{say(:save)}</button>
+      </footer>
+    </form>
+  </dialog.AlertDialog>
+}

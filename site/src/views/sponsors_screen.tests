@@ -1,0 +1,62 @@
+import test_tabs { BrowserTab, css, open_tab }
+import ../host { add_act, add_sponsor, go_to }
+
+with test_tabs
+
+fn one_sponsor() -> BrowserTab {
+  tab = open_tab("/")
+  add_act(tab, "La cena", "Dinner", "45")
+  go_to(tab, "Padrinos")
+  add_sponsor(tab, "Familia Peña", "la birria", "the birria", "Dinner")
+  tab
+}
+
+fn cells(tab: BrowserTab) -> List<Text> { tab.texts(css("tbody td")).filter(cell => cell != "") }
+
+test "a sponsor is listed with each gift and its moment" {
+  tab = one_sponsor()
+  tab.click("Edit Familia Peña")
+  tab.click("Add another gift")
+  tab.click("Add another gift")
+  tab.type(css("fieldset:nth-of-type(2) [role=combobox]"), "salon")
+  tab.click("el salón · the hall")
+  tab.click("Save padrino")
+  expect cells(tab) == ["Familia Peña", "the birria and the hall", "Dinner", "Not yet"]
+}
+
+test "a form that's canceled, or has no name, saves nothing" {
+  tab = one_sponsor()
+  add_sponsor(tab, each("", "  "), "el pan", "the bread", "Dinner")
+  tab.click("Cancel")
+  tab.click("Edit Familia Peña")
+  tab.click("Keep this donor anonymous")
+  tab.click("Remove gift 1")
+  tab.click("Cancel")
+  expect cells(tab) == ["Familia Peña", "the birria", "Dinner", "Not yet"]
+}
+
+test "a name that's withheld goes from the page, from storage and from another tab's form" {
+  tab = one_sponsor()
+  other = open_tab("/")
+  go_to(other, "Padrinos")
+  other.click("Edit Familia Peña")
+  expect tab.stored(:unsent, "dance")?.contains("Peña") == true
+  tab.click("Edit Familia Peña")
+  tab.click("Keep this donor anonymous")
+  tab.click("Save padrino")
+  other.click("Save padrino")
+  expect cells(tab) == ["Anonymous donor", "the birria", "Dinner", "Not yet"]
+  for key in tab.stored_keys(:unsent) { expect tab.stored(:unsent, key)?.contains("Peña") == false }
+}
+
+test "a gift outlasts its act, until its sponsor is removed" {
+  tab = one_sponsor()
+  go_to(tab, "Program")
+  tab.click("Remove Dinner")
+  tab.click("Remove")
+  go_to(tab, "Padrinos")
+  expect cells(tab) == ["Familia Peña", "the birria", "All evening", "Not yet"]
+  tab.click("Remove Familia Peña")
+  tab.click("Remove")
+  expect tab.is_visible("No padrinos yet. Add everyone who gave, even those who can't come.")
+}
