@@ -2,7 +2,7 @@
 import json { Json }
 import storage
 import extra/sortable
-import ./rules/evening { Evening }
+import ./rules/evening { Evening, Refusal }
 import ./rules/night { NightTime }
 import ./rules/program { Act, ActId, Minutes }
 import ./rules/sponsors { Sponsor, SponsorId }
@@ -51,3 +51,10 @@ pub fn save_sponsor(id: SponsorId?, sponsor: Sponsor) {
 }
 
 pub fn remove_sponsor(id: SponsorId) { @saved.change(it => it.dance.remove_sponsor(id)) }
+
+pub fn add_gifts(id: SponsorId, entered: Sponsor) {
+  @saved.change(it => {
+    sponsor = it.dance.sponsors.get(id) else fail Refusal.unknown_sponsor
+    it.dance.revise_sponsor(id, sponsor.joined_with(entered))
+  })
+}

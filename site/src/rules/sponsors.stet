@@ -34,3 +34,9 @@ pub fn Sponsor.is_absent(self) -> Bool {
 }
 
 pub fn Sponsor.gave_for(self, act: ActId) -> Bool { @gifts.any(gift => gift.act == act) }
+
+// Combines two entries that turned out to be one family.
+pub fn Sponsor.joined_with(self, other: Sponsor) -> Sponsor {
+  new_gifts = other.gifts.filter(gift => not @gifts.has(gift))
+  Sponsor { ..self, gifts: @gifts + new_gifts, leaves_at: other.leaves_at else @leaves_at }
+}

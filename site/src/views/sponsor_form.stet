@@ -3,27 +3,34 @@ import icons { Icon }
 import messages
 import time { TimeOfDay }
 import widgets/dialog
+import ../rules/doubts { Doubt, doubt_about }
 import ../rules/evening { Refusal }
 import ../rules/night
 import ../rules/sponsors { Gift, Sponsor, SponsorId }
 import ../rules/words { Words }
 import ../state
 import ./gift_fields { GiftFields }
+import ./reader
 
-table Say         | text: Literal? {
-  new_heading     | `New padrino`
-  edit_heading    | `Edit padrino`
-  name            | `Name, as you'll say it`
-  anonymous       | `Keep this donor anonymous`
-  anonymous_hint  | `No name is kept, so none can slip onto a card.`
-  was_thanked     | `They've already been thanked, and won't be on another card.`
-  another_gift    | `Add another gift`
-  leaves_at       | `Leaving early? At what time`
-  cancel          | `Cancel`
-  save            | `Save padrino`
-  evening_over    | `The last card has been read. Take it back to add someone.`
-  already_thanked | `This donor has already been thanked anonymously.`
-  unknown_sponsor | `This padrino is no longer on the list.`
+table Say                | text: Literal? {
+  new_heading            | `New padrino`
+  edit_heading           | `Edit padrino`
+  name                   | `Name, as you'll say it`
+  anonymous              | `Keep this donor anonymous`
+  anonymous_hint         | `No name is kept, so none can slip onto a card.`
+  was_thanked            | `They've already been thanked, and won't be on another card.`
+  another_gift           | `Add another gift`
+  leaves_at              | `Leaving early? At what time`
+  cancel                 | `Cancel`
+  save                   | `Save padrino`
+  evening_over           | `The last card has been read. Take it back to add someone.`
+  already_thanked        | `This donor has already been thanked anonymously.`
+  unknown_sponsor        | `This padrino is no longer on the list.`
+  namesake(name: Text)   | `{name} is already on the list, and should only be thanked once.`
+  same_family            | `Add the gift to them`
+  other_family           | `It's someone else`
+  gives_away(text: Text) | `“{text}” would be read aloud, and has this donor's name in it.`
+  save_anyway            | `That isn't about them. Save`
 }
 
 Say is translated
@@ -55,8 +62,27 @@ pub view SponsorForm(id: SponsorId?, on.close) {
     leaves_at: if @is_anonymous { none } else { @leaves_at.map(at => night.from_clock(at)) },
   }
 
-  fn save() {
-    state.save_sponsor(id, @entered) catch reason {
+  // A doubt is raised when she saves, and goes as soon as she changes the form.
+  var submitted: Sponsor? = none
+  live doubt = if @submitted == @entered {
+    doubt_about(state.dance, id, @entered, @name)
+  } else {
+    none
+  }
+
+  fn submit() {
+    @submitted = @entered
+    if @doubt is none { save() }
+  }
+
+  fn save(same_as: SponsorId? = none) {
+    {
+      if same_as is some(other) {
+        state.add_gifts(other, @entered)
+      } else {
+        state.save_sponsor(id, @entered)
+      }
+    } catch reason {
       @refusal = reason
       return
     }
@@ -65,7 +91,7 @@ pub view SponsorForm(id: SponsorId?, on.close) {
   }
 
   <dialog.AlertDialog class="sponsor-form" aria-label={@heading} on.close={on.close()}>
-    <form on.submit={save()}>
+    <form on.submit={submit()}>
       <h2>{@heading}</h2>
       if @is_thanked { <p class="alert success">{say(:was_thanked)}</p> }
       if @is_anonymous {
@@ -100,6 +126,14 @@ pub view SponsorForm(id: SponsorId?, on.close) {
       if not @is_anonymous {
         <label>{say(:leaves_at)} <input type="time" value={edit @leaves_at}/></label>
       }
+      if @doubt is some(doubt) {
+        <Question
+          doubt={doubt}
+          is_new={id is none}
+          on.join={save(same_as: value)}
+          on.insist={save()}
+        />
+      }
       if @refusal is some(refusal) {
         <p class="alert danger" role="alert">{say(explain(refusal))}</p>
       }
@@ -109,4 +143,22 @@ pub view SponsorForm(id: SponsorId?, on.close) {
       </footer>
     </form>
   </dialog.AlertDialog>
+}
+
+view Question(doubt: Doubt, is_new: Bool, on.join: SponsorId, on.insist) {
+  <div class="alert warning question" role="alert">
+    match doubt {
+      :namesake(other) => {
+        <p>{say(:namesake(reader.name(state.dance.sponsors[other])))}</p>
+        if is_new {
+          <button type="button" on.click={on.join(other)}>{say(:same_family)}</button>
+        }
+        <button type="button" on.click={on.insist()}>{say(:other_family)}</button>
+      }
+      :gives_name_away(text) => {
+        <p>{say(:gives_away(text))}</p>
+        <button type="button" on.click={on.insist()}>{say(:save_anyway)}</button>
+      }
+    }
+  </div>
 }

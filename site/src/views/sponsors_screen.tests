@@ -60,3 +60,28 @@ test "a gift outlasts its act, until its sponsor is removed" {
   tab.click("Remove")
   expect tab.is_visible("No padrinos yet. Add everyone who gave, even those who can't come.")
 }
+
+test "a name that's entered twice is one family or two, as the host says" {
+  tab = one_sponsor()
+  add_sponsor(tab, "familia pena", "el pan", "the bread", "All evening")
+  tab.click("Add the gift to them")
+  expect cells(tab) == ["Familia Peña", "the birria and the bread", "Dinner", "Not yet"]
+  add_sponsor(tab, "Familia Pena", "el café", "the coffee", "All evening")
+  tab.click("It's someone else")
+  expect tab.texts(css("tbody .name")) == ["Familia Peña", "Familia Pena"]
+}
+
+test "the host is stopped if a gift would give an anonymous donor away" {
+  tab = one_sponsor()
+  tab.click("Edit Familia Peña")
+  tab.type("Gift in Spanish", "la birria de la familia Peña")
+  tab.click("Keep this donor anonymous")
+  tab.click("Save padrino")
+  expect tab.has_text(
+    css("dialog [role=alert]"),
+    "“la birria de la familia Peña” would be read aloud",
+  )
+  tab.type("Gift in Spanish", "la birria")
+  tab.click("Save padrino")
+  expect cells(tab) == ["Anonymous donor", "the birria", "Dinner", "Not yet"]
+}
