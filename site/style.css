@@ -59,3 +59,32 @@ h2 { font-family: var(--font-heading); font-size: 1.5rem }
   .masthead [role="tablist"] { order: 1; width: 100% }
   .masthead [role="tab"] { padding: 0 0.5rem }
 }
+
+/* A card is paper in dark mode too. Its top edge is a serape's stripe. */
+.paper {
+  --spanish: var(--rosa);
+  --english: var(--jade);
+  --serape: repeating-linear-gradient(
+    90deg, var(--rosa) 0 3rem, var(--marigold) 0 4rem, #12a89d 0 7rem, #7d3ac1 0 8rem, #f4642b 0 10rem
+  );
+  padding: clamp(1.4rem, 3vw, 2rem) clamp(1rem, 3vw, 2rem);
+  border-radius: 1rem;
+  background: var(--serape) top / 100% 0.5rem no-repeat, var(--paper);
+  box-shadow: 0 1px 2px #26102f33, 0 0.75rem 2rem -0.5rem #26102f40;
+  color: var(--ink);
+  color-scheme: light;
+  font-size: 1.125rem;
+}
+
+button.large { min-height: 3rem; padding-inline: 1.1rem; font-size: 1rem; font-weight: 600 }
+
+.sample-note {
+  display: flex;
+  flex-wrap: wrap;
+  justify-content: center;
+  align-items: baseline;
+  gap: 0 0.5rem;
+  margin: -0.75rem 0 0.75rem;
+  font-size: 0.875rem;
+  text-align: center;
+}

@@ -1,27 +1,48 @@
 import icons { Icon }
+import json { Json }
 import messages
 import site
+import storage
 import widgets/dialog
 import widgets/tabs
+import ./rules/evening { Evening }
+import ./state
 import ./views/program_screen { ProgramScreen }
 import ./views/sponsors_screen { SponsorsScreen }
+import ./views/tonight_screen { TonightScreen }
+import ./views/welcome { Welcome }
 
 // A hall seldom has a good signal, so the page opens without one.
 const config = site.Config { base: "./", offline: site.Offline {} }
 
-table Say  | text: Literal? {
-  tagline  | `The host's thank-you cards`
-  screens  | `Screens`
-  program  | `Program`
-  sponsors | `Padrinos`
+table Say      | text: Literal? {
+  tagline      | `The host's thank-you cards`
+  screens      | `Screens`
+  program      | `Program`
+  sponsors     | `Padrinos`
+  tonight      | `Tonight`
+  sample       | `This is a made-up dance, and its clock follows the program.`
+  leave_sample | `Start my own`
+  ask_to_leave | `Erase the sample, and any changes that you made to it?`
+  erase_sample | `Erase the sample`
 }
 
 Say is translated
 
-type Screen = program | sponsors
+type Screen = program | sponsors | tonight
+Screen is Json
 
 view Page() {
-  var screen = Screen.program
+  live screen = storage.slot("screen", Screen.tonight, area: :session)
+
+  action leave_sample() {
+    skip if running
+
+    if await dialog.confirm(say(:ask_to_leave), accept: say(:erase_sample)) {
+      state.replace_dance(Evening())
+      @screen.set(:program)
+    }
+  }
 
   <div>
     <header class="masthead dark">
@@ -31,23 +52,33 @@ view Page() {
           id="screens"
           aria-label={say(:screens)}
           items={Screen.all}
-          selected={@screen}
-          on.select={@screen = value}
+          selected={@screen.value}
+          on.select={@screen.set(value)}
         >
           view label(item) {
             match item {
               :program => { <Icon name={icons.list_music}/> {say(:program)} }
               :sponsors => { <Icon name={icons.gift}/> {say(:sponsors)} }
+              :tonight => { <Icon name={icons.mic_vocal}/> {say(:tonight)} }
             }
           }
         </tabs.Tabs>
       </div>
     </header>
     <main>
+      if state.is_sample {
+        <p class="sample-note muted">
+          {say(:sample)} <button class="link" on.click={leave_sample()}>
+            {say(:leave_sample)}
+          </button>
+        </p>
+      }
       <tabs.Panel id="screens">
-        match @screen {
+        match @screen.value {
           :program => <ProgramScreen/>
           :sponsors => <SponsorsScreen/>
+          :tonight if state.dance.is_blank() => <Welcome on.plan={@screen.set(:program)}/>
+          :tonight => <TonightScreen/>
         }
       </tabs.Panel>
     </main>

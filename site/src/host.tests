@@ -1,5 +1,5 @@
 // Steps that the page tests share.
-import test_tabs { BrowserTab, css, role }
+import test_tabs { BrowserTab, css, open_tab, role }
 
 pub fn add_act(tab: BrowserTab, spanish: Str, english: Str, minutes: Str) {
   tab.type("Act in Spanish", spanish)
@@ -17,4 +17,23 @@ pub fn add_sponsor(tab: BrowserTab, name: Str, spanish: Str, english: Str, momen
   tab.type("Gift in English", english)
   tab.type(css("dialog select"), moment)
   tab.click("Save padrino")
+}
+
+pub fn open_sample() -> BrowserTab {
+  tab = open_tab("/")
+  tab.click("Try a sample dance")
+  tab
+}
+
+pub fn open_program() -> BrowserTab {
+  tab = open_tab("/")
+  tab.click("Plan my dance")
+  tab
+}
+
+// The names on the card that's inside `place`, which have to be the same in both languages.
+pub fn names_on(tab: BrowserTab, place: Str) -> List<Text> {
+  spanish = tab.texts(css("{place} [lang=es] .name"))
+  expect tab.texts(css("{place} [lang=en] .name")) == spanish
+  spanish
 }

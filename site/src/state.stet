@@ -2,19 +2,30 @@
 import json { Json }
 import storage
 import extra/sortable
+import ./rules/departures
 import ./rules/evening { Evening, Refusal }
 import ./rules/night { NightTime }
 import ./rules/program { Act, ActId, Minutes }
+import ./rules/sample
 import ./rules/sponsors { Sponsor, SponsorId }
 import ./rules/words { Words }
+import ./wall_clock
 
-data Saved { dance: Evening }
+data Saved { dance: Evening, is_sample: Bool = false }
 Saved is Json
 
 // The area :unsent outlasts a crash. Losing the last card would get its families thanked twice.
 live saved = storage.slot("dance", Saved { dance: Evening() }, area: :unsent)
 
 pub live dance = @saved.value.dance
+pub live is_sample = @saved.value.is_sample
+
+// The sample keeps to its program at any hour, and so does a dance that's still being planned.
+pub live now: NightTime = if @dance.is_under_way() and not @is_sample {
+  wall_clock.shown
+} else {
+  departures.next_card_at(@dance, @dance.program.starts_at)
+}
 
 pub fn name_association(name: Text) {
   @saved.change(it => it.dance.program.association = copy name)
@@ -58,3 +69,7 @@ pub fn add_gifts(id: SponsorId, entered: Sponsor) {
     it.dance.revise_sponsor(id, sponsor.joined_with(entered))
   })
 }
+
+pub fn load_sample() { @saved.set(Saved { dance: sample.dance(), is_sample: true }) }
+
+pub fn replace_dance(other: Evening) { @saved.set(Saved { dance: other }) }

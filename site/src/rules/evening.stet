@@ -54,6 +54,14 @@ fn has_closed(readings: [Reading]) -> Bool {
 
 pub fn Evening.new() -> Evening { Evening {} }
 
+pub fn Evening.is_blank(self) -> Bool {
+  @program.acts.is_empty() and @sponsors.is_empty() and @readings.is_empty()
+}
+
+pub fn Evening.is_under_way(self) -> Bool {
+  not @readings.is_empty() or @sponsors.any((_, sponsor) => sponsor.presence is not :expected)
+}
+
 pub fn Evening.is_over(self) -> Bool { has_closed(@readings) }
 
 pub fn Evening.is_thanked(self, id: SponsorId) -> Bool { times_thanked(@readings, id) > 0 }

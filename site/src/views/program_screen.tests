@@ -1,10 +1,10 @@
-import test_tabs { BrowserTab, css, open_tab }
-import ../host { add_act }
+import test_tabs { BrowserTab, css }
+import ../host { add_act, open_program }
 
 with test_tabs
 
 fn two_acts() -> BrowserTab {
-  tab = open_tab("/")
+  tab = open_program()
   add_act(tab, "La cena", "Dinner", "45")
   add_act(tab, "", "Raffle", "10")
   tab

@@ -1,13 +1,17 @@
 // Shows the host's entries in the language that she has chosen for the controls.
 import locale
 import messages
+import ../rules/evening { Card, Evening }
 import ../rules/night { NightTime }
 import ../rules/phrases
 import ../rules/sponsors { Sponsor }
 import ../rules/words { Language, Words }
 
-table Say   | text: Literal? {
-  anonymous | `Anonymous donor`
+table Say     | text: Literal? {
+  anonymous   | `Anonymous donor`
+  pause       | `A pause`
+  closing     | `The last card`
+  removed_act | `An act that was removed`
 }
 
 Say is translated
@@ -24,4 +28,12 @@ pub fn name(sponsor: Sponsor) -> Text { sponsor.name else say(:anonymous) }
 
 pub fn gifts(sponsor: Sponsor) -> Text {
   phrases.listed(sponsor.gifts.map(gift => gift.what), language())
+}
+
+pub fn occasion(dance: Evening, card: Card) -> Text {
+  match card.occasion {
+    :before_act(id) => dance.program.act(id).map(act => text(act.title)) else say(:removed_act)
+    :pause => say(:pause)
+    :closing => say(:closing)
+  }
 }

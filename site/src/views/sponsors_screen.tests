@@ -1,10 +1,10 @@
 import test_tabs { BrowserTab, css, open_tab }
-import ../host { add_act, add_sponsor, go_to }
+import ../host { add_act, add_sponsor, go_to, open_program }
 
 with test_tabs
 
 fn one_sponsor() -> BrowserTab {
-  tab = open_tab("/")
+  tab = open_program()
   add_act(tab, "La cena", "Dinner", "45")
   go_to(tab, "Padrinos")
   add_sponsor(tab, "Familia Peña", "la birria", "the birria", "Dinner")

@@ -1,0 +1,26 @@
+// A card as the host reads it, with Spanish first and English beside it.
+import ../rules/evening { Card, Evening }
+import ../rules/script { Line, script }
+import ../rules/words { Language }
+
+pub view CardFace(dance: Evening, card: Card) {
+  live lines = script(dance, card)
+
+  <div class="card-face">
+    <section lang="es"><h3>"Español"</h3><Lines lines={@lines} language={:spanish}/></section>
+    <section lang="en"><h3>"English"</h3><Lines lines={@lines} language={:english}/></section>
+  </div>
+}
+
+view Lines(lines: [Line], language: Language) {
+  for i, line in lines key i {
+    text = line.in_language(language)
+    match line {
+      :speech(_) => <p class="speech">{text}</p>
+      :gift(_) => <p class="lead">{text}</p>
+      :name(_) => <p class="name" translate="no">{text}</p>
+      :unnamed(_) => <p class="unnamed">{text}</p>
+      :ending(_) => <p class="ending">{text}</p>
+    }
+  }
+}
