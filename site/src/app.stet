@@ -8,6 +8,7 @@ import widgets/tabs
 import ./rules/evening { Evening }
 import ./state
 import ./views/program_screen { ProgramScreen }
+import ./views/prompter { Prompter }
 import ./views/sponsors_screen { SponsorsScreen }
 import ./views/tonight_screen { TonightScreen }
 import ./views/welcome { Welcome }
@@ -82,6 +83,7 @@ view Page() {
         }
       </tabs.Panel>
     </main>
+    <Prompter/>
     <dialog.ConfirmDialog/>
   </div>
 }

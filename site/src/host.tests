@@ -1,5 +1,5 @@
 // Steps that the page tests share.
-import test_tabs { BrowserTab, css, open_tab, role }
+import test_tabs { BrowserTab, css, open_tab, role, wait }
 
 pub fn add_act(tab: BrowserTab, spanish: Str, english: Str, minutes: Str) {
   tab.type("Act in Spanish", spanish)
@@ -36,4 +36,17 @@ pub fn names_on(tab: BrowserTab, place: Str) -> List<Text> {
   spanish = tab.texts(css("{place} [lang=es] .name"))
   expect tab.texts(css("{place} [lang=en] .name")) == spanish
   spanish
+}
+
+// Finishes the card in hand, and returns the names on it.
+pub fn finish_card(tab: BrowserTab) -> List<Text> {
+  names = names_on(tab, "dialog")
+  wait(1s)
+  tab.click("I've read it")
+  names
+}
+
+pub fn read_next_card(tab: BrowserTab) -> List<Text> {
+  tab.click("Read this card")
+  finish_card(tab)
 }

@@ -3,7 +3,7 @@ import json { Json }
 import storage
 import extra/sortable
 import ./rules/departures
-import ./rules/evening { Evening, Refusal }
+import ./rules/evening { Card, Evening, Refusal }
 import ./rules/night { NightTime }
 import ./rules/program { Act, ActId, Minutes }
 import ./rules/sample
@@ -73,3 +73,9 @@ pub fn add_gifts(id: SponsorId, entered: Sponsor) {
 pub fn load_sample() { @saved.set(Saved { dance: sample.dance(), is_sample: true }) }
 
 pub fn replace_dance(other: Evening) { @saved.set(Saved { dance: other }) }
+
+// Returns false if the card is out of date.
+pub fn record(card: Card) -> Bool {
+  at = if @is_sample { @now } else { wall_clock.look() }
+  @saved.change(it => it.dance.record(card, at))
+}

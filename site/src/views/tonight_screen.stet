@@ -1,29 +1,58 @@
 // What the host looks at during the dance.
+import icons { Icon }
 import messages
 import ../rules/planner
 import ../state
 import ./card_face { CardFace }
+import ./prompter
 import ./reader
 
-table Say   | text: Literal? {
-  next_card | `Your next card`
+table Say                          | text: Literal? {
+  next_card                        | `Your next card`
+  read                             | `Read this card`
+  fill_pause                       | `Fill a pause`
+  nobody_waits                     | `Nobody in the hall is waiting for thanks.`
+  finished                         | `Every padrino has been thanked.`
+  tally(sponsors: Int, cards: Int) | `{sponsors, plural, one {# padrino} other {# padrinos}}, {cards, plural, one {# card} other {# cards}}, and nobody twice.`
 }
 
 Say is translated
 
 pub view TonightScreen() {
   <div class="tonight">
-    <NextCard/>
+    <div class="stage stack">
+      if state.dance.is_over() { <Finale/> } else { <NextCard/> }
+    </div>
   </div>
 }
 
 view NextCard() {
   live card = planner.next_card(state.dance, state.now)
+  live can_pause = planner.pause_card(state.dance, state.now) is not none
 
   <section class="paper next-card">
     <header>
       <hgroup><p>{say(:next_card)}</p><h2>{reader.occasion(state.dance, @card)}</h2></hgroup>
+      <button class="large" disabled={not @can_pause} on.click={fill_pause()}>
+        <Icon name={icons.hourglass}/>{say(:fill_pause)}
+      </button>
+      <button class="primary large" on.click={prompter.pick_up(@card)}>
+        <Icon name={icons.mic_vocal}/>{say(:read)}
+      </button>
     </header>
     <CardFace dance={state.dance} card={@card}/>
+    if not @can_pause { <p class="aside">{say(:nobody_waits)}</p> }
+  </section>
+}
+
+fn fill_pause() {
+  if planner.pause_card(state.dance, state.now) is some(card) { prompter.pick_up(card) }
+}
+
+view Finale() {
+  <section class="paper finale">
+    <Icon name={icons.party_popper}/>
+    <h2>{say(:finished)}</h2>
+    <p>{say(:tally(state.dance.sponsors.size, state.dance.readings.size))}</p>
   </section>
 }

@@ -1,5 +1,5 @@
 import test_tabs { css }
-import ../host { open_sample }
+import ../host { finish_card, names_on, open_sample, read_next_card }
 
 with test_tabs
 
@@ -32,4 +32,32 @@ test "leaving the sample gives an empty program" {
   tab.click("Start my own")
   tab.click("Erase the sample")
   expect tab.is_visible("No acts yet. Add them in the order that they'll happen.")
+}
+
+test "the sample is read to its end, with the absent on the last card" {
+  tab = open_sample()
+  expect read_next_card(tab)
+    == ["Doña Cuca Saldívar", "Don Chuy y doña Lupe", "Carnicería El Torito"]
+  expect tab.texts(css(".unnamed"))
+    == ["alguien que prefiere no dar su nombre", "someone who prefers not to be named"]
+  expect read_next_card(tab) == ["Florería Azucena"]
+  expect read_next_card(tab) == ["Kevin & Itzel O'Brien"]
+  expect read_next_card(tab) == ["Familia Núñez Peña"]
+  expect tab.is_disabled("Fill a pause")
+  expect read_next_card(tab) == [
+    "Los hermanos Bañuelos",
+    "Taller Argüelles",
+    "Familia Villagrana",
+    "Dr. Efraín Quiñones",
+    "Familia de la Torre",
+  ]
+  expect tab.texts(css(".finale p")) == ["16 padrinos, 7 cards, and nobody twice."]
+}
+
+test "a pause takes its names off the next card, and doesn't move the program on" {
+  tab = open_sample()
+  tab.click("Fill a pause")
+  expect finish_card(tab) == ["Doña Cuca Saldívar"]
+  expect tab.texts(css(".next-card h2")) == ["Dinner and mariachi"]
+  expect names_on(tab, ".next-card") == ["Don Chuy y doña Lupe", "Carnicería El Torito"]
 }

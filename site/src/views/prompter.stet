@@ -1,0 +1,73 @@
+// The card in the host's hand. Who's on it is fixed when she picks it up, so that neither the clock
+// nor an arrival can add someone who'd then count as thanked without having been read.
+import icons { Icon }
+import json { Json }
+import messages
+import storage
+import widgets/dialog
+import ../rules/evening { Card }
+import ../state
+import ./card_face { CardFace }
+import ./reader
+
+table Say     | text: Literal? {
+  label       | `Prompter`
+  done        | `I've read it`
+  put_down    | `I didn't read it`
+  out_of_date | `This card is out of date, because of a change in another tab.`
+  back        | `Go back`
+}
+
+Say is translated
+
+data Hand { card: Card? = none }
+Hand is Json
+
+// A reload in the middle of a card brings back the same one.
+live hand = storage.slot("hand", Hand {}, area: :session)
+
+pub fn pick_up(card: Card) { @hand.set(Hand { card }) }
+
+fn put_down() { @hand.set(Hand {}) }
+
+pub view Prompter() {
+  card = @hand.value.card else return
+
+  <dialog.AlertDialog class="prompter dark" aria-label={say(:label)} on.close={put_down()}>
+    if state.dance.accepts(card) {
+      <Reading card={card}/>
+    } else {
+      <p class="alert warning" role="alert">{say(:out_of_date)}</p>
+      <footer><button class="large" on.click={put_down()}>{say(:back)}</button></footer>
+    }
+  </dialog.AlertDialog>
+}
+
+view Reading(card: Card) {
+  var can_finish = false
+
+  // The second tap of a double tap mustn't mark the card as read.
+  task allow_finishing {
+    await sleep(1s)
+    @can_finish = true
+  }
+
+  <header>
+    <h2 tabindex="-1" autofocus>{reader.occasion(state.dance, card)}</h2>
+    <button class="large ghost" on.click={put_down()}>
+      <Icon name={icons.x}/>{say(:put_down)}
+    </button>
+  </header>
+  <div class="words"><CardFace dance={state.dance} card={card}/></div>
+
+  // This comes after the words, so on a small screen she has to pass every name to reach it.
+  <footer>
+    <button
+      class="primary large"
+      disabled={not @can_finish}
+      on.click={if state.record(card) { put_down() }}
+    >
+      <Icon name={icons.check}/>{say(:done)}
+    </button>
+  </footer>
+}
