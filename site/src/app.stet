@@ -7,6 +7,7 @@ import widgets/dialog
 import widgets/tabs
 import ./rules/evening { Evening }
 import ./state
+import ./views/leaving_warning { LeavingWarning }
 import ./views/program_screen { ProgramScreen }
 import ./views/prompter { Prompter }
 import ./views/sponsors_screen { SponsorsScreen }
@@ -74,6 +75,7 @@ view Page() {
           </button>
         </p>
       }
+      <LeavingWarning/>
       <tabs.Panel id="screens">
         match @screen.value {
           :program => <ProgramScreen/>

@@ -7,7 +7,7 @@ import ./rules/evening { Card, Evening, Refusal }
 import ./rules/night { NightTime }
 import ./rules/program { Act, ActId, Minutes }
 import ./rules/sample
-import ./rules/sponsors { Sponsor, SponsorId }
+import ./rules/sponsors { Presence, Sponsor, SponsorId }
 import ./rules/words { Words }
 import ./wall_clock
 
@@ -79,3 +79,5 @@ pub fn record(card: Card) -> Bool {
   at = if @is_sample { @now } else { wall_clock.look() }
   @saved.change(it => it.dance.record(card, at))
 }
+
+pub fn mark(id: SponsorId, presence: Presence) { @saved.change(it => it.dance.mark(id, presence)) }

@@ -6,6 +6,7 @@ import messages
 import storage
 import widgets/dialog
 import ../rules/evening { Card }
+import ../rules/planner
 import ../state
 import ./card_face { CardFace }
 import ./reader
@@ -27,6 +28,10 @@ Hand is Json
 live hand = storage.slot("hand", Hand {}, area: :session)
 
 pub fn pick_up(card: Card) { @hand.set(Hand { card }) }
+
+pub fn fill_pause() {
+  if planner.pause_card(state.dance, state.now) is some(card) { pick_up(card) }
+}
 
 fn put_down() { @hand.set(Hand {}) }
 

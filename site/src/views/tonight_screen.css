@@ -9,3 +9,7 @@ header button { flex: 1 1 auto }
 .finale { display: grid; justify-items: center; gap: 0.75rem; padding-block: 3.5rem; text-align: center }
 .finale h2 { font-size: clamp(1.8rem, 4vw, 2.6rem) }
 .finale :global(svg) { width: 3.5rem; height: 3.5rem; color: var(--rosa) }
+
+@media (width >= 60rem) {
+  .tonight { grid-template: auto 1fr / minmax(0, 1fr) 24rem }
+}

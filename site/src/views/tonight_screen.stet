@@ -4,6 +4,7 @@ import messages
 import ../rules/planner
 import ../state
 import ./card_face { CardFace }
+import ./door { Door }
 import ./prompter
 import ./reader
 
@@ -23,6 +24,7 @@ pub view TonightScreen() {
     <div class="stage stack">
       if state.dance.is_over() { <Finale/> } else { <NextCard/> }
     </div>
+    <Door/>
   </div>
 }
 
@@ -33,7 +35,7 @@ view NextCard() {
   <section class="paper next-card">
     <header>
       <hgroup><p>{say(:next_card)}</p><h2>{reader.occasion(state.dance, @card)}</h2></hgroup>
-      <button class="large" disabled={not @can_pause} on.click={fill_pause()}>
+      <button class="large" disabled={not @can_pause} on.click={prompter.fill_pause()}>
         <Icon name={icons.hourglass}/>{say(:fill_pause)}
       </button>
       <button class="primary large" on.click={prompter.pick_up(@card)}>
@@ -43,10 +45,6 @@ view NextCard() {
     <CardFace dance={state.dance} card={@card}/>
     if not @can_pause { <p class="aside">{say(:nobody_waits)}</p> }
   </section>
-}
-
-fn fill_pause() {
-  if planner.pause_card(state.dance, state.now) is some(card) { prompter.pick_up(card) }
 }
 
 view Finale() {

@@ -1,0 +1,80 @@
+import test_tabs { BrowserTab, css, open_blank_tab, open_tab, role, wait }
+import ../host { add_act, add_sponsor, finish_card, go_to, names_on, open_sample, read_next_card }
+
+with test_tabs
+
+fn warnings(tab: BrowserTab) -> List<Text> { tab.texts(css(".leaving-warning li")) }
+
+fn choose(tab: BrowserTab, menu: Str, choice: Str) {
+  tab.click(menu)
+  tab.click(role(:menuitemradio, choice))
+}
+
+test "a family joins the next card as it arrives, and comes off it if that was a slip" {
+  tab = open_sample()
+  expect tab.is_visible("10 of 15 in the hall")
+  tab.type("Find a family", "banuelos ")
+  expect tab.texts(css(".door .name")) == ["Los hermanos Bañuelos"]
+  tab.click("Arrived: Los hermanos Bañuelos")
+  expect tab.is_visible("11 of 15 in the hall")
+  expect names_on(tab, ".next-card").has("Los hermanos Bañuelos")
+  choose(tab, "In the hall: Los hermanos Bañuelos", each("Not here yet", "Has left"))
+  expect tab.is_visible("10 of 15 in the hall")
+  expect not names_on(tab, ".next-card").has("Los hermanos Bañuelos")
+}
+
+test "the warning names those who are leaving, until they've been thanked" {
+  tab = open_sample()
+  choose(tab, "In the hall: Familia Núñez Peña", "Leaving")
+  choose(tab, "In the hall: Familia Ortega Luna", "Leaving")
+  expect warnings(tab)
+    == ["Familia Núñez Peña · leaving now", "Doña Cuca Saldívar · leaves at 7:45 PM"]
+  tab.click("Thank them now")
+  expect finish_card(tab) == ["Familia Núñez Peña", "Doña Cuca Saldívar"]
+  expect warnings(tab).is_empty()
+  expect tab.texts(css(".door li:has(.success) .name")) == [
+    "Doña Cuca Saldívar",
+    "Familia Núñez Peña",
+    "Familia Ortega Luna",
+    "Las primas Robles",
+    "Maestra Xóchitl Ibarra",
+    "Panadería La Espiga",
+  ]
+}
+
+test "someone who arrives while a card is being read waits for the next one" {
+  tab = open_sample()
+  door = open_tab("/")
+  tab.click("Read this card")
+  door.click("Arrived: Los hermanos Bañuelos")
+  expect not finish_card(tab).has("Los hermanos Bañuelos")
+  expect read_next_card(tab) == ["Los hermanos Bañuelos", "Florería Azucena"]
+}
+
+test "the clock alone brings the warning on" {
+  tab = open_blank_tab()
+  tab.set_time_zone("America/Anchorage")  // A test's clock starts at midnight there.
+  tab.visit("/")
+  tab.click("Plan my dance")
+  add_act(tab, "La cena", "Dinner", "10")
+  add_act(tab, "El vals", "The waltz", "10")
+  go_to(tab, "Tonight")
+  tab.click("Add padrino")
+  tab.type("Name, as you'll say it", "<b>tía</b> CHELO")
+  tab.type("Leaving early? At what time", "00:40")
+  tab.click("Save padrino")
+  expect read_next_card(tab).is_empty()
+  tab.click("Arrived: <b>tía</b> CHELO")
+  wait(24m)
+  expect warnings(tab).is_empty()
+  wait(90s)
+  expect warnings(tab) == ["<b>tía</b> CHELO · leaves at 12:40 AM"]
+  expect read_next_card(tab) == ["<b>tía</b> CHELO"]
+}
+
+test "nobody can be added after the last card" {
+  tab = open_sample()
+  for _ in 0..5 { _ = read_next_card(tab) }
+  add_sponsor(tab, "Tío Beto", "el hielo", "the ice", "All evening")
+  expect tab.is_visible("The last card has been read. Take it back to add someone.")
+}
