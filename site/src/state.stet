@@ -3,7 +3,7 @@ import json { Json }
 import storage
 import extra/sortable
 import ./rules/departures
-import ./rules/evening { Card, Evening, Refusal }
+import ./rules/evening { Card, Evening, Reading, Refusal }
 import ./rules/night { NightTime }
 import ./rules/program { Act, ActId, Minutes }
 import ./rules/sample
@@ -81,3 +81,8 @@ pub fn record(card: Card) -> Bool {
 }
 
 pub fn mark(id: SponsorId, presence: Presence) { @saved.change(it => it.dance.mark(id, presence)) }
+
+// Does nothing if another tab has read or taken back a card since the host asked.
+pub fn take_back(reading: Reading) {
+  @saved.change(it => if it.dance.readings.last() == reading { it.dance.take_back() })
+}

@@ -7,6 +7,7 @@ import ./card_face { CardFace }
 import ./door { Door }
 import ./prompter
 import ./reader
+import ./timeline { Timeline }
 
 table Say                          | text: Literal? {
   next_card                        | `Your next card`
@@ -25,6 +26,7 @@ pub view TonightScreen() {
       if state.dance.is_over() { <Finale/> } else { <NextCard/> }
     </div>
     <Door/>
+    <Timeline/>
   </div>
 }
 

@@ -1,0 +1,92 @@
+// The whole evening at a glance: the cards that have been read, and the plan for the rest.
+import icons { Icon }
+import messages
+import widgets/dialog
+import ../rules/evening { Reading }
+import ../rules/planner
+import ../state
+import ./prompter
+import ./reader
+
+table Say             | text: Literal? {
+  heading             | `The whole evening`
+  lead                | `The cards to come change as families arrive and leave.`
+  was_read            | `Read`
+  no_names            | `No names on this card`
+  not_here            | `not here`
+  take_back           | `Take back`
+  ask_to_take_back    | `Take this card back?`
+  taking_back         | `Do this only if you didn't read it aloud, since its names will come up again.`
+  confirm_taking_back | `Yes, take it back`
+  end_early           | `Skip to the last card`
+}
+
+Say is translated
+
+pub view Timeline() {
+  live to_come = planner.forecast(state.dance, state.now)
+
+  <section class="sheet timeline stack">
+    <hgroup>
+      <h2>{say(:heading)}</h2>
+      if not @to_come.is_empty() { <p>{say(:lead)}</p> }
+    </hgroup>
+    <ol tabindex="-1">
+      for i, reading in state.dance.readings key i {
+        <Entry reading={reading} is_read>
+          if i + 1 == state.dance.readings.size {
+            <button class="small" on.click={ask_to_take_back(reading)}>
+              <Icon name={icons.undo_2}/>{say(:take_back)}
+            </button>
+          }
+        </Entry>
+      }
+      for i, reading in @to_come key i {
+        <Entry reading={reading} is_next={i == 0}>
+          if i > 0 and reading.card.occasion is :closing {
+            <button class="small" on.click={prompter.pick_up(planner.last_card(state.dance))}>
+              {say(:end_early)}
+            </button>
+          }
+        </Entry>
+      }
+    </ol>
+  </section>
+}
+
+view Entry(reading: Reading, is_read: Bool = false, is_next: Bool = false, children: view()) {
+  <li class="entry" class.read={is_read} aria-current={if is_next { "step" }}>
+    <time>{reader.time(reading.at)}</time>
+    <span class="dot">
+      if is_read {
+        <Icon name={icons.check}/><span class="sr-only">{say(:was_read)}</span>
+      }
+    </span>
+    <div>
+      <header><h3>{reader.occasion(state.dance, reading.card)}</h3>children()</header>
+      if reading.card.sponsors.is_empty() { <small class="muted">{say(:no_names)}</small> }
+      <ul>
+        for id in reading.card.sponsors {
+          sponsor = state.dance.sponsors[id]
+          is_missing = sponsor.is_absent() and not is_read
+          <li class.missing={is_missing}>
+            <span class="name" translate="no">{reader.name(sponsor)}</span>
+            if is_missing { <small>" · {say(:not_here)}"</small> }
+          </li>
+        }
+      </ul>
+    </div>
+  </li>
+}
+
+action ask_to_take_back(reading: Reading) {
+  skip if running
+
+  if await dialog.confirm(
+    say(:ask_to_take_back),
+    detail: say(:taking_back),
+    accept: say(:confirm_taking_back),
+  ) {
+    state.take_back(reading)
+  }
+}
