@@ -18,7 +18,7 @@
 }
 
 :root:has(:modal) { overflow: hidden }
-main { max-width: 76rem; margin-inline: auto; padding: 1.5rem 1rem 5rem }
+main { max-width: 76rem; margin-inline: auto; padding: 0.75rem 1rem 5rem }
 h2 { font-family: var(--font-heading); font-size: 1.5rem }
 
 .masthead { background: linear-gradient(var(--night), #45164a); color: var(--paper) }

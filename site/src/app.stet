@@ -5,8 +5,10 @@ import site
 import storage
 import widgets/dialog
 import widgets/tabs
+import widgets/tooltips
 import ./rules/evening { Evening }
 import ./state
+import ./views/garland { Garland }
 import ./views/leaving_warning { LeavingWarning }
 import ./views/program_screen { ProgramScreen }
 import ./views/prompter { Prompter }
@@ -67,6 +69,7 @@ view Page() {
         </tabs.Tabs>
       </div>
     </header>
+    <Garland/>
     <main>
       if state.is_sample {
         <p class="sample-note muted">
@@ -87,5 +90,6 @@ view Page() {
     </main>
     <Prompter/>
     <dialog.ConfirmDialog/>
+    <tooltips.Tooltips/>
   </div>
 }
