@@ -37,6 +37,7 @@ h2 { font-family: var(--font-heading); font-size: 1.5rem }
 }
 
 .sheet {
+  --background: var(--card);
   padding: clamp(1rem, 3vw, 1.5rem);
   border: 1px solid var(--border);
   border-radius: 1rem;
@@ -76,14 +77,10 @@ h2 { font-family: var(--font-heading); font-size: 1.5rem }
   font-size: 1.125rem;
 }
 
+button.onward { align-self: end; justify-self: end }
 button.large { min-height: 3rem; padding-inline: 1.1rem; font-size: 1rem; font-weight: 600 }
 
 .sample-note {
-  display: flex;
-  flex-wrap: wrap;
-  justify-content: center;
-  align-items: baseline;
-  gap: 0 0.5rem;
   margin: -0.75rem 0 0.75rem;
   font-size: 0.875rem;
   text-align: center;

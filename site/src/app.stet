@@ -73,16 +73,15 @@ view Page() {
     <main>
       if state.is_sample {
         <p class="sample-note muted">
-          {say(:sample)} <button class="link" on.click={leave_sample()}>
-            {say(:leave_sample)}
-          </button>
+          "{say(:sample)} "
+          <button class="link" on.click={leave_sample()}>{say(:leave_sample)}</button>
         </p>
       }
       <LeavingWarning/>
       <tabs.Panel id="screens">
         match @screen.value {
-          :program => <ProgramScreen/>
-          :sponsors => <SponsorsScreen/>
+          :program => <ProgramScreen on.finish={@screen.set(:sponsors)}/>
+          :sponsors => <SponsorsScreen on.finish={@screen.set(:tonight)}/>
           :tonight if state.dance.is_blank() => <Welcome on.plan={@screen.set(:program)}/>
           :tonight => <TonightScreen/>
         }

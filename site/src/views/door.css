@@ -1,8 +1,8 @@
-.door { display: flex; flex-direction: column; gap: 0.75rem; padding: 1.25rem 1.1rem 0.5rem }
+.door { display: flex; flex-direction: column; gap: 0.75rem; padding: 1.25rem 1.1rem 0.5rem; scroll-margin-top: 6.5rem }
 header { display: flex; justify-content: space-between; align-items: center }
 hgroup { gap: 0 }
 input { flex: none; min-height: 2.5rem }
-ul { margin: 0 -0.5rem; padding: 0 0.5rem; overflow-y: auto; list-style: none }
+ul { margin: 0; padding: 0; list-style: none }
 li { display: flex; align-items: center; gap: 0.5rem; padding-block: 0.5rem; border-top: 1px solid var(--border) }
 li > div { display: grid; flex: 1; line-height: 1.3 }
 small { color: var(--muted-foreground); font-size: 0.8125rem; overflow-wrap: anywhere }
@@ -14,5 +14,5 @@ small span { margin-right: 0.4rem; font-weight: 600; white-space: nowrap }
 .is-leaving { background: var(--marigold); color: var(--ink) }
 
 @media (width >= 60rem) {
-  .door { position: sticky; top: 1rem; grid-area: 1 / 2 / 3; max-height: calc(100dvh - 2rem) }
+  .door { grid-area: 1 / 2 / 3 }
 }

@@ -17,8 +17,8 @@ table Say                      | text: Literal? {
   no_match                     | `Nobody on the list has that name.`
   nobody                       | `There's nobody to mark yet.`
   add                          | `Add padrino`
-  arrive                       | `Arrived`
-  arrive_named(name: Text)     | `Arrived: {name}`
+  arrive                       | `Check in`
+  arrive_named(name: Text)     | `Check in {name}`
   thanked                      | `Thanked`
   leaves_at(time: Text)        | `Leaves at {time}`
   expected                     | `Not here yet`

@@ -15,7 +15,7 @@ test "a family joins the next card as it arrives, and comes off it if that was a
   expect tab.is_visible("10 of 15 in the hall")
   tab.type("Find a family", "banuelos ")
   expect tab.texts(css(".door .name")) == ["Los hermanos Bañuelos"]
-  tab.click("Arrived: Los hermanos Bañuelos")
+  tab.click("Check in Los hermanos Bañuelos")
   expect tab.is_visible("11 of 15 in the hall")
   expect names_on(tab, ".next-card").has("Los hermanos Bañuelos")
   choose(tab, "In the hall: Los hermanos Bañuelos", each("Not here yet", "Has left"))
@@ -46,7 +46,7 @@ test "someone who arrives while a card is being read waits for the next one" {
   tab = open_sample()
   door = open_tab("/")
   tab.click("Read this card")
-  door.click("Arrived: Los hermanos Bañuelos")
+  door.click("Check in Los hermanos Bañuelos")
   expect not finish_card(tab).has("Los hermanos Bañuelos")
   expect read_next_card(tab) == ["Los hermanos Bañuelos", "Florería Azucena"]
 }
@@ -64,7 +64,7 @@ test "the clock alone brings the warning on" {
   tab.type("Leaving early? At what time", "00:40")
   tab.click("Save padrino")
   expect read_next_card(tab).is_empty()
-  tab.click("Arrived: <b>tía</b> CHELO")
+  tab.click("Check in <b>tía</b> CHELO")
   wait(24m)
   expect warnings(tab).is_empty()
   wait(90s)

@@ -9,7 +9,7 @@ table Say                            | text: Literal? {
 
 Say is translated
 
-const flags_for_show = 15
+const flags_for_show = 16
 
 pub view Garland() {
   live total = state.dance.sponsors.size

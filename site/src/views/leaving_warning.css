@@ -16,7 +16,7 @@
 
 .leaving-warning > :global(svg) { flex: none; width: 1.75rem; height: 1.75rem }
 .leaving-warning > div { flex: 1 }
-p { font-size: 0.8125rem }
+p { margin: 0; font-size: 0.8125rem }
 ul { max-height: 5rem; margin: 0; padding: 0; overflow-y: auto; list-style: none }
 button { background: var(--ink); color: var(--paper) }
 

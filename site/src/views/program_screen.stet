@@ -29,11 +29,12 @@ table Say                  | text: Literal? {
   ask_to_remove(act: Text) | `Remove {act}?`
   removal                  | `Its padrinos will still be thanked, at another moment.`
   confirm_removal          | `Remove`
+  onward                   | `On to the padrinos`
 }
 
 Say is translated
 
-pub view ProgramScreen() {
+pub view ProgramScreen(on.finish) {
   live upcoming = state.dance.upcoming_acts()
 
   <section class="sheet stack">
@@ -61,6 +62,11 @@ pub view ProgramScreen() {
     <ActForm id="new-act" on.save={state.add_act(value.0, value.1)}>
       <button class="primary"><Icon name={icons.plus}/>{say(:add)}</button>
     </ActForm>
+    if not @upcoming.is_empty() {
+      <button class="onward" on.click={on.finish()}>
+        {say(:onward)}<Icon name={icons.arrow_right}/>
+      </button>
+    }
   </section>
 }
 

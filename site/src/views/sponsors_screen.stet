@@ -28,6 +28,7 @@ table Say                | text: Literal? {
   ask_to_remove          | `Remove this padrino?`
   removal(name: Text)    | `{name} won't be on any card.`
   confirm_removal        | `Remove`
+  onward                 | `On to tonight`
 }
 
 Say is translated
@@ -47,7 +48,7 @@ fn row_for(id: SponsorId, sponsor: Sponsor) -> Row {
   }
 }
 
-pub view SponsorsScreen() {
+pub view SponsorsScreen(on.finish) {
   var is_adding = false
   var editing: SponsorId? = none
 
@@ -78,6 +79,11 @@ pub view SponsorsScreen() {
         }
       }
     </DataTable>
+    if not @rows.is_empty() {
+      <button class="onward" on.click={on.finish()}>
+        {say(:onward)}<Icon name={icons.arrow_right}/>
+      </button>
+    }
   </section>
   if @is_adding { <SponsorForm id={none} on.close={@is_adding = false}/> }
 
@@ -96,17 +102,19 @@ view Thanks(at: NightTime?) {
 }
 
 view Buttons(row: Row, on.edit) {
-  <button class="ghost icon" aria-label={say(:change(row.name))} on.click={on.edit()}>
-    <Icon name={icons.pencil}/>
-  </button>
-  <button
-    class="ghost icon"
-    aria-label={say(:remove(row.name))}
-    disabled={row.thanked_at is not none}
-    on.click={ask_to_remove(row)}
-  >
-    <Icon name={icons.trash_2}/>
-  </button>
+  <div class="row-buttons">
+    <button class="ghost icon" aria-label={say(:change(row.name))} on.click={on.edit()}>
+      <Icon name={icons.pencil}/>
+    </button>
+    <button
+      class="ghost icon"
+      aria-label={say(:remove(row.name))}
+      disabled={row.thanked_at is not none}
+      on.click={ask_to_remove(row)}
+    >
+      <Icon name={icons.trash_2}/>
+    </button>
+  </div>
 }
 
 action ask_to_remove(row: Row) {

@@ -16,7 +16,7 @@ ol, ul { margin: 0; padding: 0; list-style: none }
 
 time { color: var(--muted-foreground); font-size: 0.8125rem; line-height: 1.5rem; text-align: end; white-space: nowrap }
 header { display: flex; flex-wrap: wrap; justify-content: space-between; gap: 0.25rem 0.5rem }
-h3 { font-size: 1rem; line-height: 1.5rem; overflow-wrap: anywhere }
+h3 { margin: 0; font-size: 1rem; line-height: 1.5rem; overflow-wrap: anywhere }
 
 .dot { display: grid; place-items: center; height: 1.5rem; border: 2px solid var(--border); border-radius: 50%; background: var(--card) }
 .read .dot { border-color: var(--jade); background: var(--jade); color: #fff }

@@ -11,7 +11,7 @@ test "every card is listed with its time and its names" {
   expect tab.texts(css(".entry[aria-current] h3")) == ["Dinner and mariachi"]
   expect tab.texts(css(".entry:nth-child(4) .name")) == ["Florería Azucena", "Anonymous donor"]
   expect tab.count(css(".entry:last-child .missing")) == 5
-  tab.click("Arrived: Familia de la Torre")
+  tab.click("Check in Familia de la Torre")
   expect tab.texts(css(".entry:nth-child(4) .name"))
     == ["Florería Azucena", "Familia de la Torre", "Anonymous donor"]
   expect tab.count(css(".entry:last-child .missing")) == 4

@@ -4,6 +4,7 @@ hgroup { flex: 100 1 15rem; gap: 0 }
 hgroup p { color: #76596f; font-size: 0.875rem }
 h2 { overflow-wrap: anywhere }
 header button { flex: 1 1 auto }
+.to-door { width: 100%; min-height: 2.75rem }
 .aside { margin-top: 1.25rem; color: #76596f; font-size: 0.875rem }
 
 .finale { display: grid; justify-items: center; gap: 0.75rem; padding-block: 3.5rem; text-align: center }
@@ -12,4 +13,5 @@ header button { flex: 1 1 auto }
 
 @media (width >= 60rem) {
   .tonight { grid-template: auto 1fr / minmax(0, 1fr) 24rem }
+  .to-door { display: none }
 }

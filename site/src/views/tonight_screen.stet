@@ -11,6 +11,8 @@ import ./timeline { Timeline }
 
 table Say                          | text: Literal? {
   next_card                        | `Your next card`
+  to_door                          | `Check families in`
+  no_acts                          | `Add some acts to the program, or all the thanks will be on one card.`
   read                             | `Read this card`
   fill_pause                       | `Fill a pause`
   nobody_waits                     | `Nobody in the hall is waiting for thanks.`
@@ -22,7 +24,11 @@ Say is translated
 
 pub view TonightScreen() {
   <div class="tonight">
-    <div class="stage stack">
+    <div class="stack">
+      <button class="to-door" on.click={Window.scroll_to("door")}>
+        <Icon name={icons.arrow_down}/>{say(:to_door)}
+      </button>
+      if state.dance.program.acts.is_empty() { <p class="alert warning">{say(:no_acts)}</p> }
       if state.dance.is_over() { <Finale/> } else { <NextCard/> }
     </div>
     <Door/>
