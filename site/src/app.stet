@@ -6,8 +6,8 @@ import storage
 import widgets/dialog
 import widgets/tabs
 import widgets/tooltips
-import ./rules/evening { Evening }
 import ./state
+import ./views/dance_menu { DanceMenu }
 import ./views/garland { Garland }
 import ./views/leaving_warning { LeavingWarning }
 import ./views/program_screen { ProgramScreen }
@@ -19,6 +19,11 @@ import ./views/welcome { Welcome }
 // A hall seldom has a good signal, so the page opens without one.
 const config = site.Config { base: "./", offline: site.Offline {} }
 
+// The page asks before it forgets that someone was thanked.
+claim before state.take_back(_) { dialog.confirm returned true }
+claim before state.restart() { dialog.confirm returned true }
+claim before state.replace_all(_) { dialog.confirm returned true }
+
 table Say      | text: Literal? {
   tagline      | `The host's thank-you cards`
   screens      | `Screens`
@@ -29,6 +34,7 @@ table Say      | text: Literal? {
   leave_sample | `Start my own`
   ask_to_leave | `Erase the sample, and any changes that you made to it?`
   erase_sample | `Erase the sample`
+  unreadable   | `The dance that was saved here can't be read. If you have a copy, open it from the menu.`
 }
 
 Say is translated
@@ -43,7 +49,7 @@ view Page() {
     skip if running
 
     if await dialog.confirm(say(:ask_to_leave), accept: say(:erase_sample)) {
-      state.replace_dance(Evening())
+      state.replace_all(state.blank())
       @screen.set(:program)
     }
   }
@@ -67,6 +73,7 @@ view Page() {
             }
           }
         </tabs.Tabs>
+        <DanceMenu/>
       </div>
     </header>
     <Garland/>
@@ -76,6 +83,9 @@ view Page() {
           "{say(:sample)} "
           <button class="link" on.click={leave_sample()}>{say(:leave_sample)}</button>
         </p>
+      }
+      if state.is_unreadable {
+        <p class="alert danger" role="alert">{say(:unreadable)}</p>
       }
       <LeavingWarning/>
       <tabs.Panel id="screens">

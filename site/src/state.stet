@@ -11,14 +11,17 @@ import ./rules/sponsors { Presence, Sponsor, SponsorId }
 import ./rules/words { Words }
 import ./wall_clock
 
-data Saved { dance: Evening, is_sample: Bool = false }
+pub data Saved { dance: Evening, is_sample: Bool = false }
 Saved is Json
 
+pub fn blank() -> Saved { Saved { dance: Evening() } }
+
 // The area :unsent outlasts a crash. Losing the last card would get its families thanked twice.
-live saved = storage.slot("dance", Saved { dance: Evening() }, area: :unsent)
+live saved = storage.slot("dance", blank(), area: :unsent)
 
 pub live dance = @saved.value.dance
 pub live is_sample = @saved.value.is_sample
+pub live is_unreadable = @saved.is_unreadable
 
 // The sample keeps to its program at any hour, and so does a dance that's still being planned.
 pub live now: NightTime = if @dance.is_under_way() and not @is_sample {
@@ -72,7 +75,11 @@ pub fn add_gifts(id: SponsorId, entered: Sponsor) {
 
 pub fn load_sample() { @saved.set(Saved { dance: sample.dance(), is_sample: true }) }
 
-pub fn replace_dance(other: Evening) { @saved.set(Saved { dance: other }) }
+pub fn replace_all(other: Saved) { @saved.set(other) }
+
+pub fn backup() -> Text { json.encode(@saved.value) }
+
+pub fn restart() { @saved.change(it => it.dance.restart()) }
 
 // Returns false if the card is out of date.
 pub fn record(card: Card) -> Bool {
