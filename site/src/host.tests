@@ -43,6 +43,7 @@ pub fn finish_card(tab: BrowserTab) -> List<Text> {
   names = names_on(tab, "dialog")
   wait(1s)
   tab.click("I've read it")
+  wait(1s)
   names
 }
 

@@ -1,5 +1,6 @@
 // The card in the host's hand. Who's on it is fixed when she picks it up, so that neither the clock
 // nor an arrival can add someone who'd then count as thanked without having been read.
+import browser
 import icons { Icon }
 import json { Json }
 import messages
@@ -35,7 +36,34 @@ pub fn fill_pause() {
 
 fn put_down() { @hand.set(Hand {}) }
 
+// The curtain fades in the prompter's place, so that a second tap can't check a family in.
+action lower_curtain() {
+  restart if running
+
+  await sleep(500ms)
+}
+
+fn finish(card: Card) {
+  if not state.record(card) { return }
+  put_down()
+  lower_curtain()
+}
+
+// Keeps a phone from dimming in the middle of a long card. A browser is free to refuse.
+task stay_awake {
+  loop {
+    await until @hand.value.card is not none
+    lock = some(await navigator.wake_lock.request()) catch _ { none }
+    await until @hand.value.card is none
+    if lock is some(held) {
+      await held.release() catch _ {}
+    }
+  }
+}
+
 pub view Prompter() {
+  if lower_curtain.running { <div class="curtain"></div> }
+
   card = @hand.value.card else return
 
   <dialog.AlertDialog class="prompter dark" aria-label={say(:label)} on.close={put_down()}>
@@ -67,11 +95,7 @@ view Reading(card: Card) {
 
   // This comes after the words, so on a small screen she has to pass every name to reach it.
   <footer>
-    <button
-      class="primary large"
-      disabled={not @can_finish}
-      on.click={if state.record(card) { put_down() }}
-    >
+    <button class="primary large" disabled={not @can_finish} on.click={finish(card)}>
       <Icon name={icons.check}/>{say(:done)}
     </button>
   </footer>

@@ -1,4 +1,4 @@
-import test_tabs { open_tab, wait }
+import test_tabs { css, open_tab, wait }
 import ../host { finish_card, names_on, open_sample, read_next_card }
 
 with test_tabs
@@ -40,4 +40,16 @@ test "the evening goes on when the browser has no room to save it" {
   expect read_next_card(tab) == at_dinner
   expect read_next_card(tab) == ["Florería Azucena"]
   expect read_next_card(tab) == ["Kevin & Itzel O'Brien"]
+}
+
+test "the page is covered for a moment after a card, against a second tap" {
+  tab = open_sample()
+  tab.resize(390, 800)
+  tab.click("Read this card")
+  wait(1s)
+  tab.click("I've read it")
+  curtain = tab.bounding_box(css(".curtain"))
+  expect (curtain.width, curtain.height) == (390.0, 800.0)
+  wait(1s)
+  expect tab.count(css(".curtain")) == 0
 }
