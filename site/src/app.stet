@@ -1,5 +1,3 @@
-import icons { Icon }
-import json { Json }
 import messages
 import site
 import storage
@@ -7,9 +5,9 @@ import widgets/dialog
 import widgets/tabs
 import widgets/tooltips
 import ./state
-import ./views/dance_menu { DanceMenu }
 import ./views/garland { Garland }
 import ./views/leaving_warning { LeavingWarning }
+import ./views/masthead { Masthead, Screen }
 import ./views/program_screen { ProgramScreen }
 import ./views/prompter { Prompter }
 import ./views/sponsors_screen { SponsorsScreen }
@@ -25,11 +23,6 @@ claim before state.restart() { dialog.confirm returned true }
 claim before state.replace_all(_) { dialog.confirm returned true }
 
 table Say      | text: Literal? {
-  tagline      | `The host's thank-you cards`
-  screens      | `Screens`
-  program      | `Program`
-  sponsors     | `Padrinos`
-  tonight      | `Tonight`
   sample       | `This is a made-up dance, and its clock follows the program.`
   leave_sample | `Start my own`
   ask_to_leave | `Erase the sample, and any changes that you made to it?`
@@ -38,9 +31,6 @@ table Say      | text: Literal? {
 }
 
 Say is translated
-
-type Screen = program | sponsors | tonight
-Screen is Json
 
 view Page() {
   live screen = storage.slot("screen", Screen.tonight, area: :session)
@@ -55,27 +45,7 @@ view Page() {
   }
 
   <div>
-    <header class="masthead dark">
-      <div class="bar">
-        <hgroup><h1 lang="es">"¡Gracias, padrinos!"</h1><p>{say(:tagline)}</p></hgroup>
-        <tabs.Tabs
-          id="screens"
-          aria-label={say(:screens)}
-          items={Screen.all}
-          selected={@screen.value}
-          on.select={@screen.set(value)}
-        >
-          view label(item) {
-            match item {
-              :program => { <Icon name={icons.list_music}/> {say(:program)} }
-              :sponsors => { <Icon name={icons.gift}/> {say(:sponsors)} }
-              :tonight => { <Icon name={icons.mic_vocal}/> {say(:tonight)} }
-            }
-          }
-        </tabs.Tabs>
-        <DanceMenu/>
-      </div>
-    </header>
+    <Masthead screen={@screen.value} on.select={@screen.set(value)}/>
     <Garland/>
     <main>
       if state.is_sample {
