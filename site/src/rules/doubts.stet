@@ -4,6 +4,9 @@ import text_search
 import ./evening { Evening }
 import ./sponsors { Sponsor, SponsorId }
 
+const titles_and_articles =
+  "familia family don dona sr sra dr dra mr mrs de del el la los las the and of"
+
 pub type Doubt =
   | namesake(SponsorId)    // A family that's entered twice would be thanked twice.
   | gives_name_away(Text)  // This would be read aloud, and has a name that's being withheld.
@@ -30,9 +33,18 @@ fn spoken_texts(dance: Evening, givers: [Sponsor]) -> List<Text> {
   entries.flat_map(entry => [entry.spanish, entry.english]) + [dance.program.association]
 }
 
+// A surname alone is enough to give someone away, but a title or an article isn't.
 fn mentions(text: Str, name: Str) -> Bool {
-  not plain(name).is_empty() and " {plain(text)} ".contains(" {plain(name)} ")
+  plain(name)
+    .words()
+    .any(
+      word => word.size > 1
+        and not has_word(titles_and_articles, word)
+        and has_word(plain(text), word)
+    )
 }
+
+fn has_word(text: Str, word: Str) -> Bool { " {text} ".contains(" {word} ") }
 
 // Leaves out capitals, accents, punctuation and extra spaces.
 fn plain(text: Str) -> Text {

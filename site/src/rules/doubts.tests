@@ -24,3 +24,9 @@ test "a withheld name is noticed in the program, even if its field was cleared f
   expect doubt_about(dance, id, Sponsor { name: none }, "")
     == :gives_name_away("Palabras de don Chuy")
 }
+
+test "a surname alone is noticed, and a title alone isn't" {
+  donor = Sponsor { name: none, gifts: [Gift { what: Words("el pan de la familia Peña", "") }] }
+  expect doubt_about(three_acts(), none, donor, "Don Luis Peña") is some(:gives_name_away(_))
+  expect doubt_about(three_acts(), none, donor, "Familia de la Torre") is none
+}
