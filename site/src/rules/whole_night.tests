@@ -36,6 +36,15 @@ fn Hall.read(edit self, card: Card) {
   expect spanish.all(name => @owed.values().has(name))
   expect @dance.record(card, nine)
   @heard.push(spanish)
+
+  // Whoever is in the hall for the final act doesn't have to wait for the closing.
+  if card.occasion is :before_act(_) and @dance.upcoming_acts().is_empty() {
+    expect @only_absent_remain()
+  }
+}
+
+fn Hall.only_absent_remain(self) -> Bool {
+  @dance.unthanked().all(id => @dance.sponsors[id].is_absent())
 }
 
 fn Hall.play(edit self, step: Step, name: Str) {
@@ -55,7 +64,11 @@ fn Hall.play(edit self, step: Step, name: Str) {
     :add_act => _ = @dance.program.add(Words("la rifa", "the raffle"), 10)
     :cut_act(n) => @dance.program.remove(ActId(n))
     :read_next => @read(planner.next_card(@dance, nine))
-    :pause => if planner.pause_card(@dance, nine) is some(card) { @read(card) }
+    :pause => if planner.pause_card(@dance, nine) is some(card) {
+      @read(card)
+    } else {
+      expect @only_absent_remain()
+    }
     :take_back => {
       @dance.take_back()
       _ = @heard.pop()

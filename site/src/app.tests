@@ -1,0 +1,33 @@
+import json
+import test_tabs { css, open_tab }
+import ./host { open_sample, read_next_card }
+import ./rules/fixtures { family, three_acts }
+import ./rules/program { ActId }
+
+with test_tabs
+
+test "no run of taps, typing and reloads breaks the page" {
+  set_time_limit(120s)
+  tab = open_sample()
+  tab.run_random_steps(60)
+}
+
+test "a dance of 200 padrinos reads each name exactly once" {
+  set_time_limit(120s)
+  names = List.filled_by(200, i => "Familia {i}")
+  var dance = three_acts()
+  for i, name in names {
+    dance.add_sponsor(
+      family(name, act: ActId(i % 4), presence: if i % 5 == 0 { :expected } else { :here })
+    )
+  }
+
+  tab = open_tab("/")
+  tab.store(:unsent, "dance", json.encode(state.Saved { dance }))
+  var heard = List<Text>()
+  for _ in 0..3 { heard += read_next_card(tab) }
+  last_card = read_next_card(tab)
+  expect last_card == List.filled_by(40, i => "Familia {i * 5}")
+  expect (heard + last_card).sorted() == names.sorted()
+  expect tab.texts(css(".finale p")) == ["200 padrinos, 4 cards, and nobody twice."]
+}
