@@ -39,6 +39,10 @@ pub type Evening {
     every id in reading.card.sponsors { @sponsors.has(id) }
   }
   claim every id, _ in @sponsors { Int(id) < @next_id }
+  // Nobody drops off the list or changes name, unless the host edits or removes them.
+  claim every method except [revise_sponsor, remove_sponsor] {
+    every id, was in old @sponsors { @sponsors.get(id) is some(now) and now.name == was.name }
+  }
 
 pub Evening is Json
 
@@ -105,6 +109,7 @@ pub fn Evening.add_sponsor(edit self, sponsor: Sponsor) -> ignorable SponsorId {
 // given a name, since it would count as thanked though nobody had said it.
 pub fn Evening.revise_sponsor(edit self, id: SponsorId, revised: Sponsor) {
   claim if succeeds { @sponsors.get(id) is some(now) and now.name == revised.name }
+  claim every other, was in old @sponsors { other == id or @sponsors.get(other) == was }
   claim if old @is_thanked(id) and (old @sponsors).get(id) is some(was) and was.name is none {
     @sponsors.get(id) is some(now) and now.name is none
   }
@@ -119,6 +124,7 @@ pub fn Evening.revise_sponsor(edit self, id: SponsorId, revised: Sponsor) {
 
 pub fn Evening.remove_sponsor(edit self, id: SponsorId) {
   claim fails == old @is_thanked(id)
+  claim every other, was in old @sponsors { other == id or @sponsors.get(other) == was }
 
   if @is_thanked(id) { fail Refusal.already_thanked }
   @sponsors.retain((other, _) => other != id)
