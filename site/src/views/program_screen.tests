@@ -1,5 +1,5 @@
-import test_tabs { BrowserTab, css }
-import ../host { add_act, open_program }
+import test_tabs { BrowserTab, css, wait }
+import ../host { add_act, go_to, names_on, open_program, open_sample, read_next_card }
 
 with test_tabs
 
@@ -45,4 +45,24 @@ test "an act is edited, moved and removed" {
   tab.click("Remove Raffle")
   tab.click("Remove")
   expect titles(tab) == ["La cena"]
+}
+
+test "moving an act during the dance brings its thanks along" {
+  tab = open_sample()
+  go_to(tab, "Program")
+  tab.press_in("Move Dinner and mariachi", "space")
+  tab.press("down")
+  tab.press("space")
+  expect tab.texts(css(".begun strong")) == ["Los himnos", "El ballet folklórico"]
+  go_to(tab, "Tonight")
+  expect names_on(tab, ".next-card") == ["Doña Cuca Saldívar", "Florería Azucena"]
+}
+
+test "a dance that's planned late the night before keeps its own times" {
+  tab = two_acts()
+  wait(13h)
+  go_to(tab, "Tonight")
+  expect tab.texts(css(".entry time")) == ["7:00 PM", "7:45 PM", "7:55 PM"]
+  _ = read_next_card(tab)
+  expect tab.texts(css(".entry time")) == ["10:00 PM", "10:45 PM", "10:55 PM"]
 }

@@ -1,5 +1,5 @@
 import test_tabs { BrowserTab, css, open_tab }
-import ../host { add_act, add_sponsor, go_to, open_program }
+import ../host { add_act, add_sponsor, go_to, open_program, open_sample }
 
 with test_tabs
 
@@ -84,4 +84,13 @@ test "the host is stopped if a gift would give an anonymous donor away" {
   tab.type("Gift in Spanish", "la birria")
   tab.click("Save padrino")
   expect cells(tab) == ["Anonymous donor", "the birria", "Dinner", "Not yet"]
+}
+
+test "correcting a name keeps the family in the hall, with its leaving time" {
+  tab = open_sample()
+  go_to(tab, "Padrinos")
+  tab.click("Edit Doña Cuca Saldívar")
+  tab.type("Name, as you'll say it", "Doña Cuca Zaldívar")
+  tab.click("Save padrino")
+  expect tab.texts(css(".leaving-warning li")) == ["Doña Cuca Zaldívar · leaves at 7:45 PM"]
 }
