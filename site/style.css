@@ -52,8 +52,27 @@ h2 { font-family: var(--font-heading); font-size: 1.5rem }
 /* A name keeps its own spacing, and wraps sooner than be cut off. */
 .name { white-space: pre-wrap; overflow-wrap: anywhere }
 
-.masthead [role="tablist"] { gap: 0.25rem; padding: 0.25rem; border: 0; border-radius: 2rem; background: #ffffff14; box-shadow: none }
-.masthead [role="tab"] { flex: 1; justify-content: center; min-height: 2.5rem; margin: 0; padding: 0 1rem; border: 0; border-radius: 2rem; color: var(--paper); box-shadow: none }
+.masthead [role="tablist"] {
+  gap: 0.25rem;
+  padding: 0.25rem;
+  border: 0;
+  border-radius: 2rem;
+  background: #ffffff14;
+  box-shadow: none;
+}
+
+.masthead [role="tab"] {
+  flex: 1;
+  justify-content: center;
+  min-height: 2.5rem;
+  margin: 0;
+  padding: 0 1rem;
+  border: 0;
+  border-radius: 2rem;
+  color: var(--paper);
+  box-shadow: none;
+}
+
 .masthead [role="tab"][aria-selected="true"] { background: var(--paper); color: var(--ink) }
 
 @media (width < 48rem) {

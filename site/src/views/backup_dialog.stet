@@ -57,8 +57,8 @@ pub view BackupDialog(on.close) {
         >
           <Icon name={icons.folder_open}/>{say(:open)}
         </uploads.FileButton>
-        <button class="ghost" on.click={on.close()}>{say(:close)}</button>
       </div>
     </div>
+    <footer><button class="ghost" on.click={on.close()}>{say(:close)}</button></footer>
   </dialog.Dialog>
 }

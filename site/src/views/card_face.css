@@ -1,4 +1,4 @@
-/* Sizes are in ems and colors in variables, so that the prompter can show the same card large and dark. */
+/* Sizes are in ems and colors in variables, so that the prompter can show it large and dark. */
 .card-face {
   display: grid;
   grid-template-columns: repeat(auto-fit, minmax(min(14em, 100%), 1fr));
@@ -23,6 +23,14 @@ h3 {
 p { margin: 0 }
 .speech, .lead, .ending { margin-top: 0.75em }
 .lead { font-style: italic }
-.name { margin-top: 0.2em; color: var(--tint); font-size: 1.4em; font-weight: 700; line-height: 1.15 }
+
+.name {
+  margin-top: 0.2em;
+  color: var(--tint);
+  font-size: 1.4em;
+  font-weight: 700;
+  line-height: 1.15;
+}
+
 .unnamed { margin-top: 0.1em; color: var(--tint); font-size: 1.1em }
 .ending { font-weight: 700 }

@@ -1,7 +1,13 @@
 .garland { max-width: 76rem; margin-inline: auto; padding-inline: 1rem }
 p { margin-top: 0.4rem; font-size: 0.875rem; font-weight: 700; text-align: center }
 
-.flags { display: grid; grid-template-columns: repeat(auto-fit, minmax(var(--least-width), 1fr)); margin-inline: auto; --least-width: 2.5rem }
+.flags {
+  display: grid;
+  grid-template-columns: repeat(auto-fit, minmax(var(--least-width), 1fr));
+  margin-inline: auto;
+  --least-width: 2.5rem;
+}
+
 .flags:has(:nth-child(17)) { --least-width: 1rem }
 
 .flag {

@@ -22,7 +22,13 @@ button { background: var(--ink); color: var(--paper) }
 
 @media (width < 32rem) {
   .leaving-warning > :global(svg) { display: none }
-  .leaving-warning button { width: 7.5rem; padding-inline: 0.5rem; line-height: 1.15; white-space: normal }
+
+  .leaving-warning button {
+    width: 7.5rem;
+    padding-inline: 0.5rem;
+    line-height: 1.15;
+    white-space: normal;
+  }
 }
 
 @media (width >= 60rem) {

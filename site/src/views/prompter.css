@@ -13,14 +13,29 @@
   color: var(--paper);
 }
 
-header { display: flex; flex-wrap: nowrap; align-items: center; justify-content: space-between; gap: 1rem; margin: 0 0 3vh }
+header {
+  display: flex;
+  flex-wrap: nowrap;
+  align-items: center;
+  justify-content: space-between;
+  gap: 1rem;
+  margin: 0 0 3vh;
+}
+
 header button { flex: none }
 h2 { margin: 0; color: #e6cfe4; font-size: 1.25rem; outline: none }
 .words { font-size: clamp(1.35rem, 2.3vw, 2.4rem) }
 footer { display: flex; justify-content: center; margin-top: 5vh }
 footer button { width: min(24rem, 100%); min-height: 3.5rem }
 
-.curtain { position: fixed; z-index: 3; inset: 0; background: #190a20; opacity: 0; animation: fade 0.5s }
+.curtain {
+  position: fixed;
+  z-index: 3;
+  inset: 0;
+  background: #190a20;
+  opacity: 0;
+  animation: fade 0.5s;
+}
 
 @keyframes fade {
   from { opacity: 1 }
