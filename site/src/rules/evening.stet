@@ -46,11 +46,13 @@ pub type Evening {
 
 pub Evening is Json
 
-pub fn times_thanked(readings: [Reading], id: SponsorId) -> Int {
+// Only claims use these three, so that one slip can't get into both a rule and the code that keeps
+// it.
+fn times_thanked(readings: [Reading], id: SponsorId) -> Int {
   readings.count(reading => reading.card.sponsors.has(id))
 }
 
-pub fn Card.mentions(self, id: SponsorId) -> Int { @sponsors.count(other => other == id) }
+fn Card.mentions(self, id: SponsorId) -> Int { @sponsors.count(other => other == id) }
 
 fn has_closed(readings: [Reading]) -> Bool {
   readings.last() is some(reading) and reading.card.occasion is :closing
@@ -66,9 +68,13 @@ pub fn Evening.is_under_way(self) -> Bool {
   not @readings.is_empty() or @sponsors.any((_, sponsor) => sponsor.presence is not :expected)
 }
 
-pub fn Evening.is_over(self) -> Bool { has_closed(@readings) }
+pub fn Evening.is_over(self) -> Bool { @readings.last()?.card.occasion == :closing }
 
-pub fn Evening.is_thanked(self, id: SponsorId) -> Bool { times_thanked(@readings, id) > 0 }
+pub fn Evening.is_thanked(self, id: SponsorId) -> Bool {
+  claim result == (times_thanked(@readings, id) > 0)
+
+  @readings.any(reading => reading.card.sponsors.has(id))
+}
 
 pub fn Evening.unthanked(self) -> List<SponsorId> {
   claim every id: SponsorId {
@@ -148,7 +154,7 @@ pub fn Evening.accepts(self, card: Card) -> Bool {
 fn Evening.may_be_on(self, card: Card, id: SponsorId) -> Bool {
   sponsor = @sponsors.get(id) else return false
   if sponsor.is_absent() and card.occasion is not :closing { return false }
-  card.mentions(id) == 1 and not @is_thanked(id)
+  card.sponsors.count(other => other == id) == 1 and not @is_thanked(id)
 }
 
 // Notes that the host has read this card aloud. Returns false if it's out of date.

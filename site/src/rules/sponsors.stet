@@ -33,7 +33,11 @@ pub fn Sponsor.is_absent(self) -> Bool {
   @name is not none and not @is_in_hall()
 }
 
-pub fn Sponsor.gave_for(self, act: ActId) -> Bool { @gifts.any(gift => gift.act == act) }
+pub fn Sponsor.gave_for(self, act: ActId) -> Bool {
+  claim result == any gift in @gifts { gift.act == act }
+
+  @gifts.any(gift => gift.act == act)
+}
 
 // Combines two entries that turned out to be one family.
 pub fn Sponsor.joined_with(self, other: Sponsor) -> Sponsor {
