@@ -39,10 +39,25 @@ pub type Evening {
     every id in reading.card.sponsors { @sponsors.has(id) }
   }
   claim every id, _ in @sponsors { Int(id) < @next_id }
-  // Nobody drops off the list or changes name, unless the host edits or removes them.
+  // Nobody drops off the list, or changes name, gifts or leaving time, unless the host edits or
+  // removes them.
   claim every method except [revise_sponsor, remove_sponsor] {
-    every id, was in old @sponsors { @sponsors.get(id) is some(now) and now.name == was.name }
+    every id, was in old @sponsors {
+      @sponsors.get(id) is some(now) and now == Sponsor { ..was, presence: now.presence }
+    }
   }
+  // Nobody joins the list unless the host adds them.
+  claim every method except [add_sponsor] {
+    every id, _ in @sponsors { (old @sponsors).has(id) }
+  }
+  // Nobody comes, goes or stops leaving, unless the host marks them or starts the night over.
+  claim every method except [mark, restart] {
+    every id, was in old @sponsors {
+      if @sponsors.get(id) is some(now) { now.presence == was.presence }
+    }
+  }
+  // The record of cards only changes when one is read or taken back, or the night starts over.
+  claim every method except [record, take_back, restart] { @readings == old @readings }
 
 pub Evening is Json
 
@@ -68,7 +83,11 @@ pub fn Evening.is_under_way(self) -> Bool {
   not @readings.is_empty() or @sponsors.any((_, sponsor) => sponsor.presence is not :expected)
 }
 
-pub fn Evening.is_over(self) -> Bool { @readings.last()?.card.occasion == :closing }
+pub fn Evening.is_over(self) -> Bool {
+  claim result == has_closed(@readings)
+
+  @readings.last()?.card.occasion == :closing
+}
 
 pub fn Evening.is_thanked(self, id: SponsorId) -> Bool {
   claim result == (times_thanked(@readings, id) > 0)
@@ -101,7 +120,9 @@ pub type Refusal = evening_over | already_thanked | unknown_sponsor
 
 pub fn Evening.add_sponsor(edit self, sponsor: Sponsor) -> ignorable SponsorId {
   claim fails == old @is_over()
+  claim if fails { identical(self, old self) }
   claim if succeeds { @sponsors.get(result) == sponsor and not @is_thanked(result) }
+  claim if succeeds { @sponsors.size == old @sponsors.size + 1 }
   claim every id, other in old @sponsors { @sponsors.get(id) == other }
 
   if @is_over() { fail Refusal.evening_over }
@@ -114,7 +135,15 @@ pub fn Evening.add_sponsor(edit self, sponsor: Sponsor) -> ignorable SponsorId {
 // Changes everything but whether they're in the hall. A donor who was thanked anonymously can't be
 // given a name, since it would count as thanked though nobody had said it.
 pub fn Evening.revise_sponsor(edit self, id: SponsorId, revised: Sponsor) {
-  claim if succeeds { @sponsors.get(id) is some(now) and now.name == revised.name }
+  claim succeeds
+    == ((old @sponsors).get(id) is some(was)
+      and (was.name is not none or revised.name is none or not old @is_thanked(id)))
+
+  claim if fails { identical(self, old self) }
+  claim if succeeds and (old @sponsors).get(id) is some(was) {
+    @sponsors.get(id) == Sponsor { ..revised, presence: was.presence }
+  }
+
   claim every other, was in old @sponsors { other == id or @sponsors.get(other) == was }
   claim if old @is_thanked(id) and (old @sponsors).get(id) is some(was) and was.name is none {
     @sponsors.get(id) is some(now) and now.name is none
@@ -130,6 +159,7 @@ pub fn Evening.revise_sponsor(edit self, id: SponsorId, revised: Sponsor) {
 
 pub fn Evening.remove_sponsor(edit self, id: SponsorId) {
   claim fails == old @is_thanked(id)
+  claim if fails { identical(self, old self) } else { not @sponsors.has(id) }
   claim every other, was in old @sponsors { other == id or @sponsors.get(other) == was }
 
   if @is_thanked(id) { fail Refusal.already_thanked }
@@ -137,6 +167,11 @@ pub fn Evening.remove_sponsor(edit self, id: SponsorId) {
 }
 
 pub fn Evening.mark(edit self, id: SponsorId, presence: Presence) {
+  claim @program == old @program
+  claim every other, was in old @sponsors {
+    @sponsors.get(other) == if other == id { Sponsor { ..was, presence } } else { was }
+  }
+
   if edit @sponsors.get(id) is some(sponsor) { sponsor.presence = presence }
 }
 
@@ -162,6 +197,7 @@ pub fn Evening.record(edit self, card: Card, at: NightTime) -> Bool {
   claim result == old @accepts(card)
   claim if result { @readings == old @readings + [Reading { card, at }] }
   claim if not result { identical(self, old self) }
+  claim identical(self, Evening { ..old self, readings: @readings })
 
   // Only the last card names a family that isn't there to hear it.
   claim if result and card.occasion is not :closing {
@@ -176,10 +212,25 @@ pub fn Evening.record(edit self, card: Card, at: NightTime) -> Bool {
 }
 
 // Takes back the latest card, for when it was marked as read by mistake.
-pub fn Evening.take_back(edit self) { _ = @readings.pop() }
+pub fn Evening.take_back(edit self) {
+  claim identical(self, Evening { ..old self, readings: @readings })
+  claim @readings == (old @readings)[..max(old @readings.size - 1, 0)]
+
+  // Those on that card wait again, and nobody else does.
+  claim if (old @readings).last() is some(latest) {
+    every id, _ in @sponsors {
+      @is_thanked(id) == (old @is_thanked(id) and not latest.card.sponsors.has(id))
+    }
+  }
+
+  _ = @readings.pop()
+}
 
 // Keeps the program and the sponsors, and forgets the rest, as after a rehearsal.
 pub fn Evening.restart(edit self) {
+  claim @readings.is_empty() and @program == old @program
+  claim every _, sponsor in @sponsors { sponsor.presence is :expected }
+
   @readings.clear()
   for id in @sponsors.keys() { @mark(id, :expected) }
 }

@@ -38,6 +38,37 @@ test "taking a card back makes its sponsors wait again" {
   expect not dance.is_over() and not dance.is_thanked(ruiz)
 }
 
+test "taking a card back leaves the earlier cards, and who's in the hall" {
+  var dance = three_acts()
+  ruiz = dance.add_sponsor(family("Ruiz"))
+  vega = dance.add_sponsor(family("Vega", presence: :leaving))
+  expect dance.record(pause([ruiz]), 0)
+  earlier = copy dance
+  expect dance.record(pause([vega]), 5)
+  dance.take_back()
+  expect dance == earlier
+}
+
+test "marking a family changes nothing else" {
+  var dance = three_acts()
+  ruiz = dance.add_sponsor(Sponsor { ..family("Ruiz"), leaves_at: 900 })
+  dance.add_sponsor(family("Vega"))
+  expect dance.record(pause([ruiz]), 0)
+  presence = each(Presence.all)
+  dance.mark(ruiz, presence)
+  expect dance.sponsors.values()
+    == [Sponsor { ..family("Ruiz", presence: presence), leaves_at: 900 }, family("Vega")]
+  expect dance.readings == [Reading { card: pause([ruiz]), at: 0 }]
+}
+
+test "a correction leaves a family as it was marked" {
+  var dance = three_acts()
+  presence = each(Presence.all)
+  ruiz = dance.add_sponsor(family("Ruis", presence: presence))
+  dance.revise_sponsor(ruiz, family("Ruiz", act: waltz, presence: each(Presence.all)))
+  expect dance.sponsors.values() == [family("Ruiz", act: waltz, presence: presence)]
+}
+
 test "a sponsor who turns anonymous leaves no name behind" {
   var dance = three_acts()
   ruiz = dance.add_sponsor(family("Ruiz"))
