@@ -1,5 +1,8 @@
 // Steps that the page tests share.
+import json
 import test_tabs { BrowserTab, css, open_tab, role, wait }
+import ./rules/evening { Evening }
+import ./state { Saved }
 
 pub fn add_act(tab: BrowserTab, spanish: Str, english: Str, minutes: Str) {
   tab.type("Act in Spanish", spanish)
@@ -19,6 +22,14 @@ pub fn add_sponsor(tab: BrowserTab, name: Str, spanish: Str, english: Str, momen
   tab.click("Save padrino")
 }
 
+// Changes how a family is marked at the door, where `marked` is as in "In the hall: Ruiz".
+pub fn mark_again(tab: BrowserTab, marked: Str, choice: Str) {
+  tab.click(marked)
+  tab.click(role(:menuitemradio, choice))
+}
+
+pub fn warnings(tab: BrowserTab) -> List<Text> { tab.texts(css(".leaving-warning li")) }
+
 pub fn open_sample() -> BrowserTab {
   tab = open_tab("/")
   tab.click("Try a sample dance")
@@ -29,6 +40,12 @@ pub fn open_program() -> BrowserTab {
   tab = open_tab("/")
   tab.click("Plan my dance")
   tab
+}
+
+// Unlike what a test reads from the screen, this has every space of a name.
+pub fn saved_dance(tab: BrowserTab) -> Evening {
+  text = tab.stored(:unsent, "dance") else panic("nothing is saved")
+  (json.try_decode<Saved>(text) else panic("what's saved can't be read")).dance
 }
 
 // The names on the card that's inside `place`, which have to be the same in both languages.

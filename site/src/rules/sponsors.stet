@@ -41,6 +41,15 @@ pub fn Sponsor.gave_for(self, act: ActId) -> Bool {
 
 // Combines two entries that turned out to be one family.
 pub fn Sponsor.joined_with(self, other: Sponsor) -> Sponsor {
+  claim result.name == @name and result.presence == @presence
+  claim every gift: Gift { result.gifts.has(gift) == (@gifts.has(gift) or other.gifts.has(gift)) }
+
+  // A gift that's entered again isn't read twice.
+  claim every gift in @gifts { result.gifts.count_of(gift) == @gifts.count_of(gift) }
+
+  // A leaving time is only ever replaced by a new one, and never forgotten.
+  claim result.leaves_at == if other.leaves_at is none { @leaves_at } else { other.leaves_at }
+
   new_gifts = other.gifts.filter(gift => not @gifts.has(gift))
   Sponsor { ..self, gifts: @gifts + new_gifts, leaves_at: other.leaves_at else @leaves_at }
 }

@@ -1,14 +1,7 @@
-import test_tabs { BrowserTab, css, open_blank_tab, open_tab, role, wait }
-import ../host { add_act, add_sponsor, finish_card, go_to, names_on, open_sample, read_next_card }
+import test_tabs { css, open_blank_tab, open_tab, wait }
+import ../host { add_act, add_sponsor, finish_card, go_to, mark_again, names_on, open_sample, read_next_card, warnings }
 
 with test_tabs
-
-fn warnings(tab: BrowserTab) -> List<Text> { tab.texts(css(".leaving-warning li")) }
-
-fn choose(tab: BrowserTab, menu: Str, choice: Str) {
-  tab.click(menu)
-  tab.click(role(:menuitemradio, choice))
-}
 
 test "a family joins the next card as it arrives, and comes off it if that was a slip" {
   tab = open_sample()
@@ -18,15 +11,15 @@ test "a family joins the next card as it arrives, and comes off it if that was a
   tab.click("Check in Los hermanos Bañuelos")
   expect tab.is_visible("11 of 15 in the hall")
   expect names_on(tab, ".next-card").has("Los hermanos Bañuelos")
-  choose(tab, "In the hall: Los hermanos Bañuelos", each("Not here yet", "Has left"))
+  mark_again(tab, "In the hall: Los hermanos Bañuelos", each("Not here yet", "Has left"))
   expect tab.is_visible("10 of 15 in the hall")
   expect not names_on(tab, ".next-card").has("Los hermanos Bañuelos")
 }
 
 test "the warning names those who are leaving, until they've been thanked" {
   tab = open_sample()
-  choose(tab, "In the hall: Familia Núñez Peña", "Leaving")
-  choose(tab, "In the hall: Familia Ortega Luna", "Leaving")
+  mark_again(tab, "In the hall: Familia Núñez Peña", "Leaving")
+  mark_again(tab, "In the hall: Familia Ortega Luna", "Leaving")
   expect warnings(tab)
     == ["Familia Núñez Peña · leaving now", "Doña Cuca Saldívar · leaves at 7:45 PM"]
   tab.click("Thank them now")

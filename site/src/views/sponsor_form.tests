@@ -1,0 +1,103 @@
+import test_tabs { BrowserTab, css }
+import ../host {
+  go_to, mark_again, names_on, open_program, open_sample, read_next_card, saved_dance, warnings,
+}
+
+with test_tabs
+
+// Trimming, squeezing, recasing, normalizing, escaping or shortening would each change one of
+// these.
+const awkward_names: List<Text> = [
+  "  Familia   Peña\u{a0}Ruiz ",
+  "ma. DE la o",
+  "Nu\u{301}n\u{303}ez y Núñez",
+  "D’Ávila O'Brien-Ⅲ 🌹",
+  `<i>"El Güero"</i> &amp; {hijos} \n`,
+  "Los Bañuelos".repeat(9),
+]
+
+fn saved_names(tab: BrowserTab) -> List<Text> {
+  saved_dance(tab).sponsors.values().filter_map(sponsor => sponsor.name)
+}
+
+fn add_names(names: [Text]) -> BrowserTab {
+  tab = open_program()
+  go_to(tab, "Padrinos")
+  for name in names {
+    tab.click("Add padrino")
+    tab.paste("Name, as you'll say it", name)
+    tab.click("Save padrino")
+  }
+
+  go_to(tab, "Tonight")
+  tab
+}
+
+fn rename(tab: BrowserTab, from: Str, to: Str) {
+  go_to(tab, "Padrinos")
+  tab.click("Edit {from}")
+  tab.type("Name, as you'll say it", to)
+  tab.click("Save padrino")
+  go_to(tab, "Tonight")
+}
+
+test "a new name is saved exactly as it's typed" {
+  expect saved_names(add_names(awkward_names)) == awkward_names
+}
+
+test "a corrected name is saved exactly as it's typed, and so is one that's left alone" {
+  set_time_limit(120s)
+  name = each(awkward_names)
+  tab = open_sample()
+  rename(tab, "Familia Ortega Luna", name)
+  expect saved_names(tab)[0] == name
+  corrected = saved_dance(tab)
+  go_to(tab, "Padrinos")
+  tab.click(css("tbody tr:first-child .row-buttons button:first-child"))
+  expect tab.value("Name, as you'll say it") == name
+  tab.click("Save padrino")
+  expect saved_dance(tab) == corrected
+}
+
+// A test reads any run of spaces as one plain space, so the first name is left to the next test.
+test "a card shows a name with its own letters and marks" {
+  expect read_next_card(add_names(awkward_names[1..])) == awkward_names[1..]
+}
+
+test "a card shows a name with its own spaces, which here push it onto a second line" {
+  tab = add_names(["A B", "C{" ".repeat(200)}D"])
+  tab.click("Read this card")
+  for language in ["es", "en"] {
+    boxes = tab.bounding_boxes(css("dialog [lang={language}] .name"))
+    expect boxes[1].height > 1.9 * boxes[0].height
+  }
+}
+
+test "correcting the name of a family that's leaving keeps its warning" {
+  tab = open_sample()
+  mark_again(tab, "In the hall: Familia Núñez Peña", "Leaving")
+  rename(tab, "Familia Núñez Peña", "Familia Nuñes Peña")
+  expect warnings(tab)
+    == ["Familia Nuñes Peña · leaving now", "Doña Cuca Saldívar · leaves at 7:45 PM"]
+}
+
+test "correcting the name of a family that has left keeps it for the last card" {
+  tab = open_sample()
+  mark_again(tab, "In the hall: Carnicería El Torito", "Has left")
+  rename(tab, "Carnicería El Torito", "Carnicería El Toro")
+  expect names_on(tab, ".next-card") == ["Doña Cuca Saldívar", "Don Chuy y doña Lupe"]
+  expect tab.texts(css(".entry:last-child .missing .name")).has("Carnicería El Toro")
+}
+
+test "adding a gift to a family keeps its warning, unless she gives a new time" {
+  (typed, shown) = each(("", "7:45 PM"), ("19:40", "7:40 PM"))
+  tab = open_sample()
+  tab.click("Add padrino")
+  tab.type("Name, as you'll say it", "dona cuca saldivar")
+  tab.type("Gift in Spanish", "el pastel")
+  tab.type("Leaving early? At what time", typed)
+  tab.click("Save padrino")
+  tab.click("Add the gift to them")
+  expect warnings(tab) == ["Doña Cuca Saldívar · leaves at {shown}"]
+  expect tab.is_visible("Por la banda y el pastel, gracias a")
+}
