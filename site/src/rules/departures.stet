@@ -1,13 +1,35 @@
 // Who might be gone before the host next has the microphone.
-import ./evening { Evening }
+import ./evening { Evening, Reading }
 import ./night { NightTime }
+import ./program { Program }
 import ./sponsors { Sponsor, SponsorId }
 
 // Acts run over, and families head for the door a little early.
 const margin_minutes = 15
 
+// Only claims use these, and they share neither a helper nor the margin with the code below.
+pub spec fn must_warn_of(sponsor: Sponsor, card_at: Int) -> Bool {
+  sponsor.name is not none and match sponsor.presence {
+    :leaving => true
+    :here => sponsor.leaves_at is some(leaves_at) and leaves_at - card_at <= 15
+    :expected | :gone => false
+  }
+}
+
+// When the last act that these cards introduced should end. One that has been cut takes no time.
+spec fn stage_is_free_at(plan: Program, readings: [Reading]) -> Int {
+  latest = readings.last() else return plan.starts_at
+  :before_act(id) =
+    latest.card.occasion else return stage_is_free_at(plan, readings[..readings.size - 1])
+
+  act = plan.acts.first_where(act => act.id == id) else return latest.at
+  min(latest.at + act.minutes, night.at(5, 59))
+}
+
 // When the act on stage should end, or the program should start. If that has passed, it's now.
 pub fn next_card_at(dance: Evening, now: NightTime) -> NightTime {
+  claim result == max(now, stage_is_free_at(dance.program, dance.readings))
+
   var due = dance.program.starts_at
   for reading in dance.readings {
     if reading.card.occasion is :before_act(id) {
@@ -28,7 +50,7 @@ pub fn leaving_by(dance: Evening, time: NightTime) -> List<SponsorId> {
   claim every id: SponsorId {
     result.has(id)
       == (dance.sponsors.get(id) is some(sponsor)
-        and may_leave_by(sponsor, time)
+        and must_warn_of(sponsor, time)
         and not dance.is_thanked(id))
   }
 
@@ -37,10 +59,25 @@ pub fn leaving_by(dance: Evening, time: NightTime) -> List<SponsorId> {
 
 // The families to warn the host about.
 pub fn at_risk(dance: Evening, now: NightTime) -> List<SponsorId> {
+  spec card_at = max(now, stage_is_free_at(dance.program, dance.readings))
+  claim every id: SponsorId {
+    result.has(id)
+      == (dance.sponsors.get(id) is some(sponsor)
+        and must_warn_of(sponsor, card_at)
+        and not dance.is_thanked(id))
+  }
+
   // Nobody who's putting their coat on goes unnoticed.
   claim every id, sponsor in dance.sponsors {
     if sponsor.name is not none and sponsor.presence is :leaving {
       result.has(id) == not dance.is_thanked(id)
+    }
+  }
+
+  // Nor does anyone who's still in the hall once their time to go has come.
+  claim every id, sponsor in dance.sponsors {
+    if sponsor.name is not none and sponsor.presence is :here and sponsor.leaves_at is some(time) {
+      time > now or result.has(id) or dance.is_thanked(id)
     }
   }
 

@@ -34,3 +34,28 @@ test "there's no warning of a family that isn't in the hall" {
   dance.add_sponsor(Sponsor { ..ruiz, leaves_at: at(19, 0) })
   expect at_risk(dance, at(19, 0)).is_empty()
 }
+
+test "a pause doesn't move the next card, and nor does an act that was cut hold it up" {
+  var dance = three_acts()
+  ruiz = dance.add_sponsor(family("Ruiz"))
+  expect dance.record(Card { occasion: :before_act(dinner), sponsors: [] }, at(19, 0))
+  expect dance.record(Card { occasion: :pause, sponsors: [ruiz] }, at(19, 20))
+  expect next_card_at(dance, at(19, 25)) == at(20, 0)
+  dance.program.remove(dinner)
+  expect next_card_at(dance, at(19, 25)) == at(19, 25)
+}
+
+test "an act that runs past dawn warns of everyone who has a leaving time" {
+  var dance = three_acts()
+  ruiz = dance.add_sponsor(Sponsor { ..family("Ruiz"), leaves_at: at(5, 59) })
+  dance.add_sponsor(family("Vega"))
+  expect dance.record(Card { occasion: :before_act(dinner), sponsors: [] }, at(5, 30))
+  expect at_risk(dance, at(5, 31)) == [ruiz]
+}
+
+test "there's no warning of a donor who turned anonymous while leaving" {
+  var dance = three_acts()
+  ruiz = dance.add_sponsor(family("Ruiz", presence: :leaving))
+  dance.revise_sponsor(ruiz, Sponsor { name: none })
+  expect at_risk(dance, at(19, 0)).is_empty()
+}

@@ -9,11 +9,15 @@ const dawn = 6 * 60
 pub type NightTime = Int where 0 <= it < minutes_a_day
 
 pub fn at(hour: time.Hour, minute: time.MinuteOrSecond) -> NightTime {
+  claim result == minute + 60 * if hour >= 6 { hour - 6 } else { hour + 18 }
+
   (hour * 60 + minute - dawn).floor_mod(minutes_a_day)
 }
 
 // No dance goes on past dawn, so this stops there.
 pub fn later(start: NightTime, minutes: Size) -> NightTime {
+  claim result == min(start + minutes, at(5, 59))
+
   min(start + minutes, minutes_a_day - 1)
 }
 
