@@ -18,23 +18,72 @@ pub fn Line.in_language(self, language: Language) -> Text {
 
 spec fn times_named(lines: [Line], name: Text) -> Int { lines.count(line => line == :name(name)) }
 
+// How the room hears a name: under which thanks, and whether after the words for the absent.
+spec data Mention { name: Text?, under: Words?, is_among_absent: Bool }
+
+spec fn mentions(lines: [Line]) -> [Mention] {
+  last = lines.last() else return []
+  earlier = lines[..lines.size - 1]
+  :name(name) = last else return mentions(earlier)
+  mentions(earlier)
+    + [Mention { name, under: heading(earlier), is_among_absent: greets_absent(earlier) }]
+}
+
+// The thanks that these lines end with, if nothing but names has been read since.
+spec fn heading(lines: [Line]) -> Words? {
+  match try lines.last() {
+    :gift(said) => said
+    :name(_) => heading(lines[..lines.size - 1])
+    else => none
+  }
+}
+
+spec fn greets_absent(lines: [Line]) -> Bool { lines.has(:speech(phrases.to_the_absent)) }
+
+spec fn is_owed(sponsor: Sponsor, mention: Mention) -> Bool {
+  opaque
+  sponsor.name is not none
+    and mention.name == sponsor.name
+    and mention.under == thanks_for_own_gifts(sponsor)
+    and mention.is_among_absent == sponsor.is_absent()
+}
+
+// Only claims use this, so that a slip in `lead` can't get into them too.
+fn thanks_for_own_gifts(sponsor: Sponsor) -> Words {
+  phrases.thanks_for(sponsor.gifts.map(gift => gift.what))
+}
+
 pub fn script(dance: Evening, card: Card) -> List<Line> {
   // Each name on the card is read once for each sponsor who has it, and no other name is read.
   claim every name: Text {
     times_named(result, name) == card.sponsors.count(id => dance.sponsors[id].name == name)
   }
 
+  // Each is read under its own gifts. The absent, and only they, follow the words for the absent.
+  claim every mention: Mention {
+    mentions(result).count_of(mention)
+      == card.sponsors.count(id => is_owed(dance.sponsors[id], mention))
+  }
+
+  // Those words are only said if someone on the card is absent.
+  claim greets_absent(result) == any id in card.sponsors { dance.sponsors[id].is_absent() }
+
   var lines = List<Line>()
   if opening(dance, card) is some(said) { lines.push(:speech(said)) }
-  lines.append(
-    thanks(card.sponsors.map(id => dance.sponsors[id]).sorted_by(sponsor => place(sponsor, card)))
-  )
+  body = thanks(in_reading_order(dance, card))
+  spec heard = mentions(body)
+  proof opening_changes_nothing(lines, body)
+  lines.append(body)
+  prove mentions(lines) == heard
   if not card.sponsors.is_empty() { lines.push(:speech(phrases.cheer(dance.readings.size))) }
   if ending(dance, card) is some(said) { lines.push(:ending(said)) }
+  prove mentions(lines) == heard
   lines
 }
 
 fn opening(dance: Evening, card: Card) -> Words? {
+  claim result != phrases.to_the_absent
+
   if dance.readings.is_empty() and card.occasion is not :closing {
     return phrases.welcome(dance.program.association)
   }
@@ -55,32 +104,93 @@ fn ending(dance: Evening, card: Card) -> Words? {
   }
 }
 
-// The absent go last, and otherwise the next act's own sponsors do, so that their applause leads
-// into it. Those who shared a gift go together.
-fn place(sponsor: Sponsor, card: Card) -> (Bool, Text, Bool) {
-  goes_last = sponsor.is_absent() or (card.occasion is :before_act(act) and sponsor.gave_for(act))
-  (goes_last, lead(sponsor).spanish, sponsor.name is none)
+fn in_reading_order(dance: Evening, card: Card) -> List<Sponsor> {
+  claim absent_are_last(result)
+  claim (any sponsor in result { sponsor.is_absent() })
+    == any id in card.sponsors { dance.sponsors[id].is_absent() }
+  claim every name: Text {
+    result.count(sponsor => sponsor.name == name)
+      == card.sponsors.count(id => dance.sponsors[id].name == name)
+  }
+
+  claim every mention: Mention {
+    result.count(sponsor => is_owed(sponsor, mention))
+      == card.sponsors.count(id => is_owed(dance.sponsors[id], mention))
+  }
+
+  card.sponsors.map(id => dance.sponsors[id]).sorted_by(sponsor => place(sponsor, card))
 }
 
-fn lead(sponsor: Sponsor) -> Words { phrases.thanks_for(sponsor.gifts.map(gift => gift.what)) }
+// The absent go last, and otherwise the next act's own sponsors do, so that their applause leads
+// into it. Those who shared a gift go together.
+fn place(sponsor: Sponsor, card: Card) -> (Bool, Bool, Text, Bool) {
+  claim result.0 == sponsor.is_absent()
+
+  leads_into_act = card.occasion is :before_act(act) and sponsor.gave_for(act)
+  (sponsor.is_absent(), leads_into_act, lead(sponsor).spanish, sponsor.name is none)
+}
+
+fn lead(sponsor: Sponsor) -> Words {
+  claim result == thanks_for_own_gifts(sponsor)
+
+  phrases.thanks_for(sponsor.gifts.map(gift => gift.what))
+}
 
 fn share_a_sentence(first: Sponsor, second: Sponsor) -> Bool {
   first.is_absent() == second.is_absent() and lead(first) == lead(second)
 }
 
+spec fn absent_are_last(ordered: [Sponsor]) -> Bool {
+  every later in 0..ordered.size {
+    every earlier in 0..later {
+      ordered[later].is_absent() or not ordered[earlier].is_absent()
+    }
+  }
+}
+
 fn thanks(ordered: [Sponsor]) -> List<Line> {
+  proved require absent_are_last(ordered)
   claim every name: Text {
     times_named(result, name) == ordered.count(sponsor => sponsor.name == name)
   }
 
+  claim every mention: Mention {
+    mentions(result).count_of(mention) == ordered.count(sponsor => is_owed(sponsor, mention))
+  }
+
+  claim greets_absent(result) == any sponsor in ordered { sponsor.is_absent() }
+
   var lines = List<Line>(), unnamed = 0
   for i, sponsor in ordered {
+    invariant every name: Text {
+      times_named(lines, name) == ordered[..i].count(done => done.name == name)
+    }
+
+    invariant greets_absent(lines) == any done in ordered[..i] { done.is_absent() }
+    invariant every mention: Mention {
+      mentions(lines).count_of(mention) == ordered[..i].count(done => is_owed(done, mention))
+    }
+
+    invariant if 0 < i < ordered.size and share_a_sentence(ordered[i - 1], ordered[i]) {
+      heading(lines) == lead(ordered[i])
+    }
+
+    spec start = lines
     if sponsor.is_absent() and (i == 0 or not ordered[i - 1].is_absent()) {
       lines.push(:speech(phrases.to_the_absent))
     }
 
     if i == 0 or not share_a_sentence(ordered[i - 1], sponsor) { lines.push(:gift(lead(sponsor))) }
+    prove mentions(lines) == mentions(start)
+    prove heading(lines) == thanks_for_own_gifts(sponsor)
+    prove greets_absent(lines) == sponsor.is_absent()
     if sponsor.name is some(name) { lines.push(:name(name)) } else { unnamed += 1 }
+    prove heading(lines) == thanks_for_own_gifts(sponsor)
+    prove every mention: Mention {
+      mentions(lines).count_of(mention)
+        == mentions(start).count_of(mention) + if is_owed(sponsor, mention) { 1 } else { 0 }
+    }
+
     ends_sentence = i + 1 == ordered.size or not share_a_sentence(sponsor, ordered[i + 1])
     if ends_sentence and unnamed > 0 {
       lines.push(:unnamed(phrases.unnamed_donors(unnamed)))
@@ -89,4 +199,13 @@ fn thanks(ordered: [Sponsor]) -> List<Line> {
   }
 
   lines
+}
+
+proof fn opening_changes_nothing(start: [Line], rest: [Line]) {
+  require every line in start { line is :speech(_) }
+  require not greets_absent(start)
+  claim heading(start + rest) == heading(rest)
+  claim mentions(start + rest) == mentions(rest)
+
+  if rest.size > 0 { opening_changes_nothing(start, rest[..rest.size - 1]) }
 }

@@ -42,7 +42,9 @@ pub fn Sponsor.gave_for(self, act: ActId) -> Bool {
 // Combines two entries that turned out to be one family.
 pub fn Sponsor.joined_with(self, other: Sponsor) -> Sponsor {
   claim result.name == @name and result.presence == @presence
-  claim every gift: Gift { result.gifts.has(gift) == (@gifts.has(gift) or other.gifts.has(gift)) }
+  claim every gift: Gift {
+    result.gifts.has(gift) == (@gifts.has(gift) or other.gifts.has(gift))
+  }
 
   // A gift that's entered again isn't read twice.
   claim every gift in @gifts { result.gifts.count_of(gift) == @gifts.count_of(gift) }

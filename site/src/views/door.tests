@@ -1,5 +1,8 @@
 import test_tabs { css, open_blank_tab, open_tab, wait }
-import ../host { add_act, add_sponsor, finish_card, go_to, mark_again, names_on, open_sample, read_next_card, warnings }
+import ../host {
+  add_act, add_sponsor, finish_card, go_to, mark_again, names_on, open_sample, read_next_card,
+  warnings,
+}
 
 with test_tabs
 
