@@ -107,6 +107,8 @@ pub fn Evening.unthanked(self) -> List<SponsorId> {
 
 // An act begins when the card that introduces it has been read.
 pub fn Evening.has_begun(self, act: ActId) -> Bool {
+  claim result == any reading in @readings { reading.card.occasion == :before_act(act) }
+
   @readings.any(reading => reading.card.occasion == :before_act(act))
 }
 

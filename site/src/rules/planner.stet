@@ -1,17 +1,35 @@
 // Chooses who goes on each card.
-import ./departures { leaving_by, next_card_at }
+import ./departures { leaving_by, must_warn_of, next_card_at }
 import ./evening { Card, Evening, Reading }
 import ./night { NightTime }
 import ./program { Act, ActId }
-import ./sponsors { SponsorId }
+import ./sponsors { Sponsor, SponsorId }
 
 // A room stops listening after about this many names, so a card only has more when it must.
 const comfortable_size = 4
+
+// Only claims use these three.
+spec fn next_act(dance: Evening) -> Act? {
+  dance.program.acts.first_where(act => not dance.has_begun(act.id))
+}
+
+spec fn has_gift_to_come(dance: Evening, sponsor: Sponsor) -> Bool {
+  any act in dance.program.acts { sponsor.gave_for(act.id) and not dance.has_begun(act.id) }
+}
+
+// Whether they may be gone by the card that follows this act.
+spec fn may_miss_card_after(dance: Evening, act: Act, now: NightTime, sponsor: Sponsor) -> Bool {
+  must_warn_of(sponsor, next_card_at(dance, now) + act.minutes)
+}
 
 // Where a sponsor's gifts stand in the program. One that's still to come counts first.
 type Timing = passed | any_time | to_come
 
 fn timing(dance: Evening, id: SponsorId) -> Timing {
+  claim if dance.sponsors.get(id) is some(sponsor) {
+    (result is :to_come) == has_gift_to_come(dance, sponsor)
+  }
+
   acts = dance.program.acts.filter(act => dance.sponsors[id].gave_for(act.id))
   if acts.is_empty() { return :any_time }
   if acts.all(act => dance.has_begun(act.id)) { :passed } else { :to_come }
@@ -19,6 +37,13 @@ fn timing(dance: Evening, id: SponsorId) -> Timing {
 
 // Those who haven't been thanked, and could be right now.
 fn waiting(dance: Evening) -> List<SponsorId> {
+  claim every id: SponsorId {
+    result.has(id)
+      == (dance.sponsors.get(id) is some(sponsor)
+        and not sponsor.is_absent()
+        and not dance.is_thanked(id))
+  }
+
   dance.unthanked().filter(id => not dance.sponsors[id].is_absent())
 }
 
@@ -32,11 +57,19 @@ fn waiting_for(dance: Evening, act: ActId) -> List<SponsorId> {
 }
 
 fn waiting_with(dance: Evening, wanted: Timing) -> List<SponsorId> {
+  claim every id: SponsorId {
+    result.has(id) == (waiting(dance).has(id) and timing(dance, id) == wanted)
+  }
+
   waiting(dance).filter(id => timing(dance, id) == wanted)
 }
 
 fn fill(edit chosen: Set<SponsorId>, candidates: [SponsorId], size: Int) {
   claim every id in old chosen { chosen.has(id) }
+  claim every id in chosen { (old chosen).has(id) or candidates.has(id) }
+  claim if chosen.is_empty() {
+    (old chosen).is_empty() and (size <= 0 or candidates.is_empty())
+  }
 
   for id in candidates {
     if chosen.size < size { chosen.add(id) }
@@ -46,6 +79,9 @@ fn fill(edit chosen: Set<SponsorId>, candidates: [SponsorId], size: Int) {
 // Lists the chosen in the order that they were entered.
 fn in_order(dance: Evening, chosen: Set<SponsorId>) -> List<SponsorId> {
   claim every id in result { result.count(other => other == id) == 1 }
+  claim every id: SponsorId {
+    result.has(id) == (chosen.has(id) and waiting(dance).has(id))
+  }
 
   dance.unthanked().filter(id => chosen.has(id) and not dance.sponsors[id].is_absent())
 }
@@ -65,6 +101,27 @@ pub fn next_card(dance: Evening, now: NightTime) -> Card {
     }
   }
 
+  // It introduces the next act, and only closes the evening once there's none left.
+  claim result.occasion == if next_act(dance) is some(act) { :before_act(act.id) } else { :closing }
+
+  // A family that may be gone by the card after this one isn't left for it.
+  claim if next_act(dance) is some(act) {
+    every id, sponsor in dance.sponsors {
+      if may_miss_card_after(dance, act, now, sponsor) {
+        dance.is_thanked(id) or result.sponsors.has(id)
+      }
+    }
+  }
+
+  // Nobody else is thanked early, while a gift of theirs is still to come.
+  claim if next_act(dance) is some(act) {
+    every id, sponsor in dance.sponsors {
+      if result.sponsors.has(id) and has_gift_to_come(dance, sponsor) {
+        sponsor.gave_for(act.id) or may_miss_card_after(dance, act, now, sponsor)
+      }
+    }
+  }
+
   act = dance.upcoming_acts().first() else return last_card(dance)
   chosen = choose_for_act(dance, act, now)
   Card { occasion: :before_act(act.id), sponsors: in_order(dance, chosen) }
@@ -73,6 +130,15 @@ pub fn next_card(dance: Evening, now: NightTime) -> Card {
 fn choose_for_act(dance: Evening, act: Act, now: NightTime) -> Set<SponsorId> {
   claim every id in departures.at_risk(dance, now) { result.has(id) }
   claim every id in waiting_for(dance, act.id) { result.has(id) }
+  claim every id, sponsor in dance.sponsors {
+    if may_miss_card_after(dance, act, now, sponsor) { dance.is_thanked(id) or result.has(id) }
+  }
+
+  claim every id, sponsor in dance.sponsors {
+    if result.has(id) and has_gift_to_come(dance, sponsor) {
+      sponsor.gave_for(act.id) or may_miss_card_after(dance, act, now, sponsor)
+    }
+  }
 
   act_ends = night.later(next_card_at(dance, now), act.minutes)
   cannot_wait = leaving_by(dance, act_ends) + waiting_for(dance, act.id)
@@ -92,16 +158,33 @@ pub fn pause_card(dance: Evening, now: NightTime) -> Card? {
     result is some(card) and card.sponsors.has(id)
   }
 
+  // A pause is never left empty while someone could be thanked.
+  claim (result is none)
+    == every id, sponsor in dance.sponsors { sponsor.is_absent() or dance.is_thanked(id) }
+  claim if result is some(card) { card.occasion is :pause }
+
   ids = in_order(dance, choose_for_pause(dance, now))
   if ids.is_empty() { none } else { Card { occasion: :pause, sponsors: ids } }
 }
 
 fn choose_for_pause(dance: Evening, now: NightTime) -> Set<SponsorId> {
   claim every id in departures.at_risk(dance, now) { result.has(id) }
+  claim every id in result { waiting(dance).has(id) }
+  claim result.is_empty() == waiting(dance).is_empty()
 
   var chosen = Set.of(departures.at_risk(dance, now))
   fill(edit chosen, waiting_with(dance, :passed), comfortable_size)
   fill(edit chosen, waiting_with(dance, :any_time), comfortable_size)
+  prove every id in departures.at_risk(dance, now) { chosen.has(id) }
+  prove if chosen.is_empty() {
+    waiting_with(dance, :passed).is_empty() and waiting_with(dance, :any_time).is_empty()
+  }
+
+  prove if chosen.is_empty() and waiting(dance).first() is some(id) {
+    timing(dance, id) is :to_come
+      and has_gift_to_come(dance, dance.sponsors[id])
+      and not soonest_due(dance).is_empty()
+  }
 
   // Thanks that come early are better than silence, but they're the last resort.
   if chosen.is_empty() { fill(edit chosen, soonest_due(dance), comfortable_size) }
@@ -109,6 +192,11 @@ fn choose_for_pause(dance: Evening, now: NightTime) -> Set<SponsorId> {
 }
 
 fn soonest_due(dance: Evening) -> List<SponsorId> {
+  claim every id in result { waiting(dance).has(id) }
+  claim if result.is_empty() {
+    every id in waiting(dance) { not has_gift_to_come(dance, dance.sponsors[id]) }
+  }
+
   for act in dance.upcoming_acts() {
     due = waiting_for(dance, act.id)
     if not due.is_empty() { return due }
@@ -119,6 +207,7 @@ fn soonest_due(dance: Evening) -> List<SponsorId> {
 
 // The closing, which may come early. It has everyone who's left, whether or not they came.
 pub fn last_card(dance: Evening) -> Card {
+  claim result.occasion is :closing
   claim dance.is_over() or dance.accepts(result)
 
   Card { occasion: :closing, sponsors: dance.unthanked() }
