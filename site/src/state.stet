@@ -49,7 +49,7 @@ pub fn move_act(move: sortable.Move<ActId>) {
     // Only the acts to come can be dragged, so the move is among those.
     var upcoming = it.dance.upcoming_acts()
     move.apply(edit upcoming, act => act.id)
-    it.dance.program.acts = it.dance.begun_acts() + upcoming
+    it.dance.program.arrange((it.dance.begun_acts() + upcoming).map(act => act.id))
   })
 }
 

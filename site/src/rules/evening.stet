@@ -14,7 +14,7 @@ Card is Json
 pub data Reading { card: Card, at: NightTime }
 
 pub type Evening {
-  pub program: Program = Program {},
+  pub program: Program = Program(),
   pub readonly sponsors: Map<SponsorId, Sponsor> = Map(),
   pub readonly readings: List<Reading> = [],
   next_id: Int = 0,

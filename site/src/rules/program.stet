@@ -8,19 +8,30 @@ pub type Minutes = Int where 1 <= it <= 1440, "An act lasts from 1 to 1440 minut
 
 pub data Act { key id: ActId, title: Words, minutes: Minutes }
 
-// An id is never used twice, so a gift whose act was removed can't end up in a new one.
-pub data Program {
-  association: Text = "",
-  starts_at: NightTime = night.at(19, 0),
-  acts: List<Act> = [],
+pub type Program {
+  pub association: Text = "",
+  pub starts_at: NightTime = night.at(19, 0),
+  pub readonly acts: List<Act> = [],
   next_id: Int = 0,
 }
+  // No two acts share an id, or one card would introduce both.
+  // allow(slow-guard): a dance has a few dozen acts at most.
+  claim every later in 0..@acts.size {
+    every earlier in 0..later { @acts[earlier].id != @acts[later].id }
+  }
+  // An id is never used again, so a gift whose act was removed can't end up in a new one.
+  claim every act in @acts { Int(act.id) < @next_id }
+  claim every method { @next_id >= old @next_id }
 
-Program is Json
+pub Program is Json
+
+pub fn Program.new() -> Program { Program {} }
 
 pub fn Program.act(self, id: ActId) -> Act? { @acts.first_where(act => act.id == id) }
 
 pub fn Program.add(edit self, title: Words, minutes: Minutes) -> ignorable ActId {
+  claim Int(result) >= old @next_id and @acts == old @acts + [Act { id: result, title, minutes }]
+
   id = ActId(@next_id)
   @acts.push(Act { id, title, minutes })
   @next_id += 1
@@ -32,6 +43,13 @@ pub fn Program.revise(edit self, revised: Act) {
 }
 
 pub fn Program.remove(edit self, id: ActId) { @acts.retain(act => act.id != id) }
+
+// Puts the acts in this order. Any that it leaves out go last, so that none is lost.
+pub fn Program.arrange(edit self, order: [ActId]) {
+  claim is_permutation(@acts, old @acts)
+
+  @acts.sort_by(act => order.find(act.id) else order.size)
+}
 
 test "acts are added, revised and removed by id" {
   var program = Program {}

@@ -1,5 +1,6 @@
+import json
 import test_tabs { BrowserTab, css, open_tab }
-import ../host { open_sample, read_next_card }
+import ../host { open_sample, read_next_card, saved_dance }
 
 with test_tabs
 
@@ -31,6 +32,64 @@ test "a file that isn't a dance changes nothing" {
   expect tab.is_visible("That file isn't a dance from this page. Nothing was changed.")
   tab.click("Close")
   expect tab.is_visible("Padrinos thanked: 4 of 16")
+}
+
+// A night that has closed, with Ruiz on the first card, and Vega and Luna on the last.
+const sound_backup = """
+  \{"dance": \{
+    "program": \{"next_id": 2, "acts": [
+      \{"id": 0, "title": \{"spanish": "la cena"}, "minutes": 60},
+      \{"id": 1, "title": \{"spanish": "el vals"}, "minutes": 30}
+    ]},
+    "next_id": 3,
+    "sponsors": [[0, \{"name": "Ruiz"}], [1, \{"name": "Vega"}], [2, \{"name": "Luna"}]],
+    "readings": [
+      \{"card": \{"occasion": \{"before_act": 0}, "sponsors": [0]}, "at": 780},
+      \{"card": \{"occasion": "closing", "sponsors": [1, 2]}, "at": 840}
+    ]
+  }}
+  """
+
+test "a file that's written by hand opens if it keeps the rules" {
+  tab = open_sample()
+  open_copy(tab, sound_backup.bytes)
+  tab.click("Replace it")
+  expect tab.texts(css(".finale p")) == ["3 padrinos, 2 cards, and nobody twice."]
+}
+
+table Breach            | sound: Str              | broken: Str {
+  on_two_cards          | `[1, 2]`                | `[0, 1, 2]`
+  twice_on_one_card     | `[1, 2]`                | `[1, 2, 2]`
+  left_off_last_card    | `[1, 2]`                | `[1]`
+  stranger_on_a_card    | `[1, 2]`                | `[1, 2, 7]`
+  card_after_closing    | `{"before_act": 0}`     | `"closing"`
+  sponsors_share_an_id  | `[2, {"name": "Luna"}]` | `[2, {"name": "Luna"}], [2, {"name": "Soto"}]`
+  sponsor_id_comes_back | `"next_id": 3`          | `"next_id": 2`
+  acts_share_an_id      | `"id": 1`               | `"id": 0`
+  act_id_comes_back     | `"next_id": 2`          | `"next_id": 1`
+  time_is_off_the_clock | `840`                   | `1440`
+}
+
+test "a file that's well formed but breaks a rule changes nothing" {
+  breach = each(Breach.all)
+  broken = sound_backup.replace(breach.sound, breach.broken)
+  expect broken != sound_backup and json.try_decode<json.Tree>(broken) is not none
+  tab = open_sample()
+  before = saved_dance(tab)
+  open_copy(tab, broken.bytes)
+  expect tab.is_visible("That file isn't a dance from this page. Nothing was changed.")
+  expect saved_dance(tab) == before
+}
+
+test "a copy holds the whole dance, and replaces nothing until the host agrees" {
+  laptop = open_sample()
+  choose(laptop, "Back up, or move to another device")
+  laptop.click("Download a copy")
+  phone = open_tab("/", browser: "phone")
+  open_copy(phone, laptop.downloads()[0].body)
+  expect phone.stored(:unsent, "dance") is none
+  phone.click("Replace it")
+  expect saved_dance(phone) == saved_dance(laptop)
 }
 
 test "starting over keeps the padrinos, and erasing doesn't" {
