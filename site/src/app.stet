@@ -4,6 +4,7 @@ import storage
 import widgets/dialog
 import widgets/tabs
 import widgets/tooltips
+import ./rules/evening { Evening }
 import ./state
 import ./views/garland { Garland }
 import ./views/leaving_warning { LeavingWarning }
@@ -17,10 +18,16 @@ import ./views/welcome { Welcome }
 // A hall seldom has a good signal, so the page opens without one.
 const config = site.Config { base: "./", offline: site.Offline {} }
 
-// The page asks before it forgets that someone was thanked.
-claim before state.take_back(_) { dialog.confirm returned true }
-claim before state.restart() { dialog.confirm returned true }
+// The page asks before it forgets a sponsor, or that someone was thanked. The first three name the
+// evening's own methods, so they also cover any other way to those that's added later.
+claim before Evening.take_back(_) { dialog.confirm returned true }
+claim before Evening.restart(_) { dialog.confirm returned true }
+claim before Evening.remove_sponsor(_, _) { dialog.confirm returned true }
 claim before state.replace_all(_) { dialog.confirm returned true }
+claim before state.erase_sample() { dialog.confirm returned true }
+
+// Only the prompter's button counts a card as read.
+claim never uses state.record except [prompter.finish]
 
 table Say      | text: Literal? {
   sample       | `This is a made-up dance, and its clock follows the program.`
@@ -39,7 +46,7 @@ view Page() {
     skip if running
 
     if await dialog.confirm(say(:ask_to_leave), accept: say(:erase_sample)) {
-      state.replace_all(state.blank())
+      state.erase_sample()
       @screen.set(:program)
     }
   }

@@ -73,7 +73,17 @@ pub fn add_gifts(id: SponsorId, entered: Sponsor) {
   })
 }
 
-pub fn load_sample() { @saved.set(Saved { dance: sample.dance(), is_sample: true }) }
+// Nobody is asked first, so this does nothing if another tab has begun a dance meanwhile.
+pub fn load_sample() {
+  @saved.change(it => if it.dance.is_blank() {
+    it = Saved { dance: sample.dance(), is_sample: true }
+  })
+}
+
+// The host only agreed to erase a sample, so this spares a dance that has taken its place.
+pub fn erase_sample() {
+  @saved.change(it => if it.is_sample { it = blank() })
+}
 
 pub fn replace_all(other: Saved) { @saved.set(other) }
 

@@ -1,5 +1,6 @@
+import json
 import test_tabs { css, open_tab, wait }
-import ../host { finish_card, names_on, open_sample, read_next_card }
+import ../host { finish_card, mark_again, names_on, open_sample, read_next_card, saved_dance }
 
 with test_tabs
 
@@ -32,6 +33,28 @@ test "two tabs can't both thank the same family" {
   expect tab.is_visible("This card is out of date, because of a change in another tab.")
   tab.click("Go back")
   expect read_next_card(tab) == at_dinner[1..]
+}
+
+test "a tab that missed another's card can't thank its family again" {
+  tab = open_sample()
+  var elsewhere = saved_dance(tab)
+  expect planner.pause_card(elsewhere, 0) is some(card) and elsewhere.record(card, 0)
+  tab.click("Read this card")
+  saved = state.Saved { dance: elsewhere, is_sample: true }
+  tab.store(:unsent, "dance", json.encode(saved), is_heard: false)
+  wait(1s)
+  tab.click("I've read it")
+  expect saved_dance(tab) == elsewhere
+  expect tab.is_visible("This card is out of date, because of a change in another tab.")
+}
+
+test "a family that leaves while its card is in hand goes to the last card" {
+  tab = open_sample()
+  tab.click("Read this card")
+  mark_again(open_tab("/"), "In the hall: Doña Cuca Saldívar", "Has left")
+  tab.click("Go back")
+  expect read_next_card(tab) == at_dinner[1..]
+  expect tab.texts(css(".entry:last-child .missing .name")).has("Doña Cuca Saldívar")
 }
 
 test "the evening goes on when the browser has no room to save it" {

@@ -1,5 +1,7 @@
-import test_tabs { css }
-import ../host { finish_card, names_on, open_sample, read_next_card }
+import json
+import test_tabs { css, open_tab }
+import ../host { add_act, finish_card, names_on, open_sample, read_next_card, saved_dance }
+import ../rules/fixtures { three_acts }
 
 with test_tabs
 
@@ -32,6 +34,25 @@ test "leaving the sample gives an empty program" {
   tab.click("Start my own")
   tab.click("Erase the sample")
   expect tab.is_visible("No acts yet. Add them in the order that they'll happen.")
+}
+
+test "leaving the sample spares a dance that another tab has begun meanwhile" {
+  tab = open_sample()
+  tab.click("Start my own")
+  other = open_tab("/")
+  other.click("Start my own")
+  other.click("Erase the sample")
+  add_act(other, "La cena", "Dinner", "45")
+  tab.click("Erase the sample")
+  expect tab.texts(css(".act strong")) == ["La cena"]
+}
+
+test "a tab that has slept through the planning doesn't put the sample in its place" {
+  tab = open_tab("/")
+  tab.store(:unsent, "dance", json.encode(state.Saved { dance: three_acts() }), is_heard: false)
+  tab.click("Try a sample dance")
+  expect saved_dance(tab) == three_acts()
+  expect tab.texts(css(".next-card h2")) == ["dinner"]
 }
 
 test "the sample is read to its end, with the absent on the last card" {
