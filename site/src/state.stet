@@ -62,6 +62,14 @@ pub fn save_sponsor(id: SponsorId?, sponsor: Sponsor) {
       _ = it.dance.add_sponsor(sponsor)
     }
   })
+
+  if sponsor.name is none { drop_old_copies() }
+}
+
+// A slot sets aside any text that it couldn't read in full, which may have a name that's now
+// withheld.
+fn drop_old_copies() {
+  for key in ["dance.unread", "dance.replaced"] { _ = Storage.set(:unsent, key, none) }
 }
 
 pub fn remove_sponsor(id: SponsorId) { @saved.change(it => it.dance.remove_sponsor(id)) }

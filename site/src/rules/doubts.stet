@@ -1,6 +1,7 @@
 // Slips of typing that would get round the evening's rules. Each may be innocent, since two
 // families can share a name and the Flores can give "las flores", so the host has the last word.
 import text_search
+import unicode
 import ./evening { Evening }
 import ./sponsors { Sponsor, SponsorId }
 
@@ -48,7 +49,10 @@ fn has_word(text: Str, word: Str) -> Bool { " {text} ".contains(" {word} ") }
 
 // Leaves out capitals, accents, punctuation and extra spaces.
 fn plain(text: Str) -> Text {
-  var folded = text_search.fold(text)
-  for mark in ".,:;¡!¿?()'’\"“”«»-".chars { folded = folded.replace("{mark}", " ") }
-  folded.words().list().join(" ")
+  var spaced = ""
+  for char in text_search.fold(text).chars {
+    spaced.push_char(if unicode.is_punctuation_or_symbol(char) { ' ' } else { char })
+  }
+
+  spaced.words().list().join(" ")
 }

@@ -30,3 +30,18 @@ test "a surname alone is noticed, and a title alone isn't" {
   expect doubt_about(three_acts(), none, donor, "Don Luis Peña") is some(:gives_name_away(_))
   expect doubt_about(three_acts(), none, donor, "Familia de la Torre") is none
 }
+
+test "a withheld name is noticed whatever marks it touches" {
+  text = each("Peña/Ruiz", "Peña&Hijos", "de Peña…", "[Peña]", "#Peña", "Peña's", "de\u{a0}PEÑA🌹")
+  donor = Sponsor { name: none, gifts: [Gift { what: Words(text, "") }] }
+  expect doubt_about(three_acts(), none, donor, "Luis Peña") == :gives_name_away(text)
+}
+
+test "a withheld name is noticed in another sponsor's gift, and in the association's name" {
+  var dance = three_acts()
+  dance.program.association = "Club Ibarra"
+  dance.add_sponsor(Sponsor { name: "Ruiz", gifts: [Gift { what: Words("", "Vega's bread") }] })
+  donor = Sponsor { name: none }
+  expect doubt_about(dance, none, donor, "Vega") == :gives_name_away("Vega's bread")
+  expect doubt_about(dance, none, donor, "Ibarra") == :gives_name_away("Club Ibarra")
+}

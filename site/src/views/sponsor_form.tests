@@ -1,4 +1,4 @@
-import test_tabs { BrowserTab, css }
+import test_tabs { BrowserTab, TabStorageArea, css }
 import ../host {
   go_to, mark_again, names_on, open_program, open_sample, read_next_card, saved_dance, warnings,
 }
@@ -100,4 +100,39 @@ test "adding a gift to a family keeps its warning, unless she gives a new time" 
   tab.click("Add the gift to them")
   expect warnings(tab) == ["Doña Cuca Saldívar · leaves at {shown}"]
   expect tab.is_visible("Por la banda y el pastel, gracias a")
+}
+
+fn keys_with(tab: BrowserTab, name: Str) -> List<Text> {
+  TabStorageArea.all.flat_map(area => {
+    tab.stored_keys(area).filter(key => tab.stored(area, key)?.contains(name) == true)
+  })
+}
+
+test "a new anonymous donor's name is never stored, though it was typed first" {
+  tab = open_sample()
+  tab.click("Add padrino")
+  tab.type("Name, as you'll say it", "Eufrosina")
+  tab.click("Keep this donor anonymous")
+  tab.click("Save padrino")
+  expect tab.is_visible("Padrinos thanked: 4 of 17")
+  expect keys_with(tab, "Eufrosina").is_empty() and not tab.screen().contains("Eufrosina")
+}
+
+test "a name that's withheld also goes from the copy of a dance that couldn't be read in full" {
+  tab = open_sample()
+  text = tab.stored(:unsent, "dance") else panic("the sample is saved")
+  damaged = each(text[..text.size - 1], `{"from_a_later_version":1,` + text[1..])
+  tab.store(:unsent, "dance", damaged)
+
+  // The copy is made by the next save, which may be the one that withholds the name.
+  if each(true, false) {
+    tab.click("Check in Taller Argüelles")
+    expect keys_with(tab, "Ibarra").size == 2
+  }
+
+  go_to(tab, "Padrinos")
+  tab.click("Edit Maestra Xóchitl Ibarra")
+  tab.click("Keep this donor anonymous")
+  tab.click("Save padrino")
+  expect keys_with(tab, "Ibarra").is_empty()
 }
