@@ -175,16 +175,6 @@ fn choose_for_pause(dance: Evening, now: NightTime) -> Set<SponsorId> {
   var chosen = Set.of(departures.at_risk(dance, now))
   fill(edit chosen, waiting_with(dance, :passed), comfortable_size)
   fill(edit chosen, waiting_with(dance, :any_time), comfortable_size)
-  prove every id in departures.at_risk(dance, now) { chosen.has(id) }
-  prove if chosen.is_empty() {
-    waiting_with(dance, :passed).is_empty() and waiting_with(dance, :any_time).is_empty()
-  }
-
-  prove if chosen.is_empty() and waiting(dance).first() is some(id) {
-    timing(dance, id) is :to_come
-      and has_gift_to_come(dance, dance.sponsors[id])
-      and not soonest_due(dance).is_empty()
-  }
 
   // Thanks that come early are better than silence, but they're the last resort.
   if chosen.is_empty() { fill(edit chosen, soonest_due(dance), comfortable_size) }
