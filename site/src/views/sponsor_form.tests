@@ -136,3 +136,28 @@ test "a name that's withheld also goes from the copy of a dance that couldn't be
   tab.click("Save padrino")
   expect keys_with(tab, "Ibarra").is_empty()
 }
+
+// Returns the question that the form then asks, or "" if it saved without one.
+fn add_anonymously(tab: BrowserTab, name: Str, gift: Str) -> Text {
+  tab.click("Add padrino")
+  tab.type("Name, as you'll say it", name)
+  tab.type("Gift in Spanish", gift)
+  tab.click("Keep this donor anonymous")
+  tab.click("Save padrino")
+  tab.texts(css("dialog [role=alert]")).join(" ")
+}
+
+test "an innocent match doesn't hide the gift that gives a donor away" {
+  question = add_anonymously(open_sample(), "Familia Flores", "el pan de la familia Flores")
+  expect question.contains("“las flores”") and question.contains("“el pan de la familia Flores”")
+}
+
+test "the host is told if an anonymous donor is also on the list by name" {
+  question = add_anonymously(open_sample(), "Carnicería El Torito", "el hielo")
+  expect question.contains("“Carnicería El Torito” would be read aloud")
+}
+
+test "a withheld name is noticed in the plural" {
+  question = add_anonymously(open_sample(), "Familia Medina", "the Medinas' tamales")
+  expect question.contains("“the Medinas' tamales” would be read aloud")
+}
