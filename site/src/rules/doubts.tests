@@ -1,6 +1,8 @@
 import ./fixtures { family, three_acts }
+import ./planner
+import ./script { script }
 import ./sponsors { Gift }
-import ./words { Words }
+import ./words { Language, Words }
 
 test "a namesake is noticed however it's typed, but a sponsor isn't their own" {
   var dance = three_acts()
@@ -44,4 +46,52 @@ test "a withheld name is noticed in another sponsor's gift, and in the associati
   donor = Sponsor { name: none }
   expect doubt_about(dance, none, donor, "Vega") == :gives_name_away("Vega's bread")
   expect doubt_about(dance, none, donor, "Ibarra") == :gives_name_away("Club Ibarra")
+}
+
+type Place = association | act | own_gift | other_gift | other_name
+
+table Spelling | text: Str {
+  plain        | "Quiroz"
+  shouted      | "¡QUIROZ!"
+  plural       | "los Quirozes"
+  possessive   | "Quiroz’s"
+  innocent     | "Vega"
+}
+
+// The texts that the host is asked about.
+fn shown(doubt: Doubt?) -> List<Text> {
+  if doubt is some(:gives_name_away(text)) { [text] } else { [] }
+}
+
+test "the host is shown just those texts that would say a withheld name on some card" (
+  planted: List<(Place, Spelling, Language)>,
+) {
+  var dance = three_acts(), donor = Sponsor { name: none }, telling = List<Text>()
+  id = dance.add_sponsor(family("Familia Quiroz"))
+  for i, (place, spelling, language) in planted {
+    text = "({i}) {spelling.text}"
+    if spelling is not :innocent { telling.push(text) }
+    entry = if language is :spanish { Words(text, "bread") } else { Words("pan", text) }
+    match place {
+      :association => dance.program.association = text
+      :act => _ = dance.program.add(entry, 10)
+      :own_gift => donor.gifts.push(Gift { what: entry })
+      :other_gift => _ = dance.add_sponsor(Sponsor { name: "Ruiz", gifts: [Gift { what: entry }] })
+      :other_name => _ = dance.add_sponsor(family(text))
+    }
+  }
+
+  asked = shown(doubt_about(dance, id, donor, ""))
+  dance.revise_sponsor(id, donor)
+  var heard = ""
+  while not dance.is_over() {
+    card = planner.next_card(dance, 0)
+    for line in script(dance, card) {
+      heard.add("{line.in_language(:spanish)} {line.in_language(:english)} ")
+    }
+
+    expect dance.record(card, 0)
+  }
+
+  expect asked.sorted() == telling.filter(text => heard.contains(text)).sorted()
 }
