@@ -9,8 +9,8 @@ const titles_and_articles =
   "familia family don dona sr sra dr dra mr mrs de del el la los las the and of"
 
 pub type Doubt =
-  | namesake(SponsorId)    // A family that's entered twice would be thanked twice.
-  | gives_name_away(Text)  // This would be read aloud, and has a name that's being withheld.
+  | namesake(SponsorId)          // A family that's entered twice would be thanked twice.
+  | gives_name_away(List<Text>)  // These would be read aloud, and have a name that's withheld.
 
 // `typed_name` is what the name's field held, even if the donor was then made anonymous.
 pub fn doubt_about(dance: Evening, id: SponsorId?, entered: Sponsor, typed_name: Str) -> Doubt? {
@@ -23,9 +23,15 @@ pub fn doubt_about(dance: Evening, id: SponsorId?, entered: Sponsor, typed_name:
     return :namesake(try namesakes.keys().first())
   }
 
-  telling = spoken_texts(dance, others.values() + [entered])
-    .first_where(text => mentions(text, typed_name) or mentions(text, saved_name))
-  :gives_name_away(try telling)
+  // She's shown them all, since one answer covers them all.
+  withheld = [telling_words(typed_name), telling_words(saved_name)]
+  texts = spoken_texts(dance, others.values() + [entered])
+    .filter(text => withheld.any(name => has_part_of(text, name)))
+  names = others.values()
+    .filter_map(other => other.name)
+    .filter(other => withheld.any(name => has_all_of(other, name)))
+  telling = Set.of(names + texts).keys()
+  if telling.is_empty() { none } else { :gives_name_away(telling) }
 }
 
 fn spoken_texts(dance: Evening, givers: [Sponsor]) -> List<Text> {
@@ -34,15 +40,27 @@ fn spoken_texts(dance: Evening, givers: [Sponsor]) -> List<Text> {
   entries.flat_map(entry => [entry.spanish, entry.english]) + [dance.program.association]
 }
 
-// A surname alone is enough to give someone away, but a title or an article isn't.
-fn mentions(text: Str, name: Str) -> Bool {
-  plain(name)
-    .words()
-    .any(
-      word => word.size > 1
-        and not has_word(titles_and_articles, word)
-        and has_word(plain(text), word)
-    )
+// An initial, a title or an article gives nobody away.
+fn telling_words(name: Str) -> List<Text> {
+  var found = List<Text>()
+  for word in plain(name).words() {
+    if word.size > 1 and not has_word(titles_and_articles, word) { found.push(word) }
+  }
+
+  found
+}
+
+// In a gift or an act's title, a surname alone is enough to give someone away.
+fn has_part_of(text: Str, name: [Text]) -> Bool { name.any(word => mentions(text, word)) }
+
+// Half the town may share a surname, so another padrino's name has to match in full.
+fn has_all_of(text: Str, name: [Text]) -> Bool {
+  not name.is_empty() and name.all(word => mentions(text, word))
+}
+
+// A family is also spoken of in the plural, as in "the Medinas".
+fn mentions(text: Str, word: Str) -> Bool {
+  ["", "s", "es"].any(ending => has_word(plain(text), "{word}{ending}"))
 }
 
 fn has_word(text: Str, word: Str) -> Bool { " {text} ".contains(" {word} ") }

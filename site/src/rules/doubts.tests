@@ -15,7 +15,7 @@ test "a namesake is noticed however it's typed, but a sponsor isn't their own" {
 
 test "a withheld name is noticed in a gift, but not inside another word" {
   donor = Sponsor { name: none, gifts: [Gift { what: Words("el pan de mañana", "Lupe's bread") }] }
-  expect doubt_about(three_acts(), none, donor, "Lupe") == :gives_name_away("Lupe's bread")
+  expect doubt_about(three_acts(), none, donor, "Lupe") == :gives_name_away(["Lupe's bread"])
   expect doubt_about(three_acts(), none, donor, each("Ana", "")) is none
 }
 
@@ -24,7 +24,7 @@ test "a withheld name is noticed in the program, even if its field was cleared f
   dance.program.add(Words("Palabras de don Chuy", ""), 5)
   id = dance.add_sponsor(family("Don Chuy"))
   expect doubt_about(dance, id, Sponsor { name: none }, "")
-    == :gives_name_away("Palabras de don Chuy")
+    == :gives_name_away(["Palabras de don Chuy"])
 }
 
 test "a surname alone is noticed, and a title alone isn't" {
@@ -36,7 +36,7 @@ test "a surname alone is noticed, and a title alone isn't" {
 test "a withheld name is noticed whatever marks it touches" {
   text = each("Peña/Ruiz", "Peña&Hijos", "de Peña…", "[Peña]", "#Peña", "Peña's", "de\u{a0}PEÑA🌹")
   donor = Sponsor { name: none, gifts: [Gift { what: Words(text, "") }] }
-  expect doubt_about(three_acts(), none, donor, "Luis Peña") == :gives_name_away(text)
+  expect doubt_about(three_acts(), none, donor, "Luis Peña") == :gives_name_away([text])
 }
 
 test "a withheld name is noticed in another sponsor's gift, and in the association's name" {
@@ -44,8 +44,16 @@ test "a withheld name is noticed in another sponsor's gift, and in the associati
   dance.program.association = "Club Ibarra"
   dance.add_sponsor(Sponsor { name: "Ruiz", gifts: [Gift { what: Words("", "Vega's bread") }] })
   donor = Sponsor { name: none }
-  expect doubt_about(dance, none, donor, "Vega") == :gives_name_away("Vega's bread")
-  expect doubt_about(dance, none, donor, "Ibarra") == :gives_name_away("Club Ibarra")
+  expect doubt_about(dance, none, donor, "Vega") == :gives_name_away(["Vega's bread"])
+  expect doubt_about(dance, none, donor, "Ibarra") == :gives_name_away(["Club Ibarra"])
+}
+
+test "another padrino who only shares a surname doesn't give a donor away" {
+  var dance = three_acts()
+  dance.add_sponsor(family("Ana Peña"))
+  donor = Sponsor { name: none }
+  expect doubt_about(dance, none, donor, each("Luis Peña", "")) is none
+  expect doubt_about(dance, none, donor, "Sra. Peña") == :gives_name_away(["Ana Peña"])
 }
 
 type Place = association | act | own_gift | other_gift | other_name
@@ -60,7 +68,7 @@ table Spelling | text: Str {
 
 // The texts that the host is asked about.
 fn shown(doubt: Doubt?) -> List<Text> {
-  if doubt is some(:gives_name_away(text)) { [text] } else { [] }
+  if doubt is some(:gives_name_away(texts)) { texts } else { [] }
 }
 
 test "the host is shown just those texts that would say a withheld name on some card" (

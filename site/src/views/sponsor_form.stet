@@ -155,8 +155,8 @@ view Question(doubt: Doubt, is_new: Bool, on.join: SponsorId, on.insist) {
         }
         <button type="button" on.click={on.insist()}>{say(:other_family)}</button>
       }
-      :gives_name_away(text) => {
-        <p>{say(:gives_away(text))}</p>
+      :gives_name_away(texts) => {
+        for text in texts { <p>{say(:gives_away(text))}</p> }
         <button type="button" on.click={on.insist()}>{say(:save_anyway)}</button>
       }
     }
