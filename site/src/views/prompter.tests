@@ -1,6 +1,8 @@
 import json
 import test_tabs { css, open_tab, wait }
-import ../host { finish_card, mark_again, names_on, open_sample, read_next_card, saved_dance }
+import ../host {
+  finish_card, go_to, mark_again, names_on, open_sample, read_next_card, saved_dance,
+}
 
 with test_tabs
 
@@ -75,4 +77,29 @@ test "the page is covered for a moment after a card, against a second tap" {
   expect (curtain.width, curtain.height) == (390.0, 800.0)
   wait(1s)
   expect tab.count(css(".curtain")) == 0
+}
+
+test "an arrival doesn't move a name up the last card while it's being read" {
+  tab = open_sample()
+  tab.click("Skip to the last card")
+  picked_up = names_on(tab, "dialog")
+  open_tab("/").click("Check in Familia de la Torre")
+  expect finish_card(tab) == picked_up
+}
+
+test "a donor who's given a name while their card is in hand is thanked by that name" {
+  tab = open_sample()
+  _ = read_next_card(tab)
+  tab.click("Read this card")
+  other = open_tab("/")
+  go_to(other, "Padrinos")
+  other.click("Edit Anonymous donor")
+  other.click("Keep this donor anonymous")
+  other.type("Name, as you'll say it", "Joyería Luz")
+  other.click("Save padrino")
+  go_to(other, "Tonight")
+  other.click("Check in Joyería Luz")
+  expect tab.is_visible("This card is out of date, because of a change in another tab.")
+  tab.click("Go back")
+  expect read_next_card(tab) == ["Florería Azucena", "Joyería Luz"]
 }
