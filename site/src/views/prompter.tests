@@ -3,6 +3,8 @@ import test_tabs { css, open_tab, wait }
 import ../host {
   finish_card, go_to, mark_again, names_on, open_sample, read_next_card, saved_dance,
 }
+import ../other_tab { Meddling, meddle }
+import ../rules/sponsors { SponsorId }
 
 with test_tabs
 
@@ -102,4 +104,32 @@ test "a donor who's given a name while their card is in hand is thanked by that 
   expect tab.is_visible("This card is out of date, because of a change in another tab.")
   tab.click("Go back")
   expect read_next_card(tab) == ["Florería Azucena", "Joyería Luz"]
+}
+
+test "whatever another tab does, a card keeps its words, or else it can't be recorded" {
+  set_time_limit(120s)
+  (button, id) = each(
+    ("Read this card", SponsorId(3)),
+    ("Fill a pause", SponsorId(15)),
+    ("Skip to the last card", SponsorId(3)),
+    ("Skip to the last card", SponsorId(6)),
+  )
+  meddling = each(Meddling.all)
+  tab = open_sample()
+  tab.click(button)
+  picked_up = tab.texts(css("dialog .words p"))
+  wait(1s)
+  is_heard = each(true, false)
+  dance = meddle(tab, meddling, id, is_heard)
+
+  // Comings and goings only spoil a card that would then thank an empty chair.
+  if meddling is :arrival or (meddling is :departure and button == "Skip to the last card") {
+    expect tab.texts(css("dialog .words p")) == picked_up
+    tab.click("I've read it")
+    expect saved_dance(tab).readings.size == dance.readings.size + 1
+  } else {
+    if not is_heard { tab.click("I've read it") }
+    expect tab.is_visible("This card is out of date, because of a change in another tab.")
+    expect saved_dance(tab) == dance
+  }
 }

@@ -1,0 +1,37 @@
+// What another tab may do to the dance while this one is in the middle of something.
+import json
+import test_tabs { BrowserTab }
+import ./host { saved_dance }
+import ./rules/evening { Evening }
+import ./rules/fixtures { family, three_acts }
+import ./rules/sponsors { Gift, Sponsor, SponsorId }
+import ./rules/words { Words }
+import ./state { Saved }
+
+pub type Meddling = arrival | departure | new_name | new_gift | withholding | removal | other_dance
+
+// Returns the dance as that leaves it. A tab that's frozen doesn't hear of the change.
+pub fn meddle(tab: BrowserTab, meddling: Meddling, id: SponsorId, is_heard: Bool) -> Evening {
+  var dance = saved_dance(tab)
+  sponsor = copy dance.sponsors[id]
+  rice = Gift { what: Words("arroz", "rice") }
+  match meddling {
+    :arrival => dance.mark(id, :here)
+    :departure => dance.mark(id, :gone)
+    :new_name => dance.revise_sponsor(id, Sponsor { ..sponsor, name: "Tío Beto" })
+    :new_gift => dance.revise_sponsor(id, Sponsor { ..sponsor, gifts: sponsor.gifts + [rice] })
+    :withholding => dance.revise_sponsor(id, Sponsor { ..sponsor, name: none })
+    :removal => dance.remove_sponsor(id)
+    :other_dance => dance = with_same_ids()
+  }
+
+  tab.store(:unsent, "dance", json.encode(Saved { dance, is_sample: true }), is_heard: is_heard)
+  dance
+}
+
+// Each dance counts its ids from zero, so this one has the sample's, for other people.
+fn with_same_ids() -> Evening {
+  var dance = three_acts()
+  for i in 0..16 { dance.add_sponsor(family("Familia {i}")) }
+  dance
+}
