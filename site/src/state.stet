@@ -3,7 +3,8 @@ import json { Json }
 import storage
 import extra/sortable
 import ./rules/departures
-import ./rules/evening { Card, Evening, Reading, Refusal }
+import ./rules/evening { Evening, Reading, Refusal }
+import ./rules/held_card { HeldCard }
 import ./rules/night { NightTime }
 import ./rules/program { Act, ActId, Minutes }
 import ./rules/sample
@@ -100,9 +101,9 @@ pub fn backup() -> Text { json.encode(@saved.value) }
 pub fn restart() { @saved.change(it => it.dance.restart()) }
 
 // Returns false if the card is out of date.
-pub fn record(card: Card) -> Bool {
+pub fn record(held: HeldCard) -> Bool {
   at = if @is_sample { @now } else { wall_clock.look() }
-  @saved.change(it => it.dance.record(card, at))
+  @saved.change(it => held.lines(it.dance) is not none and it.dance.record(held.card, at))
 }
 
 pub fn mark(id: SponsorId, presence: Presence) { @saved.change(it => it.dance.mark(id, presence)) }

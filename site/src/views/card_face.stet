@@ -1,14 +1,11 @@
 // A card as the host reads it, with Spanish first and English beside it.
-import ../rules/evening { Card, Evening }
-import ../rules/script { Line, script }
+import ../rules/script { Line }
 import ../rules/words { Language }
 
-pub view CardFace(dance: Evening, card: Card) {
-  live lines = script(dance, card)
-
+pub view CardFace(lines: [Line]) {
   <div class="card-face">
-    <section lang="es"><h3>"Español"</h3><Lines lines={@lines} language={:spanish}/></section>
-    <section lang="en"><h3>"English"</h3><Lines lines={@lines} language={:english}/></section>
+    <section lang="es"><h3>"Español"</h3><Lines lines={lines} language={:spanish}/></section>
+    <section lang="en"><h3>"English"</h3><Lines lines={lines} language={:english}/></section>
   </div>
 }
 

@@ -1,5 +1,5 @@
-// The card in the host's hand. Who's on it is fixed when she picks it up, so that neither the clock
-// nor an arrival can add someone who'd then count as thanked without having been read.
+// The card in the host's hand. Its words are fixed when she picks it up, so that neither the clock
+// nor another tab can add someone who'd then count as thanked without having been read.
 import browser
 import icons { Icon }
 import json { Json }
@@ -7,7 +7,9 @@ import messages
 import storage
 import widgets/dialog
 import ../rules/evening { Card }
+import ../rules/held_card { HeldCard }
 import ../rules/planner
+import ../rules/script { Line }
 import ../state
 import ./card_face { CardFace }
 import ./reader
@@ -22,13 +24,13 @@ table Say     | text: Literal? {
 
 Say is translated
 
-data Hand { card: Card? = none }
-Hand is Json
+data Hand { held: HeldCard? = none }
+Hand is Json { removed = ["card"] }
 
 // A reload in the middle of a card brings back the same one.
 live hand = storage.slot("hand", Hand {}, area: :session)
 
-pub fn pick_up(card: Card) { @hand.set(Hand { card }) }
+pub fn pick_up(card: Card) { @hand.set(Hand { held: HeldCard(state.dance, card) }) }
 
 pub fn fill_pause() {
   if planner.pause_card(state.dance, state.now) is some(card) { pick_up(card) }
@@ -43,8 +45,8 @@ action lower_curtain() {
   await sleep(500ms)
 }
 
-fn finish(card: Card) {
-  if not state.record(card) { return }
+fn finish(held: HeldCard) {
+  if not state.record(held) { return }
   put_down()
   lower_curtain()
 }
@@ -52,9 +54,9 @@ fn finish(card: Card) {
 // Keeps a phone from dimming in the middle of a long card. A browser is free to refuse.
 task stay_awake {
   loop {
-    await until @hand.value.card is not none
+    await until @hand.value.held is not none
     lock = some(await navigator.wake_lock.request()) catch _ { none }
-    await until @hand.value.card is none
+    await until @hand.value.held is none
     if lock is some(held) {
       await held.release() catch _ {}
     }
@@ -64,11 +66,11 @@ task stay_awake {
 pub view Prompter() {
   if lower_curtain.running { <div class="curtain"></div> }
 
-  card = @hand.value.card else return
+  held = @hand.value.held else return
 
   <dialog.AlertDialog class="prompter dark" aria-label={say(:label)} on.close={put_down()}>
-    if state.dance.accepts(card) {
-      <Reading card={card}/>
+    if held.lines(state.dance) is some(lines) {
+      <Reading held={held} lines={lines}/>
     } else {
       <p class="alert warning" role="alert">{say(:out_of_date)}</p>
       <footer><button class="large" on.click={put_down()}>{say(:back)}</button></footer>
@@ -76,7 +78,7 @@ pub view Prompter() {
   </dialog.AlertDialog>
 }
 
-view Reading(card: Card) {
+view Reading(held: HeldCard, lines: [Line]) {
   var can_finish = false
 
   // The second tap of a double tap mustn't mark the card as read.
@@ -86,16 +88,16 @@ view Reading(card: Card) {
   }
 
   <header>
-    <h2 tabindex="-1" autofocus>{reader.occasion(state.dance, card)}</h2>
+    <h2 tabindex="-1" autofocus>{reader.occasion(state.dance, held.card)}</h2>
     <button class="large ghost" on.click={put_down()}>
       <Icon name={icons.x}/>{say(:put_down)}
     </button>
   </header>
-  <div class="words"><CardFace dance={state.dance} card={card}/></div>
+  <div class="words"><CardFace lines={lines}/></div>
 
   // This comes after the words, so on a small screen she has to pass every name to reach it.
   <footer>
-    <button class="primary large" disabled={not @can_finish} on.click={finish(card)}>
+    <button class="primary large" disabled={not @can_finish} on.click={finish(held)}>
       <Icon name={icons.check}/>{say(:done)}
     </button>
   </footer>

@@ -103,7 +103,7 @@ test "a donor who's given a name while their card is in hand is thanked by that 
   other.click("Check in Joyería Luz")
   expect tab.is_visible("This card is out of date, because of a change in another tab.")
   tab.click("Go back")
-  expect read_next_card(tab) == ["Florería Azucena", "Joyería Luz"]
+  expect read_next_card(tab) == ["Joyería Luz", "Florería Azucena"]
 }
 
 test "whatever another tab does, a card keeps its words, or else it can't be recorded" {

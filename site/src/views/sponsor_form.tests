@@ -118,6 +118,12 @@ test "a new anonymous donor's name is never stored, though it was typed first" {
   expect keys_with(tab, "Eufrosina").is_empty() and not tab.screen().contains("Eufrosina")
 }
 
+test "the card in hand is stored without its names, which may yet be withheld" {
+  tab = open_sample()
+  tab.click("Read this card")
+  expect tab.stored(:session, "hand") is not none and keys_with(tab, "Torito") == ["dance"]
+}
+
 test "a name that's withheld also goes from the copy of a dance that couldn't be read in full" {
   tab = open_sample()
   text = tab.stored(:unsent, "dance") else panic("the sample is saved")

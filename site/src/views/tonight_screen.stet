@@ -2,6 +2,7 @@
 import icons { Icon }
 import messages
 import ../rules/planner
+import ../rules/script { script }
 import ../state
 import ./card_face { CardFace }
 import ./door { Door }
@@ -50,7 +51,7 @@ view NextCard() {
         <Icon name={icons.mic_vocal}/>{say(:read)}
       </button>
     </header>
-    <CardFace dance={state.dance} card={@card}/>
+    <CardFace lines={script(state.dance, @card)}/>
     if not @can_pause { <p class="aside">{say(:nobody_waits)}</p> }
   </section>
 }

@@ -2,6 +2,7 @@
 import messages
 import ../rules/planner
 import ../rules/sample
+import ../rules/script { script }
 import ../state
 import ./card_face { CardFace }
 
@@ -20,6 +21,7 @@ Say is translated
 
 pub view Welcome(on.plan) {
   live example = sample.dance()
+  live card = planner.next_card(@example, @example.program.starts_at)
 
   <div class="welcome">
     <div class="stack">
@@ -32,7 +34,7 @@ pub view Welcome(on.plan) {
       </div>
     </div>
     <figure class="paper" aria-label={say(:example)}>
-      <CardFace dance={@example} card={planner.next_card(@example, @example.program.starts_at)}/>
+      <CardFace lines={script(@example, @card)}/>
     </figure>
   </div>
 }
