@@ -1,4 +1,4 @@
-import test_tabs { BrowserTab, css, wait }
+import test_tabs { BrowserTab, css, open_tab, wait }
 import ../host { add_act, go_to, names_on, open_program, open_sample, read_next_card }
 
 with test_tabs
@@ -65,4 +65,16 @@ test "a dance that's planned late the night before keeps its own times" {
   expect tab.texts(css(".entry time")) == ["7:00 PM", "7:45 PM", "7:55 PM"]
   _ = read_next_card(tab)
   expect tab.texts(css(".entry time")) == ["10:00 PM", "10:45 PM", "10:55 PM"]
+}
+
+test "an act's open form doesn't undo another tab's change to it" {
+  tab = two_acts()
+  tab.click("Edit Raffle")
+  other = open_tab("/")
+  go_to(other, "Program")
+  other.click("Edit Raffle")
+  other.type(css("#edited-act"), "La rifa")
+  other.click("Save act")
+  tab.click("Save act")
+  expect titles(other) == ["La cena", "La rifa"]
 }

@@ -1,5 +1,6 @@
 import test_tabs { BrowserTab, css, open_tab }
-import ../host { add_act, add_sponsor, go_to, open_program, open_sample }
+import ../host { add_act, add_sponsor, go_to, open_program, open_sample, saved_dance }
+import ../other_tab { meddle }
 
 with test_tabs
 
@@ -93,4 +94,31 @@ test "correcting a name keeps the family in the hall, with its leaving time" {
   tab.type("Name, as you'll say it", "Doña Cuca Zaldívar")
   tab.click("Save padrino")
   expect tab.texts(css(".leaving-warning li")) == ["Doña Cuca Zaldívar · leaves at 7:45 PM"]
+}
+
+test "an open form doesn't drop a gift that another tab has added" {
+  tab = one_sponsor()
+  tab.click("Edit Familia Peña")
+  other = open_tab("/")
+  add_sponsor(other, "Familia Peña", "el pan", "the bread", "All evening")
+  other.click("Add the gift to them")
+  tab.click("Save padrino")
+  expect saved_dance(tab).sponsors[SponsorId(0)].gifts.size == 2
+}
+
+test "a form in a tab that has slept doesn't bring a withheld name back" {
+  tab = one_sponsor()
+  tab.click("Edit Familia Peña")
+  _ = meddle(tab, :withholding, SponsorId(0), false)
+  tab.click("Save padrino")
+  expect saved_dance(tab).sponsors[SponsorId(0)].name is none
+  expect not tab.screen().contains("Peña")
+}
+
+test "agreeing to remove one padrino doesn't remove another dance's" {
+  tab = one_sponsor()
+  tab.click("Remove Familia Peña")
+  dance = meddle(tab, :other_dance, SponsorId(0), true)
+  tab.click("Remove")
+  expect saved_dance(tab) == dance
 }
