@@ -97,6 +97,7 @@
   "site/src/views/program_screen.Say.begun: Introduced": "Presentado",
   "site/src/views/program_screen.Say.cancel: Cancel": "Cancelar",
   "site/src/views/program_screen.Say.change: Edit {act}": "Editar {act}",
+  "site/src/views/program_screen.Say.changed_elsewhere: Nothing was saved, because another tab has changed this act. Cancel, and look again.": "No se guardó nada, porque este número cambió en otra pestaña. Cancela y vuelve a revisarlo.",
   "site/src/views/program_screen.Say.confirm_removal: Remove": "Quitar",
   "site/src/views/program_screen.Say.english: Act in English": "Número en inglés",
   "site/src/views/program_screen.Say.heading: The program": "El programa",
@@ -123,6 +124,7 @@
   "site/src/views/sponsor_form.Say.anonymous: Keep this donor anonymous": "Mantener su anonimato",
   "site/src/views/sponsor_form.Say.anonymous_hint: No name is kept, so none can slip onto a card.": "No se guarda ningún nombre, así que no puede colarse en una tarjeta.",
   "site/src/views/sponsor_form.Say.another_gift: Add another gift": "Agregar otro donativo",
+  "site/src/views/sponsor_form.Say.changed_elsewhere: Nothing was saved, because another tab has changed this padrino. Cancel, and look again.": "No se guardó nada, porque este padrino cambió en otra pestaña. Cancela y vuelve a revisarlo.",
   "site/src/views/sponsor_form.Say.edit_heading: Edit padrino": "Editar padrino",
   "site/src/views/sponsor_form.Say.evening_over: The last card has been read. Take it back to add someone.": "Ya se leyó la última tarjeta. Márcala como no leída para agregar a alguien.",
   "site/src/views/sponsor_form.Say.gives_away: “{text}” would be read aloud, and has this donor's name in it.": "“{text}” se leería en voz alta, y lleva el nombre de este donante.",

@@ -3,7 +3,7 @@ import json { Json }
 import storage
 import extra/sortable
 import ./rules/departures
-import ./rules/evening { Evening, Reading, Refusal }
+import ./rules/evening { Evening, Reading, Refusal, Seen }
 import ./rules/held_card { HeldCard }
 import ./rules/night { NightTime }
 import ./rules/program { Act, ActId, Minutes }
@@ -31,6 +31,8 @@ pub live now: NightTime = if @dance.is_under_way() and not @is_sample {
   departures.next_card_at(@dance, @dance.program.starts_at)
 }
 
+pub fn as_shown(id: SponsorId) -> Seen { Seen { id, sponsor: @dance.sponsors[id] } }
+
 pub fn name_association(name: Text) {
   @saved.change(it => it.dance.program.association = copy name)
 }
@@ -41,9 +43,18 @@ pub fn add_act(title: Words, minutes: Minutes) {
   _ = @saved.change(it => it.dance.program.add(title, minutes))
 }
 
-pub fn revise_act(act: Act) { @saved.change(it => it.dance.program.revise(act)) }
+// Returns false if another tab has changed the act since the host saw it.
+pub fn revise_act(seen: Act, title: Words, minutes: Minutes) -> Bool {
+  @saved.change(it => {
+    if not it.dance.program.acts.has(seen) { return false }
+    it.dance.program.revise(Act { id: seen.id, title, minutes })
+    true
+  })
+}
 
-pub fn remove_act(id: ActId) { @saved.change(it => it.dance.program.remove(id)) }
+pub fn remove_act(seen: Act) {
+  @saved.change(it => if it.dance.program.acts.has(seen) { it.dance.program.remove(seen.id) })
+}
 
 pub fn move_act(move: sortable.Move<ActId>) {
   @saved.change(it => {
@@ -54,11 +65,12 @@ pub fn move_act(move: sortable.Move<ActId>) {
   })
 }
 
-// `id` is none for a new sponsor.
-pub fn save_sponsor(id: SponsorId?, sponsor: Sponsor) {
+// `editing` is none for a new sponsor.
+pub fn save_sponsor(editing: Seen?, sponsor: Sponsor) {
   @saved.change(it => {
-    if id is some(known) {
-      it.dance.revise_sponsor(known, sponsor)
+    if editing is some(seen) {
+      if not it.dance.still_has(seen) { fail Refusal.changed_elsewhere }
+      it.dance.revise_sponsor(seen.id, sponsor)
     } else {
       _ = it.dance.add_sponsor(sponsor)
     }
@@ -73,12 +85,14 @@ fn drop_old_copies() {
   for key in ["dance.unread", "dance.replaced"] { _ = Storage.set(:unsent, key, none) }
 }
 
-pub fn remove_sponsor(id: SponsorId) { @saved.change(it => it.dance.remove_sponsor(id)) }
+pub fn remove_sponsor(seen: Seen) {
+  @saved.change(it => if it.dance.still_has(seen) { it.dance.remove_sponsor(seen.id) })
+}
 
-pub fn add_gifts(id: SponsorId, entered: Sponsor) {
+pub fn add_gifts(seen: Seen, entered: Sponsor) {
   @saved.change(it => {
-    sponsor = it.dance.sponsors.get(id) else fail Refusal.unknown_sponsor
-    it.dance.revise_sponsor(id, sponsor.joined_with(entered))
+    if not it.dance.still_has(seen) { fail Refusal.changed_elsewhere }
+    it.dance.revise_sponsor(seen.id, seen.sponsor.joined_with(entered))
   })
 }
 
@@ -106,7 +120,9 @@ pub fn record(held: HeldCard) -> Bool {
   @saved.change(it => held.lines(it.dance) is not none and it.dance.record(held.card, at))
 }
 
-pub fn mark(id: SponsorId, presence: Presence) { @saved.change(it => it.dance.mark(id, presence)) }
+pub fn mark(seen: Seen, presence: Presence) {
+  @saved.change(it => if it.dance.still_has(seen) { it.dance.mark(seen.id, presence) })
+}
 
 // Does nothing if another tab has read or taken back a card since the host asked.
 pub fn take_back(reading: Reading) {

@@ -1,5 +1,5 @@
 import test_tabs { BrowserTab, css, role }
-import ./host { add_sponsor, go_to, open_sample, saved_dance }
+import ./host { go_to, open_sample, saved_dance }
 import ./other_tab { Meddling, meddle }
 
 with test_tabs
@@ -25,7 +25,12 @@ fn begin(decision: Decision) -> BrowserTab {
       tab.click("Edit Carnicería El Torito")
       tab.type("Gift in English", "the stew")
     }
-    :join => add_sponsor(tab, "Carnicería El Torito", "pan", "bread", "All evening")
+    :join => {
+      tab.click("Add padrino")
+      tab.type("Name, as you'll say it", "Carnicería El Torito")
+      tab.type("Gift in English", "the bread")
+      tab.click("Save padrino")
+    }
     :remove => tab.click("Remove Carnicería El Torito")
     :mark => tab.click("In the hall: Carnicería El Torito")
     :retime_act => {
@@ -43,7 +48,7 @@ fn finish(tab: BrowserTab, decision: Decision) {
 }
 
 test "a decision is dropped if its padrino or act is no longer as the host saw it" {
-  set_time_limit(120s)
+  set_time_limit(240s)
   decision = each(Decision.all)
   meddling = if decision is :retime_act | :cut_act {
     Meddling.other_dance

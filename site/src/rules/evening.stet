@@ -118,7 +118,16 @@ pub fn Evening.upcoming_acts(self) -> List<Act> {
   @program.acts.filter(act => not @has_begun(act.id))
 }
 
-pub type Refusal = evening_over | already_thanked | unknown_sponsor
+// A sponsor as the host saw them when she decided on a change. An id alone won't do, since another
+// tab may have edited them since, or opened a dance in which that id is someone else's.
+pub data Seen { id: SponsorId, sponsor: Sponsor }
+
+// Coming and going doesn't count as a change.
+pub fn Evening.still_has(self, seen: Seen) -> Bool {
+  @sponsors.get(seen.id) is some(now) and now == Sponsor { ..seen.sponsor, presence: now.presence }
+}
+
+pub type Refusal = evening_over | already_thanked | unknown_sponsor | changed_elsewhere
 
 pub fn Evening.add_sponsor(edit self, sponsor: Sponsor) -> ignorable SponsorId {
   claim fails == old @is_over()

@@ -99,7 +99,7 @@ view FamilyRow(family: Family) {
       <button
         class="arrive"
         aria-label={say(:arrive_named(family.name))}
-        on.click={state.mark(family.id, :here)}
+        on.click={state.mark(state.as_shown(family.id), :here)}
       >
         {say(:arrive)}
       </button>
@@ -120,7 +120,10 @@ view PresenceMenu(family: Family) {
       {say(describe(@presence))} <Icon name={icons.chevron_down}/>
     }
     for choice in Presence.all {
-      <menus.RadioItem checked={choice == @presence} on.click={state.mark(family.id, choice)}>
+      <menus.RadioItem
+        checked={choice == @presence}
+        on.click={state.mark(state.as_shown(family.id), choice)}
+      >
         {say(describe(choice))}
       </menus.RadioItem>
     }

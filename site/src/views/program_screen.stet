@@ -23,6 +23,7 @@ table Say                  | text: Literal? {
   length(minutes: Int)     | `{minutes} min`
   add                      | `Add act`
   save                     | `Save act`
+  changed_elsewhere        | `Nothing was saved, because another tab has changed this act. Cancel, and look again.`
   cancel                   | `Cancel`
   change(act: Text)        | `Edit {act}`
   remove(act: Text)        | `Remove {act}`
@@ -112,22 +113,30 @@ view ActRow(act: Act) {
       <Icon name={icons.trash_2}/>
     </button>
   </div>
-  if @is_editing {
-    <dialog.AlertDialog aria-label={say(:change(@title))} on.close={@is_editing = false}>
-      <h2>{say(:change(@title))}</h2>
-      <ActForm
-        id="edited-act"
-        act={act}
-        on.save={
-          state.revise_act(Act { id: act.id, title: value.0, minutes: value.1 })
-          @is_editing = false
-        }
-      >
-        <button type="button" on.click={@is_editing = false}>{say(:cancel)}</button>
-        <button class="primary">{say(:save)}</button>
-      </ActForm>
-    </dialog.AlertDialog>
-  }
+  if @is_editing { <ActEditor act={act} on.close={@is_editing = false}/> }
+}
+
+view ActEditor(act: Act, on.close) {
+  var opened = act
+  var was_refused = false
+  live heading = say(:change(reader.text(act.title)))
+
+  <dialog.AlertDialog aria-label={@heading} on.close={on.close()}>
+    <h2>{@heading}</h2>
+    if @was_refused {
+      <p class="alert danger" role="alert">{say(:changed_elsewhere)}</p>
+    }
+    <ActForm
+      id="edited-act"
+      act={act}
+      on.save={
+        if state.revise_act(@opened, value.0, value.1) { on.close() } else { @was_refused = true }
+      }
+    >
+      <button type="button" on.click={on.close()}>{say(:cancel)}</button>
+      <button class="primary">{say(:save)}</button>
+    </ActForm>
+  </dialog.AlertDialog>
 }
 
 action ask_to_remove(act: Act) {
@@ -140,7 +149,7 @@ action ask_to_remove(act: Act) {
     accept: say(:confirm_removal),
     is_destructive: true,
   ) {
-    state.remove_act(act.id)
+    state.remove_act(act)
   }
 }
 
@@ -152,7 +161,7 @@ view ActForm(id: HtmlName, act: Act? = none, on.save: (Words, Minutes), children
   fn submit() {
     if @minutes is some(minutes) and not @title.is_blank() {
       on.save((@title, minutes))
-      @title = Words {}
+      if act is none { @title = Words {} }
     }
 
     if act is none { Window.focus(id) }

@@ -77,4 +77,6 @@ test "an act's open form doesn't undo another tab's change to it" {
   other.click("Save act")
   tab.click("Save act")
   expect titles(other) == ["La cena", "La rifa"]
+  expect tab.has_text(css("dialog [role=alert]"), "Nothing was saved")
+  expect tab.value(css("dialog input[lang=en]")) == "Raffle"
 }

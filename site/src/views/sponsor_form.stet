@@ -26,6 +26,7 @@ table Say                | text: Literal? {
   evening_over           | `The last card has been read. Take it back to add someone.`
   already_thanked        | `This donor has already been thanked anonymously.`
   unknown_sponsor        | `This padrino is no longer on the list.`
+  changed_elsewhere | `Nothing was saved, because another tab has changed this padrino. Cancel, and look again.`
   namesake(name: Text)   | `{name} is already on the list, and should only be thanked once.`
   same_family            | `Add the gift to them`
   other_family           | `It's someone else`
@@ -39,6 +40,7 @@ table explain(refusal: Refusal) -> Say {
   :evening_over    => :evening_over
   :already_thanked => :already_thanked
   :unknown_sponsor => :unknown_sponsor
+  :changed_elsewhere => :changed_elsewhere
 }
 
 const blank_gift = Gift { what: Words {} }
@@ -50,6 +52,7 @@ pub view SponsorForm(id: SponsorId?, on.close) {
   live is_thanked = id is some(known) and state.dance.is_thanked(known)
   live heading = say(if id is none { :new_heading } else { :edit_heading })
 
+  var opened = id.map(known => state.as_shown(known))
   var name = @saved.name else ""
   var is_anonymous = @saved.name is none
   var gifts: List<Gift> = if @saved.gifts.is_empty() { [blank_gift] } else { @saved.gifts }
@@ -78,9 +81,9 @@ pub view SponsorForm(id: SponsorId?, on.close) {
   fn save(same_as: SponsorId? = none) {
     {
       if same_as is some(other) {
-        state.add_gifts(other, @entered)
+        state.add_gifts(state.as_shown(other), @entered)
       } else {
-        state.save_sponsor(id, @entered)
+        state.save_sponsor(@opened, @entered)
       }
     } catch reason {
       @refusal = reason

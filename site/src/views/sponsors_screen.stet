@@ -89,7 +89,7 @@ pub view SponsorsScreen(on.finish) {
 
   // The key drops a name from the open form if another tab withholds it.
   if @editing is some(id) and state.dance.sponsors.get(id) is some(sponsor) {
-    <SponsorForm key={sponsor.name else ""} id={id} on.close={@editing = none}/>
+    <SponsorForm key={sponsor.name is none} id={id} on.close={@editing = none}/>
   }
 }
 
@@ -120,13 +120,14 @@ view Buttons(row: Row, on.edit) {
 action ask_to_remove(row: Row) {
   skip if running
 
+  seen = state.as_shown(SponsorId(row.id))
   if await dialog.confirm(
     say(:ask_to_remove),
     detail: say(:removal(row.name)),
     accept: say(:confirm_removal),
     is_destructive: true,
   ) {
-    // If another tab has thanked them meanwhile, their row stays and says so.
-    state.remove_sponsor(SponsorId(row.id)) catch :already_thanked {}
+    // If another tab has thanked or changed them meanwhile, their row stays and shows that.
+    state.remove_sponsor(seen) catch :already_thanked {}
   }
 }

@@ -104,6 +104,7 @@ test "an open form doesn't drop a gift that another tab has added" {
   other.click("Add the gift to them")
   tab.click("Save padrino")
   expect saved_dance(tab).sponsors[SponsorId(0)].gifts.size == 2
+  expect tab.has_text(css("dialog [role=alert]"), "Nothing was saved")
 }
 
 test "a form in a tab that has slept doesn't bring a withheld name back" {
