@@ -1,6 +1,8 @@
 import json
 import test_tabs { css, open_tab }
-import ../host { add_act, finish_card, names_on, open_sample, read_next_card, saved_dance }
+import ../host {
+  add_act, finish_card, go_to, names_on, open_program, open_sample, read_next_card, saved_dance,
+}
 import ../rules/fixtures { three_acts }
 
 with test_tabs
@@ -81,4 +83,12 @@ test "a pause takes its names off the next card, and doesn't move the program on
   expect finish_card(tab) == ["Doña Cuca Saldívar"]
   expect tab.texts(css(".next-card h2")) == ["Dinner and mariachi"]
   expect names_on(tab, ".next-card") == ["Don Chuy y doña Lupe", "Carnicería El Torito"]
+}
+
+test "the sample isn't offered in place of a dance that has only a name or a time so far" {
+  tab = open_program()
+  (field, typed) = each(("Association", "Club Jerez"), ("First act starts at", "20:30"))
+  tab.type(field, typed)
+  go_to(tab, "Tonight")
+  expect not tab.is_visible("Try a sample dance")
 }
