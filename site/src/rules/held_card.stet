@@ -29,7 +29,10 @@ pub fn HeldCard.lines(self, dance: Evening) -> List<Line>? {
 
   // A family that comes or goes keeps its place on the last card.
   var earlier = copy dance
-  for id in @card.sponsors { earlier.mark(id, if @absent.has(id) { :gone } else { :here }) }
+  for id in @card.sponsors {
+    earlier.mark(id, if @absent.has(id) { :gone } else { :here })
+  }
+
   lines = script(earlier, @card)
   if checksum_of(lines) == @checksum { lines } else { none }
 }

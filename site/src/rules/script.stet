@@ -16,7 +16,9 @@ pub fn Line.in_language(self, language: Language) -> Text {
   }
 }
 
-pub spec fn times_named(lines: [Line], name: Text) -> Int { lines.count(line => line == :name(name)) }
+pub spec fn times_named(lines: [Line], name: Text) -> Int {
+  lines.count(line => line == :name(name))
+}
 
 // How the room hears a name: under which thanks, and whether after the words for the absent.
 spec data Mention { name: Text?, under: Words?, is_among_absent: Bool }

@@ -26,7 +26,7 @@ table Say                | text: Literal? {
   evening_over           | `The last card has been read. Take it back to add someone.`
   already_thanked        | `This donor has already been thanked anonymously.`
   unknown_sponsor        | `This padrino is no longer on the list.`
-  changed_elsewhere | `Nothing was saved, because another tab has changed this padrino. Cancel, and look again.`
+  changed_elsewhere      | `Nothing was saved, because another tab has changed this padrino. Cancel, and look again.`
   namesake(name: Text)   | `{name} is already on the list, and should only be thanked once.`
   same_family            | `Add the gift to them`
   other_family           | `It's someone else`
@@ -37,9 +37,9 @@ table Say                | text: Literal? {
 Say is translated
 
 table explain(refusal: Refusal) -> Say {
-  :evening_over    => :evening_over
-  :already_thanked => :already_thanked
-  :unknown_sponsor => :unknown_sponsor
+  :evening_over      => :evening_over
+  :already_thanked   => :already_thanked
+  :unknown_sponsor   => :unknown_sponsor
   :changed_elsewhere => :changed_elsewhere
 }
 
