@@ -76,6 +76,9 @@ fn has_closed(readings: [Reading]) -> Bool {
 pub fn Evening.new() -> Evening { Evening {} }
 
 pub fn Evening.is_blank(self) -> Bool {
+  // A blank dance is replaced without asking, so it has nothing that a new one doesn't.
+  claim result == (self == Evening { program: @program.emptied(), next_id: @next_id })
+
   @program.acts.is_empty() and @sponsors.is_empty() and @readings.is_empty()
 }
 

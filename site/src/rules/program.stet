@@ -27,6 +27,8 @@ pub Program is Json
 
 pub fn Program.new() -> Program { Program {} }
 
+pub spec fn Program.emptied(self) -> Program { Program { next_id: @next_id } }
+
 pub fn Program.act(self, id: ActId) -> Act? { @acts.first_where(act => act.id == id) }
 
 pub fn Program.add(edit self, title: Words, minutes: Minutes) -> ignorable ActId {
