@@ -79,7 +79,7 @@ pub fn Evening.is_blank(self) -> Bool {
   // A blank dance is replaced without asking, so it has nothing that a new one doesn't.
   claim result == (self == Evening { program: @program.emptied(), next_id: @next_id })
 
-  @program.acts.is_empty() and @sponsors.is_empty() and @readings.is_empty()
+  @program.is_blank() and @sponsors.is_empty() and @readings.is_empty()
 }
 
 pub fn Evening.is_under_way(self) -> Bool {

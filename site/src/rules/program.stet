@@ -29,6 +29,10 @@ pub fn Program.new() -> Program { Program {} }
 
 pub spec fn Program.emptied(self) -> Program { Program { next_id: @next_id } }
 
+pub fn Program.is_blank(self) -> Bool {
+  @acts.is_empty() and @association.is_empty() and @starts_at == Program().starts_at
+}
+
 pub fn Program.act(self, id: ActId) -> Act? { @acts.first_where(act => act.id == id) }
 
 pub fn Program.add(edit self, title: Words, minutes: Minutes) -> ignorable ActId {
