@@ -102,6 +102,17 @@ test "adding a gift to a family keeps its warning, unless she gives a new time" 
   expect tab.is_visible("Por la banda y el pastel, gracias a")
 }
 
+test "a gift that's entered again is read once, though its moment or its English was left out" {
+  tab = open_sample()
+  tab.click("Add padrino")
+  tab.type("Name, as you'll say it", "Doña Cuca Saldívar")
+  tab.type("Gift in Spanish", "la banda")
+  tab.type("Gift in English", each("the band", ""))
+  tab.click("Save padrino")
+  tab.click("Add the gift to them")
+  expect tab.is_visible("Por la banda, gracias a") and tab.is_visible("For the band, we thank")
+}
+
 fn keys_with(tab: BrowserTab, name: Str) -> List<Text> {
   TabStorageArea.all.flat_map(area => {
     tab.stored_keys(area).filter(key => tab.stored(area, key)?.contains(name) == true)
