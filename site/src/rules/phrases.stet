@@ -80,9 +80,21 @@ pub fn unnamed_donors(count: Int) -> Words {
 }
 
 pub fn listed(gifts: [Words], language: Language) -> Text {
-  var items = gifts.map(gift => gift.in_language(language))
+  var items = worth_saying(gifts).map(gift => gift.in_language(language))
   last = items.pop() else return ""
   if items.is_empty() { last } else { "{items.join(", ")} {conjunction(last, language)} {last}" }
+}
+
+// A gift may be entered twice, as for two acts. The fuller of its entries is the one that's read.
+fn worth_saying(gifts: [Words]) -> List<Words> {
+  var kept = List<Words>()
+  for gift in gifts {
+    if kept.any(earlier => gift.adds_nothing_to(earlier)) { continue }
+    kept.retain(earlier => not earlier.adds_nothing_to(gift))
+    kept.push(gift)
+  }
+
+  kept
 }
 
 // In Spanish, "y" becomes "e" before the sound of an i, but not before that of "hielo".

@@ -46,7 +46,7 @@ pub fn Sponsor.joined_with(self, other: Sponsor) -> Sponsor {
     result.gifts.has(gift) == (@gifts.has(gift) or other.gifts.has(gift))
   }
 
-  // A gift that's entered again isn't read twice.
+  // A gift that's entered again in just the same way isn't added.
   claim every gift in @gifts { result.gifts.count_of(gift) == @gifts.count_of(gift) }
 
   // A leaving time is only ever replaced by a new one, and never forgotten.

@@ -13,6 +13,14 @@ pub fn is_blank(text: Str) -> Bool { unicode.trim(text).is_empty() }
 
 pub fn Words.is_blank(self) -> Bool { is_blank(@spanish) and is_blank(@english) }
 
+pub fn Words.adds_nothing_to(self, other: Words) -> Bool {
+  adds_nothing(@spanish, other.spanish) and adds_nothing(@english, other.english)
+}
+
+fn adds_nothing(text: Str, other: Str) -> Bool {
+  is_blank(text) or unicode.name_key(text) == unicode.name_key(other)
+}
+
 // A side that was left blank borrows from the other, so that no card has a hole in it.
 pub fn Words.in_language(self, language: Language) -> Text {
   use_spanish = match language {
