@@ -1,6 +1,7 @@
 import test_tabs { BrowserTab, TabStorageArea, css }
 import ../host {
-  go_to, mark_again, names_on, open_program, open_sample, read_next_card, saved_dance, warnings,
+  add_sponsor, go_to, mark_again, names_on, open_program, open_sample, read_next_card, saved_dance,
+  warnings,
 }
 
 with test_tabs
@@ -111,6 +112,15 @@ test "a gift that's entered again is read once, though its moment or its English
   tab.click("Save padrino")
   tab.click("Add the gift to them")
   expect tab.is_visible("Por la banda, gracias a") and tab.is_visible("For the band, we thank")
+}
+
+test "a padrino with a moment but no words for their gift is thanked at that moment" {
+  tab = open_sample()
+  add_sponsor(tab, "Tío Beto", "", "", "Dinner and mariachi")
+  tab.click("Check in Tío Beto")
+  expect saved_dance(tab).sponsors.values().last()?.gifts.size == 1
+  expect names_on(tab, ".next-card").has("Tío Beto")
+  expect tab.is_visible("Por su apoyo, gracias a")
 }
 
 fn keys_with(tab: BrowserTab, name: Str) -> List<Text> {
