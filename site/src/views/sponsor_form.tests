@@ -1,7 +1,7 @@
 import test_tabs { BrowserTab, TabStorageArea, css }
 import ../host {
-  add_sponsor, go_to, mark_again, names_on, open_program, open_sample, read_next_card, saved_dance,
-  warnings,
+  add_act, add_sponsor, go_to, mark_again, names_on, open_program, open_sample, read_next_card,
+  saved_dance, warnings,
 }
 
 with test_tabs
@@ -121,6 +121,19 @@ test "a padrino with a moment but no words for their gift is thanked at that mom
   expect saved_dance(tab).sponsors.values().last()?.gifts.size == 1
   expect names_on(tab, ".next-card").has("Tío Beto")
   expect tab.is_visible("Por su apoyo, gracias a")
+}
+
+test "whichever parts of a gift are filled in, the form opens again just as it was saved" {
+  set_time_limit(120s)
+  tab = open_program()
+  add_act(tab, "La cena", "Dinner", "45")
+  go_to(tab, "Padrinos")
+  (spanish, english) = (each("el pastel", ""), each("the cake", ""))
+  (moment, act_number) = each(("Dinner", "0"), ("All evening", ""))
+  add_sponsor(tab, "Ruiz", spanish, english, moment)
+  tab.click("Edit Ruiz")
+  expect (tab.value("Gift in Spanish"), tab.value("Gift in English")) == (spanish, english)
+  expect tab.value(css("dialog select")) == act_number
 }
 
 fn keys_with(tab: BrowserTab, name: Str) -> List<Text> {
