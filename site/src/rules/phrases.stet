@@ -61,7 +61,7 @@ pub fn introduction(act: Words) -> Words {
 }
 
 pub fn thanks_for(gifts: [Words]) -> Words {
-  if gifts.is_empty() {
+  if gifts.all(gift => gift.is_blank()) {
     return Words("Por su apoyo, gracias a", "For their support, we thank")
   }
 
@@ -89,7 +89,7 @@ pub fn listed(gifts: [Words], language: Language) -> Text {
 fn worth_saying(gifts: [Words]) -> List<Words> {
   var kept = List<Words>()
   for gift in gifts {
-    if kept.any(earlier => gift.adds_nothing_to(earlier)) { continue }
+    if gift.is_blank() or kept.any(earlier => gift.adds_nothing_to(earlier)) { continue }
     kept.retain(earlier => not earlier.adds_nothing_to(gift))
     kept.push(gift)
   }

@@ -5,6 +5,10 @@ expect in_spanish(["pan", "café", "flores"]) == "pan, café y flores"
 expect in_spanish(["sonido", "Iluminación"]) == "sonido e Iluminación"
 expect in_spanish(["uvas", "higos"]) == "uvas e higos"
 expect in_spanish(["agua", "hielo"]) == "agua y hielo"
+expect in_spanish(["", "pan", " "]) == "pan"
+
+expect thanks_for([Words(" ", "")])
+  == Words("Por su apoyo, gracias a", "For their support, we thank")
 
 type Dish = Int where 0 <= it <= 2
 type Typing = in_full | carelessly | in_spanish_only

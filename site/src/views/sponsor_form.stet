@@ -61,7 +61,7 @@ pub view SponsorForm(id: SponsorId?, on.close) {
 
   live entered = Sponsor {
     name: if @is_anonymous { none } else { @name },
-    gifts: @gifts.filter(gift => not gift.what.is_blank()),
+    gifts: @gifts.filter(gift => not gift.what.is_blank() or gift.act is not none),
     leaves_at: if @is_anonymous { none } else { @leaves_at.map(at => night.from_clock(at)) },
   }
 
