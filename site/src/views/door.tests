@@ -19,6 +19,14 @@ test "a family joins the next card as it arrives, and comes off it if that was a
   expect not names_on(tab, ".next-card").has("Los hermanos Bañuelos")
 }
 
+test "the door finds a name that's typed without its full stop, or without one of its surnames" {
+  (typed, name) =
+    each(("dr efrain", "Dr. Efraín Quiñones"), ("familia luna", "Familia Ortega Luna"))
+  tab = open_sample()
+  tab.type("Find a family", typed)
+  expect tab.texts(css(".door .name")) == [name]
+}
+
 test "the warning names those who are leaving, until they've been thanked" {
   tab = open_sample()
   mark_again(tab, "In the hall: Familia Núñez Peña", "Leaving")
