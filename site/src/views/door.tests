@@ -27,6 +27,22 @@ test "the door finds a name that's typed without its full stop, or without one o
   expect tab.texts(css(".door .name")) == [name]
 }
 
+test "the door finds a family, and no other, by any two of its words, with any marks between" {
+  set_time_limit(120s)
+  tab = open_sample()
+  for first in ["Kevin", "itzel", "BRIEN"] {
+    for second in ["kev", "Ítzel", "obrien"] {
+      for between in [" ", ",\u{a0} ", "’"] {
+        tab.type("Find a family", "{first}{between}{second}")
+        expect tab.texts(css(".door .name")) == ["Kevin & Itzel O'Brien"]
+      }
+    }
+
+    tab.type("Find a family", "{first} Robles")
+    expect tab.is_visible("Nobody on the list has that name.")
+  }
+}
+
 test "the warning names those who are leaving, until they've been thanked" {
   tab = open_sample()
   mark_again(tab, "In the hall: Familia Núñez Peña", "Leaving")
