@@ -1,9 +1,8 @@
 // Slips of typing that would get round the evening's rules. Each may be innocent, since two
 // families can share a name and the Flores can give "las flores", so the host has the last word.
-import text_search
-import unicode
 import ./evening { Evening }
 import ./sponsors { Sponsor, SponsorId }
+import ./spelling { plain }
 
 const titles_and_articles =
   "familia family don dona sr sra dr dra mr mrs de del el la los las the and of"
@@ -64,13 +63,3 @@ fn mentions(text: Str, word: Str) -> Bool {
 }
 
 fn has_word(text: Str, word: Str) -> Bool { " {text} ".contains(" {word} ") }
-
-// Leaves out capitals, accents, punctuation and extra spaces.
-fn plain(text: Str) -> Text {
-  var spaced = ""
-  for char in text_search.fold(text).chars {
-    spaced.push_char(if unicode.is_punctuation_or_symbol(char) { ' ' } else { char })
-  }
-
-  spaced.words().list().join(" ")
-}

@@ -2,9 +2,8 @@
 import icons { Icon }
 import locale
 import messages
-import text_search
-import unicode
 import widgets/menus
+import ../rules/spelling
 import ../rules/sponsors { Presence, Sponsor, SponsorId }
 import ../state
 import ./reader
@@ -53,7 +52,7 @@ pub view Door() {
   var search = ""
   var is_adding = false
   live families = alphabetical(state.dance.sponsors)
-  live found = @families.filter(family => text_search.contains(family.name, unicode.trim(@search)))
+  live found = @families.filter(family => spelling.is_found_by(family.name, @search))
   live in_hall = @families.count(family => family.sponsor.is_in_hall())
 
   <section id="door" class="sheet door">
