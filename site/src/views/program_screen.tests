@@ -80,3 +80,14 @@ test "an act's open form doesn't undo another tab's change to it" {
   expect tab.has_text(css("dialog [role=alert]"), "Nothing was saved")
   expect tab.value(css("dialog input[lang=en]")) == "Raffle"
 }
+
+test "an act that's typed but not yet added is still there after a look at the padrinos" {
+  tab = two_acts()
+  tab.type("Act in Spanish", "El vals")
+  tab.type("Minutes", "15")
+  tab.click("On to the padrinos")
+  go_to(tab, "Program")
+  tab.click("Add act")
+  expect titles(tab) == ["La cena", "Raffle", "El vals"]
+  expect tab.texts(css(".act .number")).last() == "15 min"
+}
