@@ -171,6 +171,7 @@
   "site/src/views/tonight_screen.Say.read: Read this card": "Leer tarjeta",
   "site/src/views/tonight_screen.Say.tally: {sponsors, plural, one {# padrino} other {# padrinos}}, {cards, plural, one {# card} other {# cards}}, and nobody twice.": "{sponsors, plural, one {# padrino} other {# padrinos}}, {cards, plural, one {# tarjeta} other {# tarjetas}} y nadie repetido.",
   "site/src/views/tonight_screen.Say.to_door: Check families in": "Recibir a las familias",
+  "site/src/views/unsaved.Say.question: Leave without saving what you typed?": "¿Salir sin guardar lo que escribiste?",
   "site/src/views/welcome.Say.enter: Enter the program and the gifts.": "Anota el programa y los donativos.",
   "site/src/views/welcome.Say.example: An example of a card": "Un ejemplo de tarjeta",
   "site/src/views/welcome.Say.heading: Never forget a padrino.": "Que no se te olvide ningún padrino.",

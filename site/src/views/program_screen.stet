@@ -8,6 +8,7 @@ import ../rules/program { Act, Minutes }
 import ../rules/words { Words }
 import ../state
 import ./reader
+import ./unsaved
 
 table Say                  | text: Literal? {
   heading                  | `The program`
@@ -35,6 +36,23 @@ table Say                  | text: Literal? {
 
 Say is translated
 
+data ActDraft { title: Words = Words {}, minutes: Minutes? = 20 }
+
+// This outlasts the screen, so an act that she has typed waits for her to add it.
+var new_act = ActDraft {}
+
+task guard_new_act {
+  run while not @new_act.title.is_blank()
+
+  await unsaved.ask_before_leaving()
+}
+
+fn add_new_act(title: Words, minutes: Minutes) {
+  state.add_act(title, minutes)
+  @new_act.title = Words {}
+  Window.focus("new-act")
+}
+
 pub view ProgramScreen(on.finish) {
   live upcoming = state.dance.upcoming_acts()
 
@@ -60,7 +78,7 @@ pub view ProgramScreen(on.finish) {
         </Sortable>
       }
     </div>
-    <ActForm id="new-act" on.save={state.add_act(value.0, value.1)}>
+    <ActForm id="new-act" draft={edit @new_act} on.save={add_new_act(value.0, value.1)}>
       <button class="primary"><Icon name={icons.plus}/>{say(:add)}</button>
     </ActForm>
     if not @upcoming.is_empty() {
@@ -118,8 +136,15 @@ view ActRow(act: Act) {
 
 view ActEditor(act: Act, on.close) {
   var opened = act
+  var draft = ActDraft { title: act.title, minutes: act.minutes }
   var was_refused = false
   live heading = say(:change(reader.text(act.title)))
+
+  task guard_draft {
+    run while @draft != ActDraft { title: @opened.title, minutes: @opened.minutes }
+
+    await unsaved.ask_before_leaving()
+  }
 
   <dialog.AlertDialog aria-label={@heading} on.close={on.close()}>
     <h2>{@heading}</h2>
@@ -128,7 +153,7 @@ view ActEditor(act: Act, on.close) {
     }
     <ActForm
       id="edited-act"
-      act={act}
+      draft={edit @draft}
       on.save={
         if state.revise_act(@opened, value.0, value.1) { on.close() } else { @was_refused = true }
       }
@@ -154,17 +179,13 @@ action ask_to_remove(act: Act) {
 }
 
 // `children` are the form's buttons.
-view ActForm(id: HtmlName, act: Act? = none, on.save: (Words, Minutes), children: view()) {
-  var title = act?.title else Words {}
-  var minutes: Minutes? = act?.minutes else 20
-
+view ActForm(id: HtmlName, edit draft: ActDraft, on.save: (Words, Minutes), children: view()) {
   fn submit() {
-    if @minutes is some(minutes) and not @title.is_blank() {
-      on.save((@title, minutes))
-      if act is none { @title = Words {} }
+    if @draft.minutes is some(minutes) and not @draft.title.is_blank() {
+      on.save((@draft.title, minutes))
+    } else {
+      Window.focus(id)
     }
-
-    if act is none { Window.focus(id) }
   }
 
   <form class="fields" on.submit={submit()}>
@@ -174,15 +195,19 @@ view ActForm(id: HtmlName, act: Act? = none, on.save: (Words, Minutes), children
         id={id}
         lang="es"
         placeholder="La coronación"
-        required={@title.is_blank()}
-        value={edit @title.spanish}
+        required={@draft.title.is_blank()}
+        value={edit @draft.title.spanish}
       />
     </label>
     <label class="grow">
-      {say(:english)} <input lang="en" placeholder="The coronation" value={edit @title.english}/>
+      {say(:english)} <input
+        lang="en"
+        placeholder="The coronation"
+        value={edit @draft.title.english}
+      />
     </label>
     <label class="minutes">
-      {say(:minutes)} <input inputmode="numeric" required value={edit @minutes}/>
+      {say(:minutes)} <input inputmode="numeric" required value={edit @draft.minutes}/>
     </label>
     children()
   </form>

@@ -11,6 +11,7 @@ import ../rules/words { Words }
 import ../state
 import ./gift_fields { GiftFields }
 import ./reader
+import ./unsaved
 
 table Say                | text: Literal? {
   new_heading            | `New padrino`
@@ -63,6 +64,14 @@ pub view SponsorForm(id: SponsorId?, on.close) {
     name: if @is_anonymous { none } else { @name },
     gifts: @gifts.filter(gift => not gift.what.is_blank() or gift.act is not none),
     leaves_at: if @is_anonymous { none } else { @leaves_at.map(at => night.from_clock(at)) },
+  }
+
+  var untouched = @entered
+
+  task guard_typing {
+    run while @entered != @untouched
+
+    await unsaved.ask_before_leaving()
   }
 
   // A doubt is raised when she saves, and goes as soon as she changes the form.
