@@ -5,6 +5,9 @@ import widgets/dialog
 import widgets/tabs
 import widgets/tooltips
 import ./rules/evening { Evening }
+import ./rules/planner
+import ./rules/program { Program }
+import ./rules/sample
 import ./state
 import ./views/garland { Garland }
 import ./views/leaving_warning { LeavingWarning }
@@ -18,15 +21,17 @@ import ./views/welcome { Welcome }
 // A hall seldom has a good signal, so the page opens without one.
 const config = site.Config { base: "./", offline: site.Offline {} }
 
-// The page asks before it forgets a sponsor, or that someone was thanked. The first three name the
-// evening's own methods, so they also cover any other way to those that's added later.
+// The page asks before it forgets a sponsor, an act, or that someone was thanked. The first four
+// name the rules' own methods, so they also cover any other way to those that's added later.
 claim before Evening.take_back(_) { dialog.confirm returned true }
 claim before Evening.restart(_) { dialog.confirm returned true }
 claim before Evening.remove_sponsor(_, _) { dialog.confirm returned true }
+claim before Program.remove(_, _) { dialog.confirm returned true }
 claim before state.replace_all(_) { dialog.confirm returned true }
 claim before state.erase_sample() { dialog.confirm returned true }
 
-// Only the prompter's button counts a card as read.
+// Only the prompter's button counts a card as read. The other two work on a dance of their own.
+claim never uses Evening.record except [prompter.finish, planner.forecast, sample.dance]
 claim never uses state.record except [prompter.finish]
 
 table Say      | text: Literal? {
