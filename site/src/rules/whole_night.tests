@@ -1,6 +1,7 @@
 // Plays generated evenings, and judges them only by what the room hears.
 import ./evening { Card, Evening }
 import ./fixtures { family, three_acts }
+import ./held_card { HeldCard }
 import ./night
 import ./planner
 import ./program { ActId }
@@ -28,6 +29,7 @@ type Hall { dance: Evening, heard: List<List<Text>> = [], owed: Map<Int, Text> =
 
 fn Hall.read(edit self, card: Card) {
   lines = script(@dance, card)
+  expect HeldCard(@dance, card).lines(@dance) == lines
   [spanish, english] = Language.all.map(language => {
     lines.map(line => line.in_language(language)).filter(line => line.contains("Núñez"))
   }) else panic("there are two languages")
