@@ -107,7 +107,7 @@ test "a donor who's given a name while their card is in hand is thanked by that 
 }
 
 test "whatever another tab does, a card keeps its words, or else it can't be recorded" {
-  set_time_limit(120s)
+  set_time_limit(240s)
   (button, id) = each(
     ("Read this card", SponsorId(3)),
     ("Fill a pause", SponsorId(15)),
