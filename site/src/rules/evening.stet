@@ -3,6 +3,7 @@
 import json { Json }
 import ./night { NightTime }
 import ./program { Act, ActId, Program }
+import ./spelling { is_same_name }
 import ./sponsors { Presence, Sponsor, SponsorId }
 
 pub type Occasion = before_act(ActId) | pause | closing
@@ -161,6 +162,11 @@ pub fn Evening.revise_sponsor(edit self, id: SponsorId, revised: Sponsor) {
   claim every other, was in old @sponsors { other == id or @sponsors.get(other) == was }
   claim if old @is_thanked(id) and (old @sponsors).get(id) is some(was) and was.name is none {
     @sponsors.get(id) is some(now) and now.name is none
+  }
+
+  // A name that counts as thanked is one that the room heard.
+  claim if old @is_thanked(id) and @sponsors.get(id)?.name is some(name) {
+    (old @sponsors).get(id)?.name is some(heard) and is_same_name(heard, name)
   }
 
   sponsor = @sponsors.get(id) else fail Refusal.unknown_sponsor
