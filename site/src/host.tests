@@ -22,6 +22,13 @@ pub fn add_sponsor(tab: BrowserTab, name: Str, spanish: Str, english: Str, momen
   tab.click("Save padrino")
 }
 
+pub fn type_over(tab: BrowserTab, from: Str, to: Str) {
+  go_to(tab, "Padrinos")
+  tab.click("Edit {from}")
+  tab.type("Name, as you'll say it", to)
+  tab.click("Save padrino")
+}
+
 // Changes how a family is marked at the door, where `marked` is as in "In the hall: Ruiz".
 pub fn mark_again(tab: BrowserTab, marked: Str, choice: Str) {
   tab.click(marked)
@@ -67,4 +74,12 @@ pub fn finish_card(tab: BrowserTab) -> List<Text> {
 pub fn read_next_card(tab: BrowserTab) -> List<Text> {
   tab.click("Read this card")
   finish_card(tab)
+}
+
+// Returns the names on each card, up to and including the last.
+pub fn read_to_the_end(tab: BrowserTab) -> List<List<Text>> {
+  go_to(tab, "Tonight")
+  var cards = List<List<Text>>()
+  while tab.is_visible("Read this card") { cards.push(read_next_card(tab)) }
+  cards
 }

@@ -4,6 +4,7 @@ import test_tabs { BrowserTab }
 import ./host { saved_dance }
 import ./rules/evening { Evening }
 import ./rules/fixtures { family, three_acts }
+import ./rules/planner
 import ./rules/sponsors { Gift, Sponsor, SponsorId }
 import ./rules/words { Words }
 import ./state { Saved }
@@ -18,15 +19,26 @@ pub fn meddle(tab: BrowserTab, meddling: Meddling, id: SponsorId, is_heard: Bool
   match meddling {
     :arrival => dance.mark(id, :here)
     :departure => dance.mark(id, :gone)
-    :new_name => dance.revise_sponsor(id, Sponsor { ..sponsor, name: "Tío Beto" })
+    :new_name => dance.revise_sponsor(id, Sponsor { ..sponsor, name: "Tío Beto" }, is_correction: true)
     :new_gift => dance.revise_sponsor(id, Sponsor { ..sponsor, gifts: sponsor.gifts + [rice] })
     :withholding => dance.revise_sponsor(id, Sponsor { ..sponsor, name: none })
     :removal => dance.remove_sponsor(id)
     :other_dance => dance = with_same_ids()
   }
 
-  tab.store(:unsent, "dance", json.encode(Saved { dance, is_sample: true }), is_heard: is_heard)
+  save(tab, dance, is_heard)
   dance
+}
+
+pub fn read_card_elsewhere(tab: BrowserTab, is_heard: Bool) -> Evening {
+  var dance = saved_dance(tab)
+  expect dance.record(planner.next_card(dance, 0), 0)
+  save(tab, dance, is_heard)
+  dance
+}
+
+fn save(tab: BrowserTab, dance: Evening, is_heard: Bool) {
+  tab.store(:unsent, "dance", json.encode(Saved { dance, is_sample: true }), is_heard: is_heard)
 }
 
 // Each dance counts its ids from zero, so this one has the sample's, for other people.

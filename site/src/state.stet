@@ -66,11 +66,11 @@ pub fn move_act(move: sortable.Move<ActId>) {
 }
 
 // `editing` is none for a new sponsor.
-pub fn save_sponsor(editing: Seen?, sponsor: Sponsor) {
+pub fn save_sponsor(editing: Seen?, sponsor: Sponsor, is_correction: Bool) {
   @saved.change(it => {
     if editing is some(seen) {
       if not it.dance.still_has(seen) { fail Refusal.changed_elsewhere }
-      it.dance.revise_sponsor(seen.id, sponsor)
+      it.dance.revise_sponsor(seen.id, sponsor, is_correction: is_correction)
     } else {
       _ = it.dance.add_sponsor(sponsor)
     }

@@ -131,7 +131,18 @@ pub fn Evening.still_has(self, seen: Seen) -> Bool {
   @sponsors.get(seen.id) is some(now) and now == Sponsor { ..seen.sponsor, presence: now.presence }
 }
 
-pub type Refusal = evening_over | already_thanked | unknown_sponsor | changed_elsewhere
+// Whether this edit would count a name as thanked that the room may never have heard.
+pub fn Evening.renames_thanked(self, id: SponsorId, revised: Sponsor) -> Bool {
+  heard = @sponsors.get(id)?.name else return false
+  @is_thanked(id) and revised.name is some(name) and not is_same_name(heard, name)
+}
+
+pub type Refusal =
+  | evening_over
+  | already_thanked
+  | unknown_sponsor
+  | changed_elsewhere
+  | thanked_meanwhile  // She'd have been asked or warned, if they'd been thanked when she decided.
 
 pub fn Evening.add_sponsor(edit self, sponsor: Sponsor) -> ignorable SponsorId {
   claim fails == old @is_over()
@@ -148,11 +159,19 @@ pub fn Evening.add_sponsor(edit self, sponsor: Sponsor) -> ignorable SponsorId {
 }
 
 // Changes everything but whether they're in the hall. A donor who was thanked anonymously can't be
-// given a name, since it would count as thanked though nobody had said it.
-pub fn Evening.revise_sponsor(edit self, id: SponsorId, revised: Sponsor) {
+// given a name, since it would count as thanked though nobody had said it. Anyone else who has been
+// thanked only gets another name if the host calls it a correction.
+pub fn Evening.revise_sponsor(
+  edit self,
+  id: SponsorId,
+  revised: Sponsor,
+  is_correction: Bool = false,
+) {
   claim succeeds
     == ((old @sponsors).get(id) is some(was)
-      and (was.name is not none or revised.name is none or not old @is_thanked(id)))
+      and if old @is_thanked(id) and revised.name is some(name) {
+        was.name is some(heard) and (is_correction or is_same_name(heard, name))
+      })
 
   claim if fails { identical(self, old self) }
   claim if succeeds and (old @sponsors).get(id) is some(was) {
@@ -164,8 +183,8 @@ pub fn Evening.revise_sponsor(edit self, id: SponsorId, revised: Sponsor) {
     @sponsors.get(id) is some(now) and now.name is none
   }
 
-  // A name that counts as thanked is one that the room heard.
-  claim if old @is_thanked(id) and @sponsors.get(id)?.name is some(name) {
+  // Short of a correction, a name that counts as thanked is one that the room heard.
+  claim if not is_correction and old @is_thanked(id) and @sponsors.get(id)?.name is some(name) {
     (old @sponsors).get(id)?.name is some(heard) and is_same_name(heard, name)
   }
 
@@ -174,6 +193,7 @@ pub fn Evening.revise_sponsor(edit self, id: SponsorId, revised: Sponsor) {
     fail Refusal.already_thanked
   }
 
+  if @renames_thanked(id, revised) and not is_correction { fail Refusal.thanked_meanwhile }
   @sponsors[id] = Sponsor { ..revised, presence: sponsor.presence }
 }
 

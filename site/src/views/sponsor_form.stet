@@ -28,6 +28,9 @@ table Say                | text: Literal? {
   already_thanked        | `This donor has already been thanked anonymously.`
   unknown_sponsor        | `This padrino is no longer on the list.`
   changed_elsewhere      | `Nothing was saved, because another tab has changed this padrino. Cancel, and look again.`
+  thanked_meanwhile      | `Nothing was saved, because another tab has just thanked this padrino.`
+  renamed(name: Text)    | `{name} has already been thanked. Is the new name a correction, or someone else who's still to be thanked?`
+  correction             | `It's a correction`
   namesake(name: Text)   | `{name} is already on the list, and should only be thanked once.`
   same_family            | `Add the gift to them`
   other_family           | `It's someone else`
@@ -42,7 +45,11 @@ table explain(refusal: Refusal) -> Say {
   :already_thanked   => :already_thanked
   :unknown_sponsor   => :unknown_sponsor
   :changed_elsewhere => :changed_elsewhere
+  :thanked_meanwhile => :thanked_meanwhile
 }
+
+// What the host says of a name that she has typed over a thanked one.
+type Renaming = correction | someone_else
 
 const blank_gift = Gift { what: Words {} }
 
@@ -76,15 +83,25 @@ pub view SponsorForm(id: SponsorId?, on.close) {
 
   // A doubt is raised when she saves, and goes as soon as she changes the form.
   var submitted: Sponsor? = none
+  var renaming: Renaming? = none
+  live editing = if @renaming == :someone_else { none } else { @opened }
+
+  // This is asked first, since the answer decides whether the form holds a new padrino.
+  live asks_about_renaming = @submitted == @entered
+    and @renaming is none
+    and @opened is some(seen)
+    and state.dance.still_has(seen)
+    and state.dance.renames_thanked(seen.id, @entered)
   live doubt = if @submitted == @entered {
-    doubt_about(state.dance, id, @entered, @name)
+    doubt_about(state.dance, @editing?.id, @entered, @name)
   } else {
     none
   }
 
-  fn submit() {
+  fn submit(answer: Renaming? = none) {
     @submitted = @entered
-    if @doubt is none { save() }
+    @renaming = answer
+    if not @asks_about_renaming and @doubt is none { save() }
   }
 
   fn save(same_as: SponsorId? = none) {
@@ -92,7 +109,7 @@ pub view SponsorForm(id: SponsorId?, on.close) {
       if same_as is some(other) {
         state.add_gifts(state.as_shown(other), @entered)
       } else {
-        state.save_sponsor(@opened, @entered)
+        state.save_sponsor(@editing, @entered, @renaming == :correction)
       }
     } catch reason {
       @refusal = reason
@@ -138,10 +155,12 @@ pub view SponsorForm(id: SponsorId?, on.close) {
       if not @is_anonymous {
         <label>{say(:leaves_at)} <input type="time" value={edit @leaves_at}/></label>
       }
-      if @doubt is some(doubt) {
+      if @asks_about_renaming {
+        <RenamingQuestion name={reader.name(@saved)} on.answer={submit(answer: value)}/>
+      } else if @doubt is some(doubt) {
         <Question
           doubt={doubt}
-          is_new={id is none}
+          is_new={@editing is none}
           on.join={save(same_as: value)}
           on.insist={save()}
         />
@@ -155,6 +174,14 @@ pub view SponsorForm(id: SponsorId?, on.close) {
       </footer>
     </form>
   </dialog.AlertDialog>
+}
+
+view RenamingQuestion(name: Text, on.answer: Renaming) {
+  <div class="alert warning question" role="alert">
+    <p>{say(:renamed(name))}</p>
+    <button type="button" on.click={on.answer(:correction)}>{say(:correction)}</button>
+    <button type="button" on.click={on.answer(:someone_else)}>{say(:other_family)}</button>
+  </div>
 }
 
 view Question(doubt: Doubt, is_new: Bool, on.join: SponsorId, on.insist) {

@@ -1,7 +1,7 @@
 import test_tabs { BrowserTab, TabStorageArea, css }
 import ../host {
   add_act, add_sponsor, go_to, mark_again, names_on, open_program, open_sample, read_next_card,
-  saved_dance, warnings,
+  saved_dance, type_over, warnings,
 }
 
 with test_tabs
@@ -35,10 +35,7 @@ fn add_names(names: [Text]) -> BrowserTab {
 }
 
 fn rename(tab: BrowserTab, from: Str, to: Str) {
-  go_to(tab, "Padrinos")
-  tab.click("Edit {from}")
-  tab.type("Name, as you'll say it", to)
-  tab.click("Save padrino")
+  type_over(tab, from, to)
   go_to(tab, "Tonight")
 }
 
@@ -50,10 +47,10 @@ test "a corrected name is saved exactly as it's typed, and so is one that's left
   set_time_limit(120s)
   name = each(awkward_names)
   tab = open_sample()
-  rename(tab, "Familia Ortega Luna", name)
+  type_over(tab, "Familia Ortega Luna", name)
+  tab.click("It's a correction")
   expect saved_names(tab)[0] == name
   corrected = saved_dance(tab)
-  go_to(tab, "Padrinos")
   tab.click(css("tbody tr:first-child .row-buttons button:first-child"))
   expect tab.value("Name, as you'll say it") == name
   tab.click("Save padrino")
