@@ -138,8 +138,11 @@
   "site/src/views/sponsor_form.Say.same_family: Add the gift to them": "Sumarle este donativo",
   "site/src/views/sponsor_form.Say.save: Save padrino": "Guardar padrino",
   "site/src/views/sponsor_form.Say.save_anyway: That isn't about them. Save": "No se refiere al donante. Guardar",
+  "site/src/views/sponsor_form.Say.thanked: Already thanked.": "Ya se le dieron las gracias.",
   "site/src/views/sponsor_form.Say.thanked_meanwhile: Nothing was saved, because another tab has just thanked this padrino.": "No se guardó nada, porque a este padrino se le acaba de agradecer en otra pestaña.",
+  "site/src/views/sponsor_form.Say.unannounced: Already thanked, so the new gift won't be announced.": "Ya se le dieron las gracias, así que el nuevo donativo no se anunciará.",
   "site/src/views/sponsor_form.Say.unknown_sponsor: This padrino is no longer on the list.": "Este padrino ya no está en la lista.",
+  "site/src/views/sponsor_form.Say.waiting: Not thanked yet.": "Falta agradecerle.",
   "site/src/views/sponsor_form.Say.was_thanked: They've already been thanked, and won't be on another card.": "Ya se le dieron las gracias, y no saldrá en otra tarjeta.",
   "site/src/views/sponsors_screen.Say.actions: Actions": "Acciones",
   "site/src/views/sponsors_screen.Say.add: Add padrino": "Agregar padrino",

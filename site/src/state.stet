@@ -5,6 +5,7 @@ import extra/sortable
 import ./rules/departures
 import ./rules/evening { Evening, Reading, Refusal, Seen }
 import ./rules/held_card { HeldCard }
+import ./rules/namesakes { Namesake }
 import ./rules/night { NightTime }
 import ./rules/program { Act, ActId, Minutes }
 import ./rules/sample
@@ -89,11 +90,8 @@ pub fn remove_sponsor(seen: Seen) {
   @saved.change(it => if it.dance.still_has(seen) { it.dance.remove_sponsor(seen.id) })
 }
 
-pub fn add_gifts(seen: Seen, entered: Sponsor) {
-  @saved.change(it => {
-    if not it.dance.still_has(seen) { fail Refusal.changed_elsewhere }
-    it.dance.revise_sponsor(seen.id, seen.sponsor.joined_with(entered))
-  })
+pub fn add_gifts(chosen: Namesake, entered: Sponsor) {
+  @saved.change(it => namesakes.add_gifts(edit it.dance, chosen, entered))
 }
 
 // Nobody is asked first, so this does nothing if another tab has begun a dance meanwhile.

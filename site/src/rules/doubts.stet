@@ -1,6 +1,7 @@
 // Slips of typing that would get round the evening's rules. Each may be innocent, since two
 // families can share a name and the Flores can give "las flores", so the host has the last word.
 import ./evening { Evening }
+import ./namesakes { Namesake }
 import ./sponsors { Sponsor, SponsorId }
 import ./spelling { plain }
 
@@ -8,21 +9,20 @@ const titles_and_articles =
   "familia family don dona sr sra dr dra mr mrs de del el la los las the and of"
 
 pub type Doubt =
-  | namesake(SponsorId)          // A family that's entered twice would be thanked twice.
+  | namesakes(List<Namesake>)    // A family that's entered twice would be thanked twice.
   | gives_name_away(List<Text>)  // These would be read aloud, and have a name that's withheld.
 
 // `typed_name` is what the name's field held, even if the donor was then made anonymous.
 pub fn doubt_about(dance: Evening, id: SponsorId?, entered: Sponsor, typed_name: Str) -> Doubt? {
   saved_name = (if id is some(known) { dance.sponsors.get(known)?.name } else { none }) else ""
-  others = dance.sponsors.filter((other, _) => other != id)
   if entered.name is some(name) {
     if plain(name) == plain(saved_name) { return none }
-    namesakes =
-      others.filter((_, other) => other.name is some(taken) and plain(taken) == plain(name))
-    return :namesake(try namesakes.keys().first())
+    found = namesakes.called(dance, name)
+    return if found.is_empty() { none } else { :namesakes(found) }
   }
 
   // She's shown them all, since one answer covers them all.
+  others = dance.sponsors.filter((other, _) => other != id)
   withheld = [telling_words(typed_name), telling_words(saved_name)]
   texts = spoken_texts(dance, others.values() + [entered])
     .filter(text => withheld.any(name => has_part_of(text, name)))

@@ -1,3 +1,4 @@
+import ./evening { Seen }
 import ./fixtures { family, three_acts }
 import ./planner
 import ./script { script }
@@ -7,7 +8,9 @@ import ./words { Language, Words }
 test "a namesake is noticed however it's typed, but a sponsor isn't their own" {
   var dance = three_acts()
   first = dance.add_sponsor(family("Sra. Peña"))
-  expect doubt_about(dance, none, family("sra  pena "), "") == :namesake(first)
+  expect doubt_about(dance, none, family("sra  pena "), "") == :namesakes([
+    Namesake { seen: Seen { id: first, sponsor: family("Sra. Peña") }, is_thanked: false },
+  ])
   expect doubt_about(dance, none, family("Sra. Peña Ruiz"), "") is none
   second = dance.add_sponsor(family("Sra. Peña"))
   expect doubt_about(dance, second, family("Sra. Peña"), "") is none

@@ -1,7 +1,8 @@
 // Entering a name that's already on the list.
 import json
-import test_tabs { css, open_tab }
-import ../host { add_sponsor, open_sample, saved_dance }
+import test_tabs { BrowserTab, css, open_tab }
+import ../host { add_sponsor, open_sample, read_next_card, saved_dance, type_over }
+import ../other_tab { read_card_elsewhere }
 import ../rules/evening { Card }
 import ../rules/fixtures { family, three_acts }
 import ../rules/sponsors { Gift, Sponsor, SponsorId }
@@ -13,12 +14,28 @@ with test_tabs
 const waiting = "Not thanked yet."
 const unannounced = "Already thanked, so the new gift won't be announced."
 
+fn listed(tab: BrowserTab) -> List<Text> { tab.texts(css(".namesakes li > div > *")) }
+
 test "a gift goes to the second of two namesakes, if that's the one she chooses" {
+  set_time_limit(120s)
+  hall: List<Text> = ["Familia Ortega Luna", "the hall", unannounced]
   tab = open_sample()
   add_sponsor(tab, "Familia Ortega Luna", "el hielo", "the ice", "All evening")
+  expect listed(tab) == hall
   tab.click("It's someone else")
   add_sponsor(tab, "Familia Ortega Luna", "el pastel", "the cake", "All evening")
   expect tab.count("Add the gift to them") == 2
+  expect listed(tab) == hall + ["Familia Ortega Luna", "the ice", waiting]
+  tab.click(css(".namesakes li:nth-child(2) button"))
+  expect tab.is_visible("Padrinos thanked: 4 of 17")
+  expect saved_dance(tab).sponsors[SponsorId(0)].gifts.map(gift => gift.what.english)
+    == ["the hall"]
+
+  for _ in 0..4 { _ = read_next_card(tab) }
+  tab.click("Read this card")
+  expect tab.texts(css("dialog .words [lang=en]"))
+    .join(" ")
+    .contains("For the ice and the cake, we thank Familia Ortega Luna")
 }
 
 test "every namesake is listed, and only the chosen one gets the gift" {
@@ -41,11 +58,31 @@ test "every namesake is listed, and only the chosen one gets the gift" {
   tab = open_tab("/")
   tab.store(:unsent, "dance", json.encode(Saved { dance }))
   add_sponsor(tab, "Sra Pena", "el pastel", "the cake", "All evening")
-  expect tab.texts(css(".namesakes li > div > *")) == notes
+  expect listed(tab) == notes
 
   choice = each(0..ids.size)
   tab.click(css(".namesakes li:nth-child({choice + 1}) button"))
   var expected = copy dance.sponsors
   expected[ids[choice]].gifts.push(Gift { what: Words("el pastel", "the cake") })
   expect saved_dance(tab).sponsors == expected
+}
+
+test "a gift waits for the warning if another tab has just thanked its family" {
+  tab = open_sample()
+  add_sponsor(tab, "Carnicería El Torito", "el pastel", "the cake", "All evening")
+  dance = read_card_elsewhere(tab, false)
+  expect listed(tab) == ["Carnicería El Torito", "the birria", waiting]
+  tab.click("Add the gift to them")
+  expect saved_dance(tab) == dance
+  expect tab.is_visible("Nothing was saved, because another tab has just thanked this padrino.")
+  expect listed(tab) == ["Carnicería El Torito", "the birria", unannounced]
+  tab.click("Add the gift to them")
+  expect saved_dance(tab).sponsors[SponsorId(3)].gifts.size == 2
+}
+
+test "a padrino who's being edited is shown their namesakes, but can't be joined to one" {
+  tab = open_sample()
+  type_over(tab, "Taller Argüelles", "Familia Ortega Luna")
+  expect listed(tab) == ["Familia Ortega Luna", "the hall", "Already thanked."]
+  expect not tab.is_visible("Add the gift to them")
 }

@@ -5,6 +5,7 @@ import time { TimeOfDay }
 import widgets/dialog
 import ../rules/doubts { Doubt, doubt_about }
 import ../rules/evening { Refusal }
+import ../rules/namesakes { Namesake }
 import ../rules/night
 import ../rules/sponsors { Gift, Sponsor, SponsorId }
 import ../rules/words { Words }
@@ -32,6 +33,9 @@ table Say                | text: Literal? {
   renamed(name: Text)    | `{name} has already been thanked. Is the new name a correction, or someone else who's still to be thanked?`
   correction             | `It's a correction`
   namesake(name: Text)   | `{name} is already on the list, and should only be thanked once.`
+  waiting | `Not thanked yet.`
+  thanked | `Already thanked.`
+  unannounced | `Already thanked, so the new gift won't be announced.`
   same_family            | `Add the gift to them`
   other_family           | `It's someone else`
   gives_away(text: Text) | `“{text}” would be read aloud, and has this donor's name in it.`
@@ -104,10 +108,10 @@ pub view SponsorForm(id: SponsorId?, on.close) {
     if not @asks_about_renaming and @doubt is none { save() }
   }
 
-  fn save(same_as: SponsorId? = none) {
+  fn save(same_as: Namesake? = none) {
     {
       if same_as is some(other) {
-        state.add_gifts(state.as_shown(other), @entered)
+        state.add_gifts(other, @entered)
       } else {
         state.save_sponsor(@editing, @entered, @renaming == :correction)
       }
@@ -184,14 +188,16 @@ view RenamingQuestion(name: Text, on.answer: Renaming) {
   </div>
 }
 
-view Question(doubt: Doubt, is_new: Bool, on.join: SponsorId, on.insist) {
+view Question(doubt: Doubt, is_new: Bool, on.join: Namesake, on.insist) {
   <div class="alert warning question" role="alert">
     match doubt {
-      :namesake(other) => {
-        <p>{say(:namesake(reader.name(state.dance.sponsors[other])))}</p>
-        if is_new {
-          <button type="button" on.click={on.join(other)}>{say(:same_family)}</button>
-        }
+      :namesakes(found) => {
+        <p>{say(:namesake(reader.name(found[0].seen.sponsor)))}</p>
+        <ul class="namesakes">
+          for other in found key other.seen.id {
+            <NamesakeRow other={other} can_join={is_new} on.join={on.join(other)}/>
+          }
+        </ul>
         <button type="button" on.click={on.insist()}>{say(:other_family)}</button>
       }
       :gives_name_away(texts) => {
@@ -200,4 +206,17 @@ view Question(doubt: Doubt, is_new: Bool, on.join: SponsorId, on.insist) {
       }
     }
   </div>
+}
+
+view NamesakeRow(other: Namesake, can_join: Bool, on.join) {
+  <li>
+    <div>
+      <strong class="name" translate="no">{reader.name(other.seen.sponsor)}</strong>
+      <span>{reader.gifts(other.seen.sponsor)}</span>
+      <small>
+        {say(if not other.is_thanked { :waiting } else if can_join { :unannounced } else { :thanked })}
+      </small>
+    </div>
+    if can_join { <button type="button" on.click={on.join()}>{say(:same_family)}</button> }
+  </li>
 }
