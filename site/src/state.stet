@@ -35,26 +35,26 @@ pub live now: NightTime = if @dance.is_under_way() and not @is_sample {
 pub fn as_shown(id: SponsorId) -> Seen { Seen { id, sponsor: @dance.sponsors[id] } }
 
 pub fn name_association(name: Text) {
-  @saved.change(it => it.dance.program.association = copy name)
+  @saved.change(it => it.dance.name_association(name))
 }
 
-pub fn set_start(start: NightTime) { @saved.change(it => it.dance.program.starts_at = start) }
+pub fn set_start(start: NightTime) { @saved.change(it => it.dance.set_start(start)) }
 
 pub fn add_act(title: Words, minutes: Minutes) {
-  _ = @saved.change(it => it.dance.program.add(title, minutes))
+  _ = @saved.change(it => it.dance.add_act(title, minutes))
 }
 
 // Returns false if another tab has changed the act since the host saw it.
 pub fn revise_act(seen: Act, title: Words, minutes: Minutes) -> Bool {
   @saved.change(it => {
     if not it.dance.program.acts.has(seen) { return false }
-    it.dance.program.revise(Act { id: seen.id, title, minutes })
+    it.dance.revise_act(Act { id: seen.id, title, minutes })
     true
   })
 }
 
 pub fn remove_act(seen: Act) {
-  @saved.change(it => if it.dance.program.acts.has(seen) { it.dance.program.remove(seen.id) })
+  @saved.change(it => if it.dance.program.acts.has(seen) { it.dance.remove_act(seen.id) })
 }
 
 pub fn move_act(move: sortable.Move<ActId>) {
@@ -62,7 +62,7 @@ pub fn move_act(move: sortable.Move<ActId>) {
     // Only the acts to come can be dragged, so the move is among those.
     var upcoming = it.dance.upcoming_acts()
     move.apply(edit upcoming, act => act.id)
-    it.dance.program.arrange((it.dance.begun_acts() + upcoming).map(act => act.id))
+    it.dance.arrange_acts(upcoming.map(act => act.id))
   })
 }
 

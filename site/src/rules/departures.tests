@@ -41,7 +41,7 @@ test "a pause doesn't move the next card, and nor does an act that was cut hold 
   expect dance.record(Card { occasion: :before_act(dinner), sponsors: [] }, at(19, 0))
   expect dance.record(Card { occasion: :pause, sponsors: [ruiz] }, at(19, 20))
   expect next_card_at(dance, at(19, 25)) == at(20, 0)
-  dance.program.remove(dinner)
+  dance.remove_act(dinner)
   expect next_card_at(dance, at(19, 25)) == at(19, 25)
 }
 

@@ -24,7 +24,7 @@ test "a withheld name is noticed in a gift, but not inside another word" {
 
 test "a withheld name is noticed in the program, even if its field was cleared first" {
   var dance = three_acts()
-  dance.program.add(Words("Palabras de don Chuy", ""), 5)
+  dance.add_act(Words("Palabras de don Chuy", ""), 5)
   id = dance.add_sponsor(family("Don Chuy"))
   expect doubt_about(dance, id, Sponsor { name: none }, "")
     == :gives_name_away(["Palabras de don Chuy"])
@@ -44,7 +44,7 @@ test "a withheld name is noticed whatever marks it touches" {
 
 test "a withheld name is noticed in another sponsor's gift, and in the association's name" {
   var dance = three_acts()
-  dance.program.association = "Club Ibarra"
+  dance.name_association("Club Ibarra")
   dance.add_sponsor(Sponsor { name: "Ruiz", gifts: [Gift { what: Words("", "Vega's bread") }] })
   donor = Sponsor { name: none }
   expect doubt_about(dance, none, donor, "Vega") == :gives_name_away(["Vega's bread"])
@@ -84,8 +84,8 @@ test "the host is shown just those texts that would say a withheld name on some 
     if spelling is not :innocent { telling.push(text) }
     entry = if language is :spanish { Words(text, "bread") } else { Words("pan", text) }
     match place {
-      :association => dance.program.association = text
-      :act => _ = dance.program.add(entry, 10)
+      :association => dance.name_association(text)
+      :act => _ = dance.add_act(entry, 10)
       :own_gift => donor.gifts.push(Gift { what: entry })
       :other_gift => _ = dance.add_sponsor(Sponsor { name: "Ruiz", gifts: [Gift { what: entry }] })
       :other_name => _ = dance.add_sponsor(family(text))

@@ -1,10 +1,11 @@
 // The record of the dance. Its claims are the promise that the page makes, and since only this file
-// can change the sponsors or the cards that were read, no handler can break it.
+// can change the program, the sponsors or the cards that were read, no handler can break it.
 import json { Json }
 import ./night { NightTime }
-import ./program { Act, ActId, Program }
+import ./program { Act, ActId, Minutes, Program }
 import ./spelling { is_same_name }
 import ./sponsors { Presence, Sponsor, SponsorId }
+import ./words { Words }
 
 pub type Occasion = before_act(ActId) | pause | closing
 
@@ -15,7 +16,7 @@ Card is Json
 pub data Reading { card: Card, at: NightTime }
 
 pub type Evening {
-  pub program: Program = Program(),
+  pub readonly program: Program = Program(),
   pub readonly sponsors: Map<SponsorId, Sponsor> = Map(),
   pub readonly readings: List<Reading> = [],
   next_id: Int = 0,
@@ -120,6 +121,23 @@ pub fn Evening.begun_acts(self) -> List<Act> { @program.acts.filter(act => @has_
 
 pub fn Evening.upcoming_acts(self) -> List<Act> {
   @program.acts.filter(act => not @has_begun(act.id))
+}
+
+pub fn Evening.name_association(edit self, name: Str) { @program.association = name }
+
+pub fn Evening.set_start(edit self, start: NightTime) { @program.starts_at = start }
+
+pub fn Evening.add_act(edit self, title: Words, minutes: Minutes) -> ignorable ActId {
+  @program.add(title, minutes)
+}
+
+pub fn Evening.revise_act(edit self, revised: Act) { @program.revise(revised) }
+
+pub fn Evening.remove_act(edit self, id: ActId) { @program.remove(id) }
+
+// Puts the acts to come in this order, after those that have begun.
+pub fn Evening.arrange_acts(edit self, order: [ActId]) {
+  @program.arrange(@begun_acts().map(act => act.id) + order)
 }
 
 // A sponsor as the host saw them when she decided on a change. An id alone won't do, since another

@@ -11,9 +11,9 @@ pub const band = ActId(2)
 // Dinner is at 7:00, the waltz at 8:00 and the band at 8:30.
 pub fn three_acts() -> Evening {
   var dance = Evening()
-  dance.program.add(Words("la cena", "dinner"), 60)
-  dance.program.add(Words("el vals", "the waltz"), 30)
-  dance.program.add(Words("la banda", "the band"), 90)
+  dance.add_act(Words("la cena", "dinner"), 60)
+  dance.add_act(Words("el vals", "the waltz"), 30)
+  dance.add_act(Words("la banda", "the band"), 90)
   dance
 }
 

@@ -82,7 +82,7 @@ test "pauses take those who are leaving, then latecomers, and gifts to come only
 test "the sponsor of an act that's cut is still thanked in the hall" {
   var dance = three_acts()
   dance.add_sponsor(family("Ruiz", act: band))
-  dance.program.remove(band)
+  dance.remove_act(band)
   expect cards_to_come(dance) == ["Ruiz", "", ""]
 }
 

@@ -9,13 +9,13 @@ import ./words { Words }
 // It's under way, with two cards read and one family about to leave.
 pub fn dance() -> Evening {
   var sample = Evening()
-  sample.program.association = "Club San Miguel"
-  _ = sample.program.add(Words("Los himnos", "The anthems"), 10)
-  dancers = sample.program.add(Words("El ballet folklórico", "The folk dancers"), 25)
-  dinner = sample.program.add(Words("La cena con mariachi", "Dinner and mariachi"), 50)
-  crowning = sample.program.add(Words("La coronación de la reina", "The queen's coronation"), 30)
-  raffle = sample.program.add(Words("La gran rifa", "The grand raffle"), 20)
-  band = sample.program.add(Words("El baile con la banda", "Dancing with the band"), 120)
+  sample.name_association("Club San Miguel")
+  _ = sample.add_act(Words("Los himnos", "The anthems"), 10)
+  dancers = sample.add_act(Words("El ballet folklórico", "The folk dancers"), 25)
+  dinner = sample.add_act(Words("La cena con mariachi", "Dinner and mariachi"), 50)
+  crowning = sample.add_act(Words("La coronación de la reina", "The queen's coronation"), 30)
+  raffle = sample.add_act(Words("La gran rifa", "The grand raffle"), 20)
+  band = sample.add_act(Words("El baile con la banda", "Dancing with the band"), 120)
 
   padrinos = [
     here("Familia Ortega Luna", gift("el salón", "the hall", none)),

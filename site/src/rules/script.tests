@@ -16,7 +16,7 @@ fn cook(name: Text?) -> Sponsor {
 
 test "those who shared a gift share a sentence, which leads into their act" {
   var dance = three_acts()
-  dance.program.association = "Club Jerez"
+  dance.name_association("Club Jerez")
   ids = [cook(none), cook("Ma. de la O"), family("PEÑA  & hijos"), cook("Vega"), cook(none)].map(
     sponsor => dance.add_sponsor(sponsor)
   )

@@ -63,8 +63,8 @@ fn Hall.play(edit self, step: Step, name: Str) {
       @dance.remove_sponsor(SponsorId(n)) catch :already_thanked { return }
       @owed.swap_remove(n)
     }
-    :add_act => _ = @dance.program.add(Words("la rifa", "the raffle"), 10)
-    :cut_act(n) => @dance.program.remove(ActId(n))
+    :add_act => _ = @dance.add_act(Words("la rifa", "the raffle"), 10)
+    :cut_act(n) => @dance.remove_act(ActId(n))
     :read_next => @read(planner.next_card(@dance, nine))
     :pause => if planner.pause_card(@dance, nine) is some(card) {
       @read(card)
