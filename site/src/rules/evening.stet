@@ -60,6 +60,14 @@ pub type Evening {
   }
   // The record of cards only changes when one is read or taken back, or the night starts over.
   claim every method except [record, take_back, restart] { @readings == old @readings }
+  // An act that has begun stays on the program, and keeps its minutes.
+  claim every method {
+    every was in old @program.acts {
+      if old @has_begun(was.id) {
+        any now in @program.acts { now.id == was.id and now.minutes == was.minutes }
+      }
+    }
+  }
 
 pub Evening is Json
 

@@ -97,3 +97,32 @@ test "a saved evening reads back, unless it was edited to break a rule" {
     saved.replace(`"sponsors":[0]`, each(`"sponsors":[]`, `"sponsors":[0,0]`, `"sponsors":[0,7]`))
   expect json.try_decode<Evening>(edited) is none
 }
+
+type ActNumber = Int where 0 <= it <= 3
+type Replanning = retitle(ActNumber) | retime(ActNumber) | cut(ActNumber) | reorder(List<ActNumber>)
+
+test "however the program is changed, only the titles of begun acts change" (
+  steps: List<Replanning>,
+) {
+  var dance = three_acts(), expected = dance.program.acts[..each(0..=3)].list()
+  for act in expected {
+    expect dance.record(Card { occasion: :before_act(act.id), sponsors: [] }, 0)
+  }
+
+  for i, step in steps {
+    match step {
+      :retitle(n) => if dance.program.act(ActId(n)) is some(act) {
+        title = Words("acto {i}", "act {i}")
+        _ = dance.revise_act(Act { ..act, title })
+        if n < expected.size { expected[n].title = title }
+      }
+      :retime(n) => if dance.program.act(ActId(n)) is some(act) {
+        _ = dance.revise_act(Act { ..act, minutes: 5 })
+      }
+      :cut(n) => dance.remove_act(ActId(n))
+      :reorder(order) => dance.arrange_acts(order.map(n => ActId(n)))
+    }
+
+    expect dance.begun_acts() == expected and dance.program.acts[..expected.size] == expected
+  }
+}
