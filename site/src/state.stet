@@ -44,12 +44,11 @@ pub fn add_act(title: Words, minutes: Minutes) {
   _ = @saved.change(it => it.dance.add_act(title, minutes))
 }
 
-// Returns false if another tab has changed the act since the host saw it.
+// Returns false if another tab has changed the act since the host saw it, or has introduced an act
+// that she's retiming.
 pub fn revise_act(seen: Act, title: Words, minutes: Minutes) -> Bool {
   @saved.change(it => {
-    if not it.dance.program.acts.has(seen) { return false }
-    it.dance.revise_act(Act { id: seen.id, title, minutes })
-    true
+    it.dance.program.acts.has(seen) and it.dance.revise_act(Act { id: seen.id, title, minutes })
   })
 }
 

@@ -1,3 +1,4 @@
+import json
 import ./evening { Card }
 import ./fixtures { dinner, family, three_acts }
 import ./night { at }
@@ -41,8 +42,11 @@ test "a pause doesn't move the next card, and nor does an act that was cut hold 
   expect dance.record(Card { occasion: :before_act(dinner), sponsors: [] }, at(19, 0))
   expect dance.record(Card { occasion: :pause, sponsors: [ruiz] }, at(19, 20))
   expect next_card_at(dance, at(19, 25)) == at(20, 0)
-  dance.remove_act(dinner)
-  expect next_card_at(dance, at(19, 25)) == at(19, 25)
+
+  // A begun act can't be removed now, but a saved dance may have one that was.
+  cut = json.encode(dance)
+    .replace(`{"id":0,"title":{"spanish":"la cena","english":"dinner"},"minutes":60},`, "")
+  expect next_card_at(json.decode<Evening>(cut), at(19, 25)) == at(19, 25)
 }
 
 test "an act that runs past dawn warns of everyone who has a leaving time" {

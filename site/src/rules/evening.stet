@@ -139,9 +139,19 @@ pub fn Evening.add_act(edit self, title: Words, minutes: Minutes) -> ignorable A
   @program.add(title, minutes)
 }
 
-pub fn Evening.revise_act(edit self, revised: Act) { @program.revise(revised) }
+// Returns false if it would change the minutes of an act that has begun.
+pub fn Evening.revise_act(edit self, revised: Act) -> Bool {
+  if @has_begun(revised.id) and @program.act(revised.id)?.minutes != revised.minutes {
+    return false
+  }
 
-pub fn Evening.remove_act(edit self, id: ActId) { @program.remove(id) }
+  @program.revise(revised)
+  true
+}
+
+pub fn Evening.remove_act(edit self, id: ActId) {
+  if not @has_begun(id) { @program.remove(id) }
+}
 
 // Puts the acts to come in this order, after those that have begun.
 pub fn Evening.arrange_acts(edit self, order: [ActId]) {

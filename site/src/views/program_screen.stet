@@ -61,11 +61,7 @@ pub view ProgramScreen(on.finish) {
     <Occasion/>
     if state.dance.program.acts.is_empty() { <p class="empty">{say(:no_acts)}</p> }
     <div class="acts">
-      for act in state.dance.begun_acts() {
-        <div class="act begun">
-          <Title act={act}/><span class="badge success">{say(:begun)}</span>
-        </div>
-      }
+      for act in state.dance.begun_acts() { <ActRow act={act} has_begun/> }
       if not @upcoming.is_empty() {
         <Sortable
           items={@upcoming}
@@ -117,24 +113,32 @@ view Title(act: Act) {
   </div>
 }
 
-view ActRow(act: Act) {
+view ActRow(act: Act, has_begun: Bool = false) {
   var is_editing = false
   live title = reader.text(act.title)
 
-  <div class="act">
+  <div class="act" class.begun={has_begun}>
     <Title act={act}/>
-    <span class="muted number">{say(:length(act.minutes))}</span>
+    if has_begun {
+      <span class="badge success">{say(:begun)}</span>
+    } else {
+      <span class="muted number">{say(:length(act.minutes))}</span>
+    }
     <button class="ghost icon" aria-label={say(:change(@title))} on.click={@is_editing = true}>
       <Icon name={icons.pencil}/>
     </button>
-    <button class="ghost icon" aria-label={say(:remove(@title))} on.click={ask_to_remove(act)}>
-      <Icon name={icons.trash_2}/>
-    </button>
+    if not has_begun {
+      <button class="ghost icon" aria-label={say(:remove(@title))} on.click={ask_to_remove(act)}>
+        <Icon name={icons.trash_2}/>
+      </button>
+    }
   </div>
-  if @is_editing { <ActEditor act={act} on.close={@is_editing = false}/> }
+  if @is_editing {
+    <ActEditor act={act} has_begun={has_begun} on.close={@is_editing = false}/>
+  }
 }
 
-view ActEditor(act: Act, on.close) {
+view ActEditor(act: Act, has_begun: Bool, on.close) {
   var opened = act
   var draft = ActDraft { title: act.title, minutes: act.minutes }
   var was_refused = false
@@ -154,6 +158,7 @@ view ActEditor(act: Act, on.close) {
     <ActForm
       id="edited-act"
       draft={edit @draft}
+      has_begun={has_begun}
       on.save={
         if state.revise_act(@opened, value.0, value.1) { on.close() } else { @was_refused = true }
       }
@@ -179,7 +184,13 @@ action ask_to_remove(act: Act) {
 }
 
 // `children` are the form's buttons.
-view ActForm(id: HtmlName, edit draft: ActDraft, on.save: (Words, Minutes), children: view()) {
+view ActForm(
+  id: HtmlName,
+  edit draft: ActDraft,
+  has_begun: Bool = false,
+  on.save: (Words, Minutes),
+  children: view(),
+) {
   fn submit() {
     if @draft.minutes is some(minutes) and not @draft.title.is_blank() {
       on.save((@draft.title, minutes))
@@ -207,7 +218,12 @@ view ActForm(id: HtmlName, edit draft: ActDraft, on.save: (Words, Minutes), chil
       />
     </label>
     <label class="minutes">
-      {say(:minutes)} <input inputmode="numeric" required value={edit @draft.minutes}/>
+      {say(:minutes)} <input
+        inputmode="numeric"
+        required
+        disabled={has_begun}
+        value={edit @draft.minutes}
+      />
     </label>
     children()
   </form>

@@ -128,6 +128,20 @@ test "a withheld name can be taken out of the title of an act that has begun" {
   expect names_on(tab, ".next-card") == ["Florería Azucena"]
 }
 
+test "a begun act's form has its titles alone to change, and its row can't be moved or removed" {
+  tab = open_sample()
+  go_to(tab, "Program")
+  expect tab.is_visible("Move The grand raffle") and not tab.is_visible("Move The anthems")
+  expect tab.is_visible("Remove The grand raffle") and not tab.is_visible("Remove The anthems")
+  tab.click("Edit The anthems")
+  minutes = css("dialog .minutes input")
+  expect tab.is_disabled(minutes) and tab.value(minutes) == "10"
+  tab.type(css("dialog input[lang=en]"), "Both anthems")
+  tab.click("Save act")
+  expect tab.texts(css(".begun small")) == ["Both anthems", "The folk dancers"]
+  expect tab.texts(css(".begun .badge")) == ["Introduced", "Introduced"]
+}
+
 test "an act that another tab has just introduced can't be retimed or removed" {
   tab = open_sample()
   go_to(tab, "Program")
