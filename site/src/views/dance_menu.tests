@@ -92,6 +92,39 @@ test "a copy holds the whole dance, and replaces nothing until the host agrees" 
   expect saved_dance(phone) == saved_dance(laptop)
 }
 
+const names_warning = "An older copy may still have the name of a donor who's now anonymous."
+const thanks_warning = "Families thanked since the copy was made will come up again."
+
+// Whether the question warns of names, and whether of thanks.
+fn warnings(tab: BrowserTab) -> (Bool, Bool) {
+  expect tab.is_visible("Replace the dance on this device with the one in the file?")
+  (tab.screen().contains(names_warning), tab.screen().contains(thanks_warning))
+}
+
+test "the question says what an older copy would undo" {
+  set_time_limit(120s)
+  tab = open_sample()
+  before = saved_dance(tab)
+  choose(tab, "Back up, or move to another device")
+  tab.click("Download a copy")
+  tab.click("Close")
+  file = tab.downloads()[0].body
+  open_copy(tab, file)
+  expect warnings(tab) == (true, true)
+  tab.click("Cancel")
+  expect saved_dance(tab) == before
+  tab.click("Close")
+
+  choose(tab, "Start the night over")
+  tab.click("Start over")
+  open_copy(tab, file)
+  expect warnings(tab) == (true, false)
+
+  phone = open_tab("/", browser: "phone")
+  open_copy(phone, file)
+  expect warnings(phone) == (false, false)
+}
+
 test "starting over keeps the padrinos, and erasing doesn't" {
   tab = open_sample()
   choose(tab, "Start the night over")
