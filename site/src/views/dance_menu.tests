@@ -1,6 +1,10 @@
 import json
 import test_tabs { BrowserTab, css, open_tab }
 import ../host { open_sample, read_next_card, saved_dance }
+import ../rules/evening { Card }
+import ../rules/fixtures { dinner, family, three_acts }
+import ../rules/sponsors { Sponsor }
+import ../state { Saved }
 
 with test_tabs
 
@@ -123,6 +127,36 @@ test "the question says what an older copy would undo" {
   phone = open_tab("/", browser: "phone")
   open_copy(phone, file)
   expect warnings(phone) == (false, false)
+}
+
+fn dance_with(has_anonymous_donor: Bool, has_read_card: Bool) -> Text {
+  var dance = three_acts()
+  dance.add_sponsor(family("Ruiz"))
+  dance.add_sponsor(Sponsor { name: if has_anonymous_donor { none } else { "Vega" } })
+  if has_read_card {
+    expect dance.record(Card { occasion: :before_act(dinner), sponsors: [] }, 0)
+  }
+
+  json.encode(Saved { dance })
+}
+
+test "a copy only replaces a dance once she's had each warning that's due, however late it arose" {
+  set_time_limit(240s)
+  at_first = (each(true, false), each(true, false))
+  by_then = (each(true, false), each(true, false))
+  tab = open_tab("/")
+  tab.store(:unsent, "dance", dance_with(at_first.0, at_first.1))
+  open_copy(tab, sound_backup.bytes)
+  expect warnings(tab) == at_first
+  tab.store(:unsent, "dance", dance_with(by_then.0, by_then.1), is_heard: false)
+  tab.click("Replace it")
+  if (by_then.0 and not at_first.0) or (by_then.1 and not at_first.1) {
+    expect tab.stored(:unsent, "dance") == dance_with(by_then.0, by_then.1)
+    expect warnings(tab) == by_then
+    tab.click("Replace it")
+  }
+
+  expect saved_dance(tab) == json.decode<Saved>(sound_backup).dance
 }
 
 test "starting over keeps the padrinos, and erasing doesn't" {
