@@ -49,7 +49,9 @@
   "site/src/views/backup_dialog.Say.download: Download a copy": "Descargar una copia",
   "site/src/views/backup_dialog.Say.heading: Back up, or move to another device": "Respaldar o pasar a otro dispositivo",
   "site/src/views/backup_dialog.Say.lead: The dance is kept only in this browser. To take it elsewhere, download a copy and open it there.": "El baile solo se guarda en este navegador. Para llevarlo a otro lado, descarga una copia y ábrela allá.",
+  "site/src/views/backup_dialog.Say.names_return: An older copy may still have the name of a donor who's now anonymous.": "Una copia anterior puede tener todavía el nombre de un donante que ahora es anónimo.",
   "site/src/views/backup_dialog.Say.open: Open a copy": "Abrir una copia",
+  "site/src/views/backup_dialog.Say.thanks_return: Families thanked since the copy was made will come up again.": "Las familias a las que se agradeció después de hacer la copia volverán a salir.",
   "site/src/views/backup_dialog.Say.unreadable: That file isn't a dance from this page. Nothing was changed.": "Ese archivo no es un baile de esta página. No se cambió nada.",
   "site/src/views/dance_menu.Say.ask_to_erase: Erase the program, the padrinos and every card?": "¿Borrar el programa, los padrinos y todas las tarjetas?",
   "site/src/views/dance_menu.Say.ask_to_restart: Start the night over?": "¿Reiniciar la noche?",

@@ -28,6 +28,7 @@ claim before Evening.restart(_) { dialog.confirm returned true }
 claim before Evening.remove_sponsor(_, _) { dialog.confirm returned true }
 claim before Program.remove(_, _) { dialog.confirm returned true }
 claim before state.replace_all(_) { dialog.confirm returned true }
+claim before state.open_copy(_, _) { dialog.confirm returned true }
 claim before state.erase_sample() { dialog.confirm returned true }
 
 // Only the prompter's button counts a card as read. The other two work on a dance of their own.

@@ -10,6 +10,7 @@ import ./rules/night { NightTime }
 import ./rules/program { Act, ActId, Minutes }
 import ./rules/sample
 import ./rules/sponsors { Presence, Sponsor, SponsorId }
+import ./rules/stakes { Stakes }
 import ./rules/words { Words }
 import ./wall_clock
 
@@ -106,6 +107,15 @@ pub fn erase_sample() {
 }
 
 pub fn replace_all(other: Saved) { @saved.set(other) }
+
+// Returns false if another tab has put more at stake than the host was warned of.
+pub fn open_copy(other: Saved, warned_of: Stakes) -> Bool {
+  @saved.change(it => {
+    if not warned_of.covers(stakes.of(it.dance)) { return false }
+    it = copy other
+    true
+  })
+}
 
 pub fn backup() -> Text { json.encode(@saved.value) }
 

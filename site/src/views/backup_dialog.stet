@@ -5,6 +5,7 @@ import json
 import messages
 import uploads
 import widgets/dialog
+import ../rules/stakes { Stakes }
 import ../state { Saved }
 
 table Say         | text: Literal? {
@@ -15,10 +16,19 @@ table Say         | text: Literal? {
   close           | `Close`
   unreadable      | `That file isn't a dance from this page. Nothing was changed.`
   ask_to_replace  | `Replace the dance on this device with the one in the file?`
+  names_return | `An older copy may still have the name of a donor who's now anonymous.`
+  thanks_return | `Families thanked since the copy was made will come up again.`
   confirm_replace | `Replace it`
 }
 
 Say is translated
+
+fn warning(at_stake: Stakes) -> Text {
+  var sentences = List<Text>()
+  if at_stake.withheld_names { sentences.push(say(:names_return)) }
+  if at_stake.thanks { sentences.push(say(:thanks_return)) }
+  sentences.join(" ")
+}
 
 pub view BackupDialog(on.close) {
   var was_unreadable = false
@@ -29,14 +39,21 @@ pub view BackupDialog(on.close) {
     found = json.try_decode<Saved>((await Files.read_text(file)) else "")
     @was_unreadable = found is none
     backup = found else return
-    if await dialog.confirm(
-      say(:ask_to_replace),
-      accept: say(:confirm_replace),
-      is_destructive: true,
-    ) {
-      state.replace_all(backup)
-      await on.close()
+
+    // She's asked again if another warning has become due by the time that she answers.
+    loop {
+      at_stake = stakes.of(state.dance)
+      is_agreed = await dialog.confirm(
+        say(:ask_to_replace),
+        detail: warning(at_stake),
+        accept: say(:confirm_replace),
+        is_destructive: true,
+      )
+      if not is_agreed { return }
+      if state.open_copy(backup, at_stake) { break }
     }
+
+    await on.close()
   }
 
   <dialog.Dialog aria-label={say(:heading)} on.close={on.close()}>
