@@ -71,6 +71,9 @@ table Breach            | sound: Str              | broken: Str {
   sponsor_id_comes_back | `"next_id": 3`          | `"next_id": 2`
   acts_share_an_id      | `"id": 1`               | `"id": 0`
   act_id_comes_back     | `"next_id": 2`          | `"next_id": 1`
+  card_for_a_future_act | `"before_act": 0`       | `"before_act": 2`
+  no_sponsor_id_is_left | `"next_id": 3`          | `"next_id": 9223372036854775807`
+  no_act_id_is_left     | `"next_id": 2`          | `"next_id": 9223372036854775807`
   time_is_off_the_clock | `840`                   | `1440`
 }
 
