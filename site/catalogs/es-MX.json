@@ -102,6 +102,7 @@
   "site/src/views/program_screen.Say.changed_elsewhere: Nothing was saved, because another tab has changed this act. Cancel, and look again.": "No se guardó nada, porque este número cambió en otra pestaña. Cancela y vuelve a revisarlo.",
   "site/src/views/program_screen.Say.confirm_removal: Remove": "Quitar",
   "site/src/views/program_screen.Say.english: Act in English": "Número en inglés",
+  "site/src/views/program_screen.Say.full: This dance has no room for another act.": "En este baile ya no cabe otro número.",
   "site/src/views/program_screen.Say.heading: The program": "El programa",
   "site/src/views/program_screen.Say.lead: You'll get a card to read before each act, and one more to close the night.": "Tendrás una tarjeta para leer antes de cada número, y otra para cerrar la noche.",
   "site/src/views/program_screen.Say.length: {minutes} min": "{minutes} min",
@@ -132,6 +133,7 @@
   "site/src/views/sponsor_form.Say.evening_over: The last card has been read. Take it back to add someone.": "Ya se leyó la última tarjeta. Márcala como no leída para agregar a alguien.",
   "site/src/views/sponsor_form.Say.gives_away: “{text}” would be read aloud, and has this donor's name in it.": "“{text}” se leería en voz alta, y lleva el nombre de este donante.",
   "site/src/views/sponsor_form.Say.leaves_at: Leaving early? At what time": "¿Se va temprano? A qué hora",
+  "site/src/views/sponsor_form.Say.list_full: This dance has no room for another padrino.": "En este baile ya no cabe otro padrino.",
   "site/src/views/sponsor_form.Say.name: Name, as you'll say it": "Nombre, tal como lo dirás",
   "site/src/views/sponsor_form.Say.namesake: {name} is already on the list, and should only be thanked once.": "{name} ya está en la lista, y hay que agradecerle una sola vez.",
   "site/src/views/sponsor_form.Say.new_heading: New padrino": "Nuevo padrino",

@@ -41,8 +41,13 @@ pub fn name_association(name: Text) {
 
 pub fn set_start(start: NightTime) { @saved.change(it => it.dance.set_start(start)) }
 
-pub fn add_act(title: Words, minutes: Minutes) {
-  _ = @saved.change(it => it.dance.add_act(title, minutes))
+// Returns false if the program has run out of ids.
+pub fn add_act(title: Words, minutes: Minutes) -> Bool {
+  @saved.change(it => {
+    if not it.dance.program.has_room() { return false }
+    it.dance.add_act(title, minutes)
+    true
+  })
 }
 
 // Returns false if another tab has changed the act since the host saw it, or has introduced an act

@@ -2,7 +2,7 @@
 // can change the program, the sponsors or the cards that were read, no handler can break it.
 import json { Json }
 import ./night { NightTime }
-import ./program { Act, ActId, Minutes, Program }
+import ./program { Act, ActId, Minutes, Program, id_limit }
 import ./spelling { is_same_name }
 import ./sponsors { Presence, Sponsor, SponsorId }
 import ./words { Words }
@@ -41,6 +41,11 @@ pub type Evening {
     every id in reading.card.sponsors { @sponsors.has(id) }
   }
   claim every id, _ in @sponsors { Int(id) < @next_id }
+  claim @next_id <= id_limit
+  // No card introduces an act that has yet to be added, or that act would be skipped.
+  claim every reading in @readings {
+    if reading.card.occasion is :before_act(act) { @program.has_given_out(act) }
+  }
   // Nobody drops off the list, or changes name, gifts or leaving time, unless the host edits or
   // removes them.
   claim every method except [revise_sponsor, remove_sponsor] {
@@ -136,6 +141,9 @@ pub fn Evening.name_association(edit self, name: Str) { @program.association = n
 pub fn Evening.set_start(edit self, start: NightTime) { @program.starts_at = start }
 
 pub fn Evening.add_act(edit self, title: Words, minutes: Minutes) -> ignorable ActId {
+  require @program.has_room()
+  claim not @has_begun(result)
+
   @program.add(title, minutes)
 }
 
@@ -175,19 +183,21 @@ pub fn Evening.renames_thanked(self, id: SponsorId, revised: Sponsor) -> Bool {
 
 pub type Refusal =
   | evening_over
+  | list_full
   | already_thanked
   | unknown_sponsor
   | changed_elsewhere
   | thanked_meanwhile  // She'd have been asked or warned, if they'd been thanked when she decided.
 
 pub fn Evening.add_sponsor(edit self, sponsor: Sponsor) -> ignorable SponsorId {
-  claim fails == old @is_over()
+  claim fails == (old @is_over() or old @next_id == id_limit)
   claim if fails { identical(self, old self) }
   claim if succeeds { @sponsors.get(result) == sponsor and not @is_thanked(result) }
   claim if succeeds { @sponsors.size == old @sponsors.size + 1 }
   claim every id, other in old @sponsors { @sponsors.get(id) == other }
 
   if @is_over() { fail Refusal.evening_over }
+  if @next_id == id_limit { fail Refusal.list_full }
   id = SponsorId(@next_id)
   @sponsors[id] = sponsor
   @next_id += 1

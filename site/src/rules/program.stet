@@ -6,6 +6,10 @@ import ./words { Words }
 pub type ActId = distinct Int
 pub type Minutes = Int where 1 <= it <= 1440, "An act lasts from 1 to 1440 minutes."
 
+// A dance counts its acts' ids from zero, and its sponsors' too. No host comes near this many, so a
+// file that has given out more is damaged. One that has given out just this many takes no more.
+pub const id_limit = 1 << 62
+
 pub data Act { key id: ActId, title: Words, minutes: Minutes }
 
 pub type Program {
@@ -20,7 +24,8 @@ pub type Program {
     every earlier in 0..later { @acts[earlier].id != @acts[later].id }
   }
   // An id is never used again, so a gift whose act was removed can't end up in a new one.
-  claim every act in @acts { Int(act.id) < @next_id }
+  claim every act in @acts { 0 <= Int(act.id) < @next_id }
+  claim 0 <= @next_id <= id_limit
   claim every method { @next_id >= old @next_id }
 
 pub Program is Json
@@ -35,7 +40,12 @@ pub fn Program.is_blank(self) -> Bool {
 
 pub fn Program.act(self, id: ActId) -> Act? { @acts.first_where(act => act.id == id) }
 
+pub fn Program.has_given_out(self, id: ActId) -> Bool { 0 <= Int(id) < @next_id }
+
+pub fn Program.has_room(self) -> Bool { @next_id < id_limit }
+
 pub fn Program.add(edit self, title: Words, minutes: Minutes) -> ignorable ActId {
+  require @has_room()
   claim Int(result) >= old @next_id and @acts == old @acts + [Act { id: result, title, minutes }]
 
   id = ActId(@next_id)

@@ -1,8 +1,11 @@
 import json
 import test_tabs { BrowserTab, css, open_tab }
-import ../host { open_sample, read_next_card, saved_dance }
+import ../host {
+  add_act, add_sponsor, go_to, open_sample, read_next_card, read_to_the_end, saved_dance,
+}
 import ../rules/evening { Card }
 import ../rules/fixtures { dinner, family, three_acts }
+import ../rules/program { id_limit }
 import ../rules/sponsors { Sponsor }
 import ../state { Saved }
 
@@ -86,6 +89,23 @@ test "a file that's well formed but breaks a rule changes nothing" {
   open_copy(tab, broken.bytes)
   expect tab.is_visible("That file isn't a dance from this page. Nothing was changed.")
   expect saved_dance(tab) == before
+}
+
+test "a file with one id left takes one more padrino and act, refuses the next, and still opens" {
+  set_time_limit(120s)
+  count = `"next_id": ` + "{id_limit - 1}"
+  tab = open_tab("/")
+  open_copy(tab, "\{\"dance\": \{{count}, \"program\": \{{count}}}}".bytes)
+  tab.click("Replace it")
+  go_to(tab, "Program")
+  for title in ["Dinner", "Waltz"] { add_act(tab, "", title, "30") }
+  expect tab.is_visible("This dance has no room for another act.")
+  go_to(tab, "Padrinos")
+  for name in ["Ruiz", "Vega"] { add_sponsor(tab, name, "", "the bread", "Dinner") }
+  expect tab.is_visible("This dance has no room for another padrino.")
+  tab.click("Cancel")
+  expect read_to_the_end(tab) == [[], ["Ruiz"]]
+  expect saved_dance(tab).program.acts.size == 1
 }
 
 test "a copy holds the whole dance, and replaces nothing until the host agrees" {

@@ -23,6 +23,7 @@ table Say                  | text: Literal? {
   minutes                  | `Minutes`
   length(minutes: Int)     | `{minutes} min`
   add                      | `Add act`
+  full | `This dance has no room for another act.`
   save                     | `Save act`
   changed_elsewhere        | `Nothing was saved, because another tab has changed this act. Cancel, and look again.`
   cancel                   | `Cancel`
@@ -48,7 +49,7 @@ task guard_new_act {
 }
 
 fn add_new_act(title: Words, minutes: Minutes) {
-  state.add_act(title, minutes)
+  if not state.add_act(title, minutes) { return }
   @new_act.title = Words {}
   Window.focus("new-act")
 }
@@ -74,6 +75,7 @@ pub view ProgramScreen(on.finish) {
         </Sortable>
       }
     </div>
+    if not state.dance.program.has_room() { <p class="alert warning" role="alert">{say(:full)}</p> }
     <ActForm id="new-act" draft={edit @new_act} on.save={add_new_act(value.0, value.1)}>
       <button class="primary"><Icon name={icons.plus}/>{say(:add)}</button>
     </ActForm>

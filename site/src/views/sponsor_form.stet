@@ -26,6 +26,7 @@ table Say                | text: Literal? {
   cancel                 | `Cancel`
   save                   | `Save padrino`
   evening_over           | `The last card has been read. Take it back to add someone.`
+  list_full | `This dance has no room for another padrino.`
   already_thanked        | `This donor has already been thanked anonymously.`
   unknown_sponsor        | `This padrino is no longer on the list.`
   changed_elsewhere      | `Nothing was saved, because another tab has changed this padrino. Cancel, and look again.`
@@ -46,6 +47,7 @@ Say is translated
 
 table explain(refusal: Refusal) -> Say {
   :evening_over      => :evening_over
+  :list_full => :list_full
   :already_thanked   => :already_thanked
   :unknown_sponsor   => :unknown_sponsor
   :changed_elsewhere => :changed_elsewhere
