@@ -125,7 +125,7 @@
   "site/src/views/reader.Say.removed_act: An act that was removed": "Un número que se quitó",
   "site/src/views/sponsor_form.Say.already_thanked: This donor has already been thanked anonymously.": "A este donante ya se le agradeció de forma anónima.",
   "site/src/views/sponsor_form.Say.anonymous: Keep this donor anonymous": "Mantener su anonimato",
-  "site/src/views/sponsor_form.Say.anonymous_hint: No name is kept, so none can slip onto a card.": "No se guarda ningún nombre, así que no puede colarse en una tarjeta.",
+  "site/src/views/sponsor_form.Say.anonymous_hint: No name is kept. Keep it out of the gifts and the acts too, since those are read aloud.": "No se guarda ningún nombre. Tampoco lo escribas en los donativos ni en los números del programa, porque se leen en voz alta.",
   "site/src/views/sponsor_form.Say.another_gift: Add another gift": "Agregar otro donativo",
   "site/src/views/sponsor_form.Say.changed_elsewhere: Nothing was saved, because another tab has changed this padrino. Cancel, and look again.": "No se guardó nada, porque este padrino cambió en otra pestaña. Cancela y vuelve a revisarlo.",
   "site/src/views/sponsor_form.Say.correction: It's a correction": "Es una corrección",

@@ -19,14 +19,14 @@ table Say                | text: Literal? {
   edit_heading           | `Edit padrino`
   name                   | `Name, as you'll say it`
   anonymous              | `Keep this donor anonymous`
-  anonymous_hint         | `No name is kept, so none can slip onto a card.`
+  anonymous_hint         | `No name is kept. Keep it out of the gifts and the acts too, since those are read aloud.`
   was_thanked            | `They've already been thanked, and won't be on another card.`
   another_gift           | `Add another gift`
   leaves_at              | `Leaving early? At what time`
   cancel                 | `Cancel`
   save                   | `Save padrino`
   evening_over           | `The last card has been read. Take it back to add someone.`
-  list_full | `This dance has no room for another padrino.`
+  list_full              | `This dance has no room for another padrino.`
   already_thanked        | `This donor has already been thanked anonymously.`
   unknown_sponsor        | `This padrino is no longer on the list.`
   changed_elsewhere      | `Nothing was saved, because another tab has changed this padrino. Cancel, and look again.`
@@ -34,9 +34,9 @@ table Say                | text: Literal? {
   renamed(name: Text)    | `{name} has already been thanked. Is the new name a correction, or someone else who's still to be thanked?`
   correction             | `It's a correction`
   namesake(name: Text)   | `{name} is already on the list, and should only be thanked once.`
-  waiting | `Not thanked yet.`
-  thanked | `Already thanked.`
-  unannounced | `Already thanked, so the new gift won't be announced.`
+  waiting                | `Not thanked yet.`
+  thanked                | `Already thanked.`
+  unannounced            | `Already thanked, so the new gift won't be announced.`
   same_family            | `Add the gift to them`
   other_family           | `It's someone else`
   gives_away(text: Text) | `“{text}” would be read aloud, and has this donor's name in it.`
@@ -47,7 +47,7 @@ Say is translated
 
 table explain(refusal: Refusal) -> Say {
   :evening_over      => :evening_over
-  :list_full => :list_full
+  :list_full         => :list_full
   :already_thanked   => :already_thanked
   :unknown_sponsor   => :unknown_sponsor
   :changed_elsewhere => :changed_elsewhere
@@ -216,9 +216,13 @@ view NamesakeRow(other: Namesake, can_join: Bool, on.join) {
       <strong class="name" translate="no">{reader.name(other.seen.sponsor)}</strong>
       <span>{reader.gifts(other.seen.sponsor)}</span>
       <small>
-        {say(if not other.is_thanked { :waiting } else if can_join { :unannounced } else { :thanked })}
+        {say(
+          if not other.is_thanked { :waiting } else if can_join { :unannounced } else { :thanked }
+        )}
       </small>
     </div>
-    if can_join { <button type="button" on.click={on.join()}>{say(:same_family)}</button> }
+    if can_join {
+      <button type="button" on.click={on.join()}>{say(:same_family)}</button>
+    }
   </li>
 }

@@ -149,6 +149,14 @@ test "a new anonymous donor's name is never stored, though it was typed first" {
   expect keys_with(tab, "Eufrosina").is_empty() and not tab.screen().contains("Eufrosina")
 }
 
+test "the form says to keep an anonymous donor's name out of gifts and acts" {
+  tab = open_sample()
+  go_to(tab, "Padrinos")
+  tab.click("Edit Anonymous donor")
+  expect tab.texts(css("dialog .alert"))
+    == ["No name is kept. Keep it out of the gifts and the acts too, since those are read aloud."]
+}
+
 test "the card in hand is stored without its names, which may yet be withheld" {
   tab = open_sample()
   tab.click("Read this card")
