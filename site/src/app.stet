@@ -9,6 +9,7 @@ import ./rules/planner
 import ./rules/program { Program }
 import ./rules/sample
 import ./state
+import ./store
 import ./views/garland { Garland }
 import ./views/leaving_warning { LeavingWarning }
 import ./views/masthead { Masthead, Screen }
@@ -31,6 +32,18 @@ claim before state.replace_all(_) { dialog.confirm returned true }
 claim before state.open_copy(_, _) { dialog.confirm returned true }
 claim before state.erase_sample() { dialog.confirm returned true }
 
+// A change that drops anything has to go through `store.drop`, and there's no way around the store.
+claim before store.drop(_) { dialog.confirm returned true }
+
+claim never uses Storage.set except [
+  store.change,
+  store.drop,
+  store.drop_old_copies,
+  prompter.pick_up,
+  prompter.put_down,
+  show,
+]
+
 // Only the prompter's button counts a card as read. The other two work on a dance of their own.
 claim never uses Evening.record except [prompter.finish, planner.forecast, sample.dance]
 claim never uses state.record except [prompter.finish]
@@ -45,20 +58,22 @@ table Say      | text: Literal? {
 
 Say is translated
 
-view Page() {
-  live screen = storage.slot("screen", Screen.tonight, area: :session)
+live screen = storage.slot("screen", Screen.tonight, area: :session)
 
+fn show(chosen: Screen) { @screen.set(chosen) }
+
+view Page() {
   action leave_sample() {
     skip if running
 
     if await dialog.confirm(say(:ask_to_leave), accept: say(:erase_sample)) {
       state.erase_sample()
-      @screen.set(:program)
+      show(:program)
     }
   }
 
   <div>
-    <Masthead screen={@screen.value} on.select={@screen.set(value)}/>
+    <Masthead screen={@screen.value} on.select={show(value)}/>
     <Garland/>
     <main>
       if state.is_sample {
@@ -73,9 +88,9 @@ view Page() {
       <LeavingWarning/>
       <tabs.Panel id="screens">
         match @screen.value {
-          :program => <ProgramScreen on.finish={@screen.set(:sponsors)}/>
-          :sponsors => <SponsorsScreen on.finish={@screen.set(:tonight)}/>
-          :tonight if state.dance.is_blank() => <Welcome on.plan={@screen.set(:program)}/>
+          :program => <ProgramScreen on.finish={show(:sponsors)}/>
+          :sponsors => <SponsorsScreen on.finish={show(:tonight)}/>
+          :tonight if state.dance.is_blank() => <Welcome on.plan={show(:program)}/>
           :tonight => <TonightScreen/>
         }
       </tabs.Panel>

@@ -19,7 +19,8 @@ pub fn meddle(tab: BrowserTab, meddling: Meddling, id: SponsorId, is_heard: Bool
   match meddling {
     :arrival => dance.mark(id, :here)
     :departure => dance.mark(id, :gone)
-    :new_name => dance.revise_sponsor(id, Sponsor { ..sponsor, name: "Tío Beto" }, is_correction: true)
+    :new_name =>
+      dance.revise_sponsor(id, Sponsor { ..sponsor, name: "Tío Beto" }, is_correction: true)
     :new_gift => dance.revise_sponsor(id, Sponsor { ..sponsor, gifts: sponsor.gifts + [rice] })
     :withholding => dance.revise_sponsor(id, Sponsor { ..sponsor, name: none })
     :removal => dance.remove_sponsor(id)

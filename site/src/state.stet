@@ -1,6 +1,5 @@
-// What the page keeps in the browser, and the only ways to change it.
+// The dance that the page shows, and the only ways to change it.
 import json { Json }
-import storage
 import extra/sortable
 import ./rules/departures
 import ./rules/evening { Evening, Reading, Refusal, Seen }
@@ -12,6 +11,7 @@ import ./rules/sample
 import ./rules/sponsors { Presence, Sponsor, SponsorId }
 import ./rules/stakes { Stakes }
 import ./rules/words { Words }
+import ./store
 import ./wall_clock
 
 pub data Saved { dance: Evening, is_sample: Bool = false }
@@ -19,12 +19,9 @@ Saved is Json
 
 pub fn blank() -> Saved { Saved { dance: Evening() } }
 
-// The area :unsent outlasts a crash. Losing the last card would get its families thanked twice.
-live saved = storage.slot("dance", blank(), area: :unsent)
-
-pub live dance = @saved.value.dance
-pub live is_sample = @saved.value.is_sample
-pub live is_unreadable = @saved.is_unreadable
+pub live dance = store.value.dance
+pub live is_sample = store.value.is_sample
+pub live is_unreadable = store.is_unreadable
 
 // The sample keeps to its program at any hour, and so does a dance that's still being planned.
 pub live now: NightTime = if @dance.is_under_way() and not @is_sample {
@@ -35,15 +32,13 @@ pub live now: NightTime = if @dance.is_under_way() and not @is_sample {
 
 pub fn as_shown(id: SponsorId) -> Seen { Seen { id, sponsor: @dance.sponsors[id] } }
 
-pub fn name_association(name: Text) {
-  @saved.change(it => it.dance.name_association(name))
-}
+pub fn name_association(name: Text) { store.change(it => it.dance.name_association(name)) }
 
-pub fn set_start(start: NightTime) { @saved.change(it => it.dance.set_start(start)) }
+pub fn set_start(start: NightTime) { store.change(it => it.dance.set_start(start)) }
 
 // Returns false if the program has run out of ids.
 pub fn add_act(title: Words, minutes: Minutes) -> Bool {
-  @saved.change(it => {
+  store.change(it => {
     if not it.dance.program.has_room() { return false }
     it.dance.add_act(title, minutes)
     true
@@ -53,17 +48,20 @@ pub fn add_act(title: Words, minutes: Minutes) -> Bool {
 // Returns false if another tab has changed the act since the host saw it, or has introduced an act
 // that she's retiming.
 pub fn revise_act(seen: Act, title: Words, minutes: Minutes) -> Bool {
-  @saved.change(it => {
+  store.change(it => {
     it.dance.program.acts.has(seen) and it.dance.revise_act(Act { id: seen.id, title, minutes })
   })
 }
 
 pub fn remove_act(seen: Act) {
-  @saved.change(it => if it.dance.program.acts.has(seen) { it.dance.remove_act(seen.id) })
+  store.drop(it => {
+    if it.dance.program.acts.has(seen) { it.dance.remove_act(seen.id) }
+    :act(seen.id)
+  })
 }
 
 pub fn move_act(move: sortable.Move<ActId>) {
-  @saved.change(it => {
+  store.change(it => {
     // Only the acts to come can be dragged, so the move is among those.
     var upcoming = it.dance.upcoming_acts()
     move.apply(edit upcoming, act => act.id)
@@ -73,7 +71,7 @@ pub fn move_act(move: sortable.Move<ActId>) {
 
 // `editing` is none for a new sponsor.
 pub fn save_sponsor(editing: Seen?, sponsor: Sponsor, is_correction: Bool) {
-  @saved.change(it => {
+  store.change(it => {
     if editing is some(seen) {
       if not it.dance.still_has(seen) { fail Refusal.changed_elsewhere }
       it.dance.revise_sponsor(seen.id, sponsor, is_correction: is_correction)
@@ -82,61 +80,76 @@ pub fn save_sponsor(editing: Seen?, sponsor: Sponsor, is_correction: Bool) {
     }
   })
 
-  if sponsor.name is none { drop_old_copies() }
-}
-
-// A slot sets aside any text that it couldn't read in full, which may have a name that's now
-// withheld.
-fn drop_old_copies() {
-  for key in ["dance.unread", "dance.replaced"] { _ = Storage.set(:unsent, key, none) }
+  if sponsor.name is none { store.drop_old_copies() }
 }
 
 pub fn remove_sponsor(seen: Seen) {
-  @saved.change(it => if it.dance.still_has(seen) { it.dance.remove_sponsor(seen.id) })
+  store.drop(it => {
+    if it.dance.still_has(seen) { it.dance.remove_sponsor(seen.id) }
+    :sponsor(seen.id)
+  })
 }
 
 pub fn add_gifts(chosen: Namesake, entered: Sponsor) {
-  @saved.change(it => namesakes.add_gifts(edit it.dance, chosen, entered))
+  store.change(it => namesakes.add_gifts(edit it.dance, chosen, entered))
 }
 
 // Nobody is asked first, so this does nothing if another tab has begun a dance meanwhile.
 pub fn load_sample() {
-  @saved.change(it => if it.dance.is_blank() {
+  store.change(it => if it.dance.is_blank() {
     it = Saved { dance: sample.dance(), is_sample: true }
   })
 }
 
 // The host only agreed to erase a sample, so this spares a dance that has taken its place.
 pub fn erase_sample() {
-  @saved.change(it => if it.is_sample { it = blank() })
-}
-
-pub fn replace_all(other: Saved) { @saved.set(other) }
-
-// Returns false if another tab has put more at stake than the host was warned of.
-pub fn open_copy(other: Saved, warned_of: Stakes) -> Bool {
-  @saved.change(it => {
-    if not warned_of.covers(stakes.of(it.dance)) { return false }
-    it = copy other
-    true
+  store.drop(it => {
+    if it.is_sample { it = blank() }
+    :everything
   })
 }
 
-pub fn backup() -> Text { json.encode(@saved.value) }
+pub fn replace_all(other: Saved) {
+  store.drop(it => {
+    it = copy other
+    :everything
+  })
+}
 
-pub fn restart() { @saved.change(it => it.dance.restart()) }
+// Returns false if another tab has put more at stake than the host was warned of.
+pub fn open_copy(other: Saved, warned_of: Stakes) -> Bool {
+  lost = store.drop(it => {
+    if not warned_of.covers(stakes.of(it.dance)) { return :nothing }
+    it = copy other
+    :everything
+  })
+
+  lost is :everything
+}
+
+pub fn backup() -> Text { json.encode(store.value) }
+
+pub fn restart() {
+  store.drop(it => {
+    it.dance.restart()
+    :every_card
+  })
+}
 
 // Returns false if the card is out of date.
 pub fn record(held: HeldCard) -> Bool {
   at = if @is_sample { @now } else { wall_clock.look() }
-  @saved.change(it => held.lines(it.dance) is not none and it.dance.record(held.card, at))
+  store.change(it => held.lines(it.dance) is not none and it.dance.record(held.card, at))
 }
 
 pub fn mark(seen: Seen, presence: Presence) {
-  @saved.change(it => if it.dance.still_has(seen) { it.dance.mark(seen.id, presence) })
+  store.change(it => if it.dance.still_has(seen) { it.dance.mark(seen.id, presence) })
 }
 
 // Does nothing if another tab has read or taken back a card since the host asked.
 pub fn take_back(reading: Reading) {
-  @saved.change(it => if it.dance.readings.last() == reading { it.dance.take_back() })
+  store.drop(it => {
+    if it.dance.readings.last() == reading { it.dance.take_back() }
+    :latest_card
+  })
 }

@@ -16,8 +16,8 @@ table Say         | text: Literal? {
   close           | `Close`
   unreadable      | `That file isn't a dance from this page. Nothing was changed.`
   ask_to_replace  | `Replace the dance on this device with the one in the file?`
-  names_return | `An older copy may still have the name of a donor who's now anonymous.`
-  thanks_return | `Families thanked since the copy was made will come up again.`
+  names_return    | `An older copy may still have the name of a donor who's now anonymous.`
+  thanks_return   | `Families thanked since the copy was made will come up again.`
   confirm_replace | `Replace it`
 }
 

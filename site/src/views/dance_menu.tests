@@ -199,3 +199,19 @@ test "the host is told if what was saved can't be read" {
     "The dance that was saved here can't be read. If you have a copy, open it from the menu."
   )
 }
+
+test "a dance that can't be read can still be erased, or replaced by a copy" {
+  tab = open_sample()
+  tab.store(:unsent, "dance", `{"dance": 5}`)
+  expect tab.count(css("main > .alert.danger")) == 1
+  if each(true, false) {
+    choose(tab, "Erase this dance")
+    tab.click("Erase everything")
+  } else {
+    open_copy(tab, each(sound_backup, `{"dance": {}}`).bytes)
+    tab.click("Replace it")
+  }
+
+  expect tab.count(css("main > .alert.danger")) == 0
+  expect tab.stored(:unsent, "dance.unread") == `{"dance": 5}`
+}

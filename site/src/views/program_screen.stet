@@ -23,7 +23,7 @@ table Say                  | text: Literal? {
   minutes                  | `Minutes`
   length(minutes: Int)     | `{minutes} min`
   add                      | `Add act`
-  full | `This dance has no room for another act.`
+  full                     | `This dance has no room for another act.`
   save                     | `Save act`
   changed_elsewhere        | `Nothing was saved, because another tab has changed this act. Cancel, and look again.`
   cancel                   | `Cancel`
