@@ -182,16 +182,23 @@ pub view SponsorForm(id: SponsorId?, on.close) {
   </dialog.AlertDialog>
 }
 
+view Asking(children: view()) {
+  // On a phone, she might otherwise see only the first of the answers.
+  task bring_into_view { Window.scroll_to("question") }
+
+  <div id="question" class="alert warning question" role="alert">children()</div>
+}
+
 view RenamingQuestion(name: Text, on.answer: Renaming) {
-  <div class="alert warning question" role="alert">
+  <Asking>
     <p>{say(:renamed(name))}</p>
     <button type="button" on.click={on.answer(:correction)}>{say(:correction)}</button>
     <button type="button" on.click={on.answer(:someone_else)}>{say(:other_family)}</button>
-  </div>
+  </Asking>
 }
 
 view Question(doubt: Doubt, is_new: Bool, on.join: Namesake, on.insist) {
-  <div class="alert warning question" role="alert">
+  <Asking>
     match doubt {
       :namesakes(found) => {
         <p>{say(:namesake(reader.name(found[0].seen.sponsor)))}</p>
@@ -207,7 +214,7 @@ view Question(doubt: Doubt, is_new: Bool, on.join: Namesake, on.insist) {
         <button type="button" on.click={on.insist()}>{say(:save_anyway)}</button>
       }
     }
-  </div>
+  </Asking>
 }
 
 view NamesakeRow(other: Namesake, can_join: Bool, on.join) {
