@@ -11,6 +11,13 @@ pub fn add_act(tab: BrowserTab, spanish: Str, english: Str, minutes: Str) {
   tab.click("Add act")
 }
 
+pub fn set_breaks(tab: BrowserTab, act: Str, breaks: Str) {
+  go_to(tab, "Program")
+  tab.click("Edit {act}")
+  tab.type(css("dialog .breaks input"), breaks)
+  tab.click("Save act")
+}
+
 pub fn go_to(tab: BrowserTab, screen: Str) { tab.click(role(:tab, screen)) }
 
 pub fn add_sponsor(tab: BrowserTab, name: Str, spanish: Str, english: Str, moment: Str) {

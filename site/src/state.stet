@@ -6,7 +6,7 @@ import ./rules/evening { Evening, Reading, Refusal, Seen }
 import ./rules/held_card { HeldCard }
 import ./rules/namesakes { Namesake }
 import ./rules/night { NightTime }
-import ./rules/program { Act, ActId, Minutes }
+import ./rules/program { Act, ActId, BreakCount, Minutes }
 import ./rules/sample
 import ./rules/sponsors { Presence, Sponsor, SponsorId }
 import ./rules/stakes { Stakes }
@@ -37,19 +37,20 @@ pub fn name_association(name: Text) { store.change(it => it.dance.name_associati
 pub fn set_start(start: NightTime) { store.change(it => it.dance.set_start(start)) }
 
 // Returns false if the program has run out of ids.
-pub fn add_act(title: Words, minutes: Minutes) -> Bool {
+pub fn add_act(title: Words, minutes: Minutes, breaks: BreakCount) -> Bool {
   store.change(it => {
     if not it.dance.program.has_room() { return false }
-    it.dance.add_act(title, minutes)
+    it.dance.add_act(title, minutes, breaks: breaks)
     true
   })
 }
 
 // Returns false if another tab has changed the act since the host saw it, or has introduced an act
-// that she's retiming.
-pub fn revise_act(seen: Act, title: Words, minutes: Minutes) -> Bool {
+// whose minutes or breaks she's changing.
+pub fn revise_act(seen: Act, title: Words, minutes: Minutes, breaks: BreakCount) -> Bool {
   store.change(it => {
-    it.dance.program.acts.has(seen) and it.dance.revise_act(Act { id: seen.id, title, minutes })
+    it.dance.program.acts.has(seen)
+      and it.dance.revise_act(Act { id: seen.id, title, minutes, breaks })
   })
 }
 

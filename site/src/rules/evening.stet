@@ -2,7 +2,7 @@
 // can change the program, the sponsors or the cards that were read, no handler can break it.
 import json { Json }
 import ./night { NightTime }
-import ./program { Act, ActId, Minutes, Program, id_limit }
+import ./program { Act, ActId, BreakCount, Minutes, Program, id_limit, minutes_needed }
 import ./spelling { is_same_name }
 import ./sponsors { Presence, Sponsor, SponsorId }
 import ./words { Words }
@@ -65,11 +65,13 @@ pub type Evening {
   }
   // The record of cards only changes when one is read or taken back, or the night starts over.
   claim every method except [record, take_back, restart] { @readings == old @readings }
-  // An act that has begun stays on the program, and keeps its minutes.
+  // An act that has begun stays on the program, and keeps its minutes and its breaks.
   claim every method {
     every was in old @program.acts {
       if old @has_begun(was.id) {
-        any now in @program.acts { now.id == was.id and now.minutes == was.minutes }
+        any now in @program.acts {
+          now.id == was.id and now.minutes == was.minutes and now.breaks == was.breaks
+        }
       }
     }
   }
@@ -140,17 +142,23 @@ pub fn Evening.name_association(edit self, name: Str) { @program.association = n
 
 pub fn Evening.set_start(edit self, start: NightTime) { @program.starts_at = start }
 
-pub fn Evening.add_act(edit self, title: Words, minutes: Minutes) -> ignorable ActId {
-  require @program.has_room()
+pub fn Evening.add_act(
+  edit self,
+  title: Words,
+  minutes: Minutes,
+  breaks: BreakCount = 0,
+) -> ignorable ActId {
+  require @program.has_room() and minutes >= minutes_needed(breaks)
   claim not @has_begun(result)
 
-  @program.add(title, minutes)
+  @program.add(title, minutes, breaks: breaks)
 }
 
-// Returns false if it would change the minutes of an act that has begun.
+// Returns false if it would change the minutes or the breaks of an act that has begun.
 pub fn Evening.revise_act(edit self, revised: Act) -> Bool {
-  if @has_begun(revised.id) and @program.act(revised.id)?.minutes != revised.minutes {
-    return false
+  if @has_begun(revised.id) {
+    begun = @program.act(revised.id) else return false
+    if revised != Act { ..begun, title: revised.title } { return false }
   }
 
   @program.revise(revised)

@@ -99,7 +99,13 @@ test "a saved evening reads back, unless it was edited to break a rule" {
 }
 
 type ActNumber = Int where 0 <= it <= 3
-type Replanning = retitle(ActNumber) | retime(ActNumber) | cut(ActNumber) | reorder(List<ActNumber>)
+
+type Replanning =
+  | retitle(ActNumber)
+  | retime(ActNumber)
+  | add_break(ActNumber)
+  | cut(ActNumber)
+  | reorder(List<ActNumber>)
 
 test "however the program is changed, only the titles of begun acts change" (
   steps: List<Replanning>,
@@ -117,7 +123,10 @@ test "however the program is changed, only the titles of begun acts change" (
         if n < expected.size { expected[n].title = title }
       }
       :retime(n) => if dance.program.act(ActId(n)) is some(act) {
-        _ = dance.revise_act(Act { ..act, minutes: 5 })
+        _ = dance.revise_act(Act { ..act, minutes: 5, breaks: 0 })
+      }
+      :add_break(n) => if dance.program.act(ActId(n)) is some(act) {
+        _ = dance.revise_act(Act { ..act, minutes: max(act.minutes, 20), breaks: 1 })
       }
       :cut(n) => dance.remove_act(ActId(n))
       :reorder(order) => dance.arrange_acts(order.map(n => ActId(n)))

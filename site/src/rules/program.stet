@@ -6,11 +6,22 @@ import ./words { Words }
 pub type ActId = distinct Int
 pub type Minutes = Int where 1 <= it <= 1440, "An act lasts from 1 to 1440 minutes."
 
+pub const most_breaks = 6
+pub const shortest_part = 10
+
+pub type BreakCount = Int where 0 <= it <= most_breaks
+
+// Breaks cut an act into equal parts, so an act with these needs at least this long.
+pub fn minutes_needed(breaks: BreakCount) -> Int {
+  if breaks == 0 { 1 } else { (breaks + 1) * shortest_part }
+}
+
 // A dance counts its acts' ids from zero, and its sponsors' too. No host comes near this many, so a
 // file that has given out more is damaged. One that has given out just this many takes no more.
 pub const id_limit = 1 << 62
 
-pub data Act { key id: ActId, title: Words, minutes: Minutes }
+pub data Act { key id: ActId, title: Words, minutes: Minutes, breaks: BreakCount = 0 }
+  where minutes >= minutes_needed(breaks)
 
 pub type Program {
   pub association: Text = "",
@@ -44,12 +55,18 @@ pub fn Program.has_given_out(self, id: ActId) -> Bool { 0 <= Int(id) < @next_id 
 
 pub fn Program.has_room(self) -> Bool { @next_id < id_limit }
 
-pub fn Program.add(edit self, title: Words, minutes: Minutes) -> ignorable ActId {
-  require @has_room()
-  claim Int(result) >= old @next_id and @acts == old @acts + [Act { id: result, title, minutes }]
+pub fn Program.add(
+  edit self,
+  title: Words,
+  minutes: Minutes,
+  breaks: BreakCount = 0,
+) -> ignorable ActId {
+  require @has_room() and minutes >= minutes_needed(breaks)
+  claim Int(result) >= old @next_id
+  claim @acts == old @acts + [Act { id: result, title, minutes, breaks }]
 
   id = ActId(@next_id)
-  @acts.push(Act { id, title, minutes })
+  @acts.push(Act { id, title, minutes, breaks })
   @next_id += 1
   id
 }
@@ -65,6 +82,11 @@ pub fn Program.arrange(edit self, order: [ActId]) {
   claim is_permutation(@acts, old @acts)
 
   @acts.sort_by(act => order.find(act.id) else order.size)
+}
+
+// An act is only refused if its breaks would leave a part of under ten minutes.
+pub proof fn parts_are_long_enough(minutes: Minutes, breaks: BreakCount) {
+  claim (minutes >= minutes_needed(breaks)) == (breaks == 0 or minutes / (breaks + 1) >= 10)
 }
 
 test "acts are added, revised and removed by id" {

@@ -4,4 +4,6 @@
 .act .number { font-size: 0.8125rem; white-space: nowrap }
 .title { display: grid; flex: 1; padding-block: 0.3rem; line-height: 1.25; overflow-wrap: anywhere }
 .title small { color: var(--muted-foreground) }
-.minutes { width: 6rem }
+.break-count { color: var(--primary); font-size: 0.8125rem; font-weight: 600 }
+.minutes, .breaks { width: 6rem }
+form .alert { flex-basis: 100%; margin: 0 }

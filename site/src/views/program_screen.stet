@@ -4,7 +4,7 @@ import messages
 import extra/sortable { Sortable }
 import widgets/dialog
 import ../rules/night
-import ../rules/program { Act, Minutes }
+import ../rules/program { Act, BreakCount, Minutes, minutes_needed, most_breaks, shortest_part }
 import ../rules/words { Words }
 import ../state
 import ./reader
@@ -12,7 +12,7 @@ import ./unsaved
 
 table Say                  | text: Literal? {
   heading                  | `The program`
-  lead                     | `You'll get a card to read before each act, and one more to close the night.`
+  lead                     | `You'll get a card to read before each act and in each of its breaks, and one more to close the night.`
   association              | `Association`
   starts_at                | `First act starts at`
   acts                     | `Acts`
@@ -22,6 +22,10 @@ table Say                  | text: Literal? {
   english                  | `Act in English`
   minutes                  | `Minutes`
   length(minutes: Int)     | `{minutes} min`
+  breaks                   | `Breaks`
+  break_count(breaks: Int) | `{breaks, plural, one {# break} other {# breaks}}`
+  not_a_count(most: Int)   | `An act has from 0 to {most} breaks.`
+  too_short(part: Int, breaks: Int, needed: Int) | `Breaks cut an act into equal parts of at least {part} minutes. With {breaks, plural, one {# break} other {# breaks}}, it needs {needed} minutes or more.`
   add                      | `Add act`
   full                     | `This dance has no room for another act.`
   save                     | `Save act`
@@ -37,7 +41,14 @@ table Say                  | text: Literal? {
 
 Say is translated
 
-data ActDraft { title: Words = Words {}, minutes: Minutes? = 20 }
+// The breaks are kept as they're typed, so that the form itself can say what's wrong with them.
+data ActDraft { title: Words = Words {}, minutes: Minutes? = 20, breaks: Text = "0" }
+
+fn ActDraft.break_count(self) -> BreakCount? { BreakCount.of(try @breaks.trim().to_int()) }
+
+fn draft_of(act: Act) -> ActDraft {
+  ActDraft { title: act.title, minutes: act.minutes, breaks: "{act.breaks}" }
+}
 
 // This outlasts the screen, so an act that she has typed waits for her to add it.
 var new_act = ActDraft {}
@@ -48,9 +59,9 @@ task guard_new_act {
   await unsaved.ask_before_leaving()
 }
 
-fn add_new_act(title: Words, minutes: Minutes) {
-  if not state.add_act(title, minutes) { return }
-  @new_act.title = Words {}
+fn add_new_act(title: Words, minutes: Minutes, breaks: BreakCount) {
+  if not state.add_act(title, minutes, breaks) { return }
+  @new_act = ActDraft { minutes }
   Window.focus("new-act")
 }
 
@@ -76,7 +87,7 @@ pub view ProgramScreen(on.finish) {
       }
     </div>
     if not state.dance.program.has_room() { <p class="alert warning" role="alert">{say(:full)}</p> }
-    <ActForm id="new-act" draft={edit @new_act} on.save={add_new_act(value.0, value.1)}>
+    <ActForm id="new-act" draft={edit @new_act} on.save={add_new_act(value.0, value.1, value.2)}>
       <button class="primary"><Icon name={icons.plus}/>{say(:add)}</button>
     </ActForm>
     if not @upcoming.is_empty() {
@@ -112,6 +123,9 @@ view Title(act: Act) {
   <div class="title">
     <strong lang="es">{act.title.in_language(:spanish)}</strong>
     <small lang="en">{act.title.in_language(:english)}</small>
+    if act.breaks > 0 {
+      <span class="break-count">{say(:break_count(act.breaks))}</span>
+    }
   </div>
 }
 
@@ -142,12 +156,12 @@ view ActRow(act: Act, has_begun: Bool = false) {
 
 view ActEditor(act: Act, has_begun: Bool, on.close) {
   var opened = act
-  var draft = ActDraft { title: act.title, minutes: act.minutes }
+  var draft = draft_of(act)
   var was_refused = false
   live heading = say(:change(reader.text(act.title)))
 
   task guard_draft {
-    run while @draft != ActDraft { title: @opened.title, minutes: @opened.minutes }
+    run while @draft != draft_of(@opened)
 
     await unsaved.ask_before_leaving()
   }
@@ -162,7 +176,11 @@ view ActEditor(act: Act, has_begun: Bool, on.close) {
       draft={edit @draft}
       has_begun={has_begun}
       on.save={
-        if state.revise_act(@opened, value.0, value.1) { on.close() } else { @was_refused = true }
+        if state.revise_act(@opened, value.0, value.1, value.2) {
+          on.close()
+        } else {
+          @was_refused = true
+        }
       }
     >
       <button type="button" on.click={on.close()}>{say(:cancel)}</button>
@@ -190,12 +208,19 @@ view ActForm(
   id: HtmlName,
   edit draft: ActDraft,
   has_begun: Bool = false,
-  on.save: (Words, Minutes),
+  on.save: (Words, Minutes, BreakCount),
   children: view(),
 ) {
+  // The reason for a refusal stays until she changes the draft.
+  var refused: ActDraft? = none
+
   fn submit() {
     if @draft.minutes is some(minutes) and not @draft.title.is_blank() {
-      on.save((@draft.title, minutes))
+      if @draft.break_count() is some(breaks) and minutes >= minutes_needed(breaks) {
+        on.save((@draft.title, minutes, breaks))
+      } else {
+        @refused = @draft
+      }
     } else {
       Window.focus(id)
     }
@@ -227,6 +252,17 @@ view ActForm(
         value={edit @draft.minutes}
       />
     </label>
+    <label class="breaks">
+      {say(:breaks)} <input inputmode="numeric" disabled={has_begun} value={edit @draft.breaks}/>
+    </label>
+    if @refused == @draft {
+      <p class="alert danger" role="alert">{why_refused(@draft)}</p>
+    }
     children()
   </form>
+}
+
+fn why_refused(draft: ActDraft) -> Text {
+  breaks = draft.break_count() else return say(:not_a_count(most_breaks))
+  say(:too_short(shortest_part, breaks, minutes_needed(breaks)))
 }

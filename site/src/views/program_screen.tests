@@ -1,5 +1,7 @@
 import test_tabs { BrowserTab, TabStorageArea, css, open_tab, wait }
-import ../host { add_act, go_to, names_on, open_program, open_sample, read_next_card, saved_dance }
+import ../host {
+  add_act, go_to, names_on, open_program, open_sample, read_next_card, saved_dance, set_breaks,
+}
 import ../other_tab { read_card_elsewhere }
 
 with test_tabs
@@ -142,6 +144,16 @@ test "a begun act's form has its titles alone to change, and its row can't be mo
   expect tab.texts(css(".begun .badge")) == ["Introduced", "Introduced"]
 }
 
+test "an act that another tab has just introduced can't be given breaks" {
+  tab = open_sample()
+  go_to(tab, "Program")
+  tab.click("Edit Dinner and mariachi")
+  tab.type(css("dialog .breaks input"), "1")
+  dance = read_card_elsewhere(tab, false)
+  tab.click("Save act")
+  expect saved_dance(tab) == dance
+}
+
 test "an act that another tab has just introduced can't be retimed or removed" {
   tab = open_sample()
   go_to(tab, "Program")
@@ -151,4 +163,71 @@ test "an act that another tab has just introduced can't be retimed or removed" {
   dance = read_card_elsewhere(tab, false)
   tab.click(if is_removal { "Remove" } else { "Save act" })
   expect saved_dance(tab) == dance
+}
+
+fn breaks_of(tab: BrowserTab) -> List<Int> { saved_dance(tab).program.acts.map(act => act.breaks) }
+
+fn too_short(breaks: Str, needed: Int) -> List<Text> {
+  [
+    "Breaks cut an act into equal parts of at least 10 minutes. "
+      + "With {breaks}, it needs {needed} minutes or more.",
+  ]
+}
+
+test "an act's breaks have to leave parts of ten minutes, and the form says so" {
+  tab = open_sample()
+  set_breaks(tab, "The grand raffle", "2")
+  expect tab.texts(css("dialog [role=alert]")) == too_short("2 breaks", 30)
+  tab.type(css("dialog .breaks input"), "1")
+  expect tab.count(css("dialog [role=alert]")) == 0
+  tab.click("Save act")
+  tab.click("Edit The grand raffle")
+  tab.type(css("dialog .minutes input"), "19")
+  tab.click("Save act")
+  expect tab.texts(css("dialog [role=alert]")) == too_short("1 break", 20)
+  tab.click("Cancel")
+  add_act(tab, "El vals", "The waltz", "5")
+  expect breaks_of(tab) == [0, 0, 0, 0, 1, 0, 0]
+  expect saved_dance(tab).program.acts[4].minutes == 20
+}
+
+test "an act has from none to six breaks, and the form says so" {
+  tab = open_sample()
+  set_breaks(tab, "Dancing with the band", each("7", "-1", "1.5", "two", ""))
+  expect tab.texts(css("dialog [role=alert]")) == ["An act has from 0 to 6 breaks."]
+  expect breaks_of(tab) == [0, 0, 0, 0, 0, 0]
+  tab.type(css("dialog .breaks input"), "6")
+  tab.click("Save act")
+  expect breaks_of(tab) == [0, 0, 0, 0, 0, 6]
+}
+
+test "the program shows a new act's breaks, and the act after it has none" {
+  tab = open_program()
+  tab.type("Breaks", "3")
+  add_act(tab, "La banda", "The band", "39")
+  expect tab.texts(css("form [role=alert]")) == too_short("3 breaks", 40)
+  add_act(tab, "La banda", "The band", "40")
+  add_act(tab, "La rifa", "The raffle", "60")
+  tab.reload()
+  expect tab.texts(css(".break-count")) == ["3 breaks"]
+  expect breaks_of(tab) == [3, 0]
+}
+
+test "a begun act's breaks are fixed, until the night starts over" {
+  tab = open_sample()
+  set_breaks(tab, "The grand raffle", "1")
+  go_to(tab, "Tonight")
+  for _ in 0..3 { _ = read_next_card(tab) }
+  go_to(tab, "Program")
+  tab.click("Edit The grand raffle")
+  breaks = css("dialog .breaks input")
+  expect tab.is_disabled(breaks) and tab.value(breaks) == "1"
+  tab.type(css("dialog input[lang=en]"), "The raffle")
+  tab.click("Save act")
+  expect tab.texts(css(".begun small")).last() == "The raffle"
+  expect tab.texts(css(".begun .break-count")) == ["1 break"]
+  for label in ["More", "Start the night over", "Start over"] { tab.click(label) }
+  expect breaks_of(tab) == [0, 0, 0, 0, 1, 0]
+  set_breaks(tab, "The raffle", "0")
+  expect breaks_of(tab) == [0, 0, 0, 0, 0, 0]
 }
