@@ -125,6 +125,7 @@
   "site/src/views/prompter.Say.put_down: I didn't read it": "No la leí",
   "site/src/views/reader.Say.anonymous: Anonymous donor": "Donante anónimo",
   "site/src/views/reader.Say.closing: The last card": "La última tarjeta",
+  "site/src/views/reader.Say.in_break: {act} · break {number} of {breaks}": "{act} · descanso {number} de {breaks}",
   "site/src/views/reader.Say.pause: A pause": "Una pausa",
   "site/src/views/reader.Say.removed_act: An act that was removed": "Un número que se quitó",
   "site/src/views/sponsor_form.Say.already_thanked: This donor has already been thanked anonymously.": "A este donante ya se le agradeció de forma anónima.",

@@ -1,7 +1,7 @@
 // Who might be gone before the host next has the microphone.
 import ./evening { Evening, Reading }
 import ./night { NightTime }
-import ./program { Program }
+import ./program { Act, ActId, Program }
 import ./sponsors { Sponsor, SponsorId }
 
 // Acts run over, and families head for the door a little early.
@@ -26,9 +26,38 @@ spec fn stage_is_free_at(plan: Program, readings: [Reading]) -> Int {
   min(latest.at + act.minutes, night.at(5, 59))
 }
 
-// When the act on stage should end, or the program should start. If that has passed, it's now.
+// Break k of n is planned for k × minutes ÷ (n + 1) after its act was introduced. So the act's end
+// is where one more break would be.
+pub spec fn planned_for(dance: Evening, id: ActId, k: Int) -> Int {
+  act = dance.program.acts.first_where(act => act.id == id) else return 0
+  start =
+    dance.readings.last_where(reading => reading.card.occasion == :before_act(id)) else return 0
+  min(start.at + k * act.minutes / (act.breaks + 1), night.at(5, 59))
+}
+
+spec fn next_card_planned_for(dance: Evening) -> Int {
+  coming = dance.next_break() else return stage_is_free_at(dance.program, dance.readings)
+  planned_for(dance, coming.act, coming.number)
+}
+
+// When this part of a begun act should end, however early or late its breaks have been read.
+pub fn part_ends_at(dance: Evening, act: Act, part: Int) -> NightTime {
+  require dance.has_begun(act.id) and 1 <= part <= act.breaks + 1
+  claim if dance.program.act(act.id) == act { result == planned_for(dance, act.id, part) }
+
+  start = dance.readings.last_where(reading => reading.card.occasion == :before_act(act.id))
+    else panic("it has begun")
+  night.later(start.at, act.part_ends(part))
+}
+
+// When the act on stage should break or end, or the program should start. If that has passed, it's
+// now.
 pub fn next_card_at(dance: Evening, now: NightTime) -> NightTime {
-  claim result == max(now, stage_is_free_at(dance.program, dance.readings))
+  claim result == max(now, next_card_planned_for(dance))
+
+  if dance.next_break() is some(coming) {
+    return max(now, part_ends_at(dance, dance.act_of(coming), coming.number))
+  }
 
   var due = dance.program.starts_at
   for reading in dance.readings {
@@ -59,7 +88,7 @@ pub fn leaving_by(dance: Evening, time: NightTime) -> List<SponsorId> {
 
 // The families to warn the host about.
 pub fn at_risk(dance: Evening, now: NightTime) -> List<SponsorId> {
-  spec card_at = max(now, stage_is_free_at(dance.program, dance.readings))
+  spec card_at = max(now, next_card_planned_for(dance))
   claim every id: SponsorId {
     result.has(id)
       == (dance.sponsors.get(id) is some(sponsor)

@@ -2,7 +2,9 @@ import json
 import ./evening { Card }
 import ./fixtures { dinner, family, three_acts }
 import ./night { at }
+import ./program { Break }
 import ./sponsors { Presence }
+import ./words { Words }
 
 test "the next card is due when the act on stage ends, counted from when it really began" {
   var dance = three_acts()
@@ -44,8 +46,10 @@ test "a pause doesn't move the next card, and nor does an act that was cut hold 
   expect next_card_at(dance, at(19, 25)) == at(20, 0)
 
   // A begun act can't be removed now, but a saved dance may have one that was.
-  cut = json.encode(dance)
-    .replace(`{"id":0,"title":{"spanish":"la cena","english":"dinner"},"minutes":60},`, "")
+  cut = json.encode(dance).replace(
+    `{"id":0,"title":{"spanish":"la cena","english":"dinner"},"minutes":60,"breaks":0},`,
+    "",
+  )
   expect next_card_at(json.decode<Evening>(cut), at(19, 25)) == at(19, 25)
 }
 
@@ -62,4 +66,21 @@ test "there's no warning of a donor who turned anonymous while leaving" {
   ruiz = dance.add_sponsor(family("Ruiz", presence: :leaving))
   dance.revise_sponsor(ruiz, Sponsor { name: none })
   expect at_risk(dance, at(19, 0)).is_empty()
+}
+
+test "breaks are due at whole minutes from the introduction, however early or late they're read" {
+  var dance = Evening()
+  act = dance.add_act(Words("la banda", "the band"), 100, breaks: 2)
+  expect dance.record(Card { occasion: :before_act(act), sponsors: [] }, at(23, 10))
+  read_at = each(at(23, 11), at(0, 45))
+  for i, due in [at(23, 43), at(0, 16)] {
+    expect next_card_at(dance, at(23, 12)) == due
+    expect next_card_at(dance, due + 1) == due + 1
+    expect dance.record(
+      Card { occasion: :in_break(Break { act, number: i + 1 }), sponsors: [] },
+      read_at,
+    )
+  }
+
+  expect next_card_at(dance, at(23, 12)) == at(0, 50)
 }

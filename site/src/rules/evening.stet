@@ -2,12 +2,19 @@
 // can change the program, the sponsors or the cards that were read, no handler can break it.
 import json { Json }
 import ./night { NightTime }
-import ./program { Act, ActId, BreakCount, Minutes, Program, id_limit, minutes_needed }
+import ./program { Act, ActId, Break, BreakCount, Minutes, Program, id_limit, minutes_needed }
 import ./spelling { is_same_name }
 import ./sponsors { Presence, Sponsor, SponsorId }
 import ./words { Words }
 
-pub type Occasion = before_act(ActId) | pause | closing
+pub type Occasion = before_act(ActId) | in_break(Break) | pause | closing
+
+pub fn Occasion.used_break(self) -> Break? {
+  match self {
+    :in_break(used) => used
+    :before_act(_) | :pause | :closing => none
+  }
+}
 
 // A card holds ids and never names, so erasing a donor's name erases it from past cards too.
 pub data Card { occasion: Occasion, sponsors: List<SponsorId> }
@@ -46,6 +53,28 @@ pub type Evening {
   claim every reading in @readings {
     if reading.card.occasion is :before_act(act) { @program.has_given_out(act) }
   }
+  // An act's breaks follow its introduction, once each and in order.
+  // allow(slow-guard): a dance has a few hundred cards at most.
+  claim every i, reading in @readings {
+    if reading.card.occasion.used_break() is some(used) {
+      was_introduced(@readings[..i], used.act)
+        and used.number == breaks_used(@readings[..i], used.act) + 1
+    }
+  }
+  // No break is used that its act doesn't have.
+  // allow(slow-guard): a dance has a few dozen acts at most.
+  claim every reading in @readings {
+    if reading.card.occasion.used_break() is some(used) {
+      any act in @program.acts { act.id == used.act and used.number <= act.breaks }
+    }
+  }
+  // No act is introduced while an earlier one has a break left.
+  // allow(slow-guard): a dance has a few dozen acts at most.
+  claim every i, reading in @readings {
+    if reading.card.occasion is :before_act(_) {
+      every act in @program.acts { not has_break_left(@readings[..i], act) }
+    }
+  }
   // Nobody drops off the list, or changes name, gifts or leaving time, unless the host edits or
   // removes them.
   claim every method except [revise_sponsor, remove_sponsor] {
@@ -78,7 +107,7 @@ pub type Evening {
 
 pub Evening is Json
 
-// Only claims use these three, so that one slip can't get into both a rule and the code that keeps
+// Only claims use these, so that one slip can't get into both a rule and the code that keeps
 // it.
 fn times_thanked(readings: [Reading], id: SponsorId) -> Int {
   readings.count(reading => reading.card.sponsors.has(id))
@@ -88,6 +117,18 @@ fn Card.mentions(self, id: SponsorId) -> Int { @sponsors.count(other => other ==
 
 fn has_closed(readings: [Reading]) -> Bool {
   readings.last() is some(reading) and reading.card.occasion is :closing
+}
+
+fn was_introduced(readings: [Reading], act: ActId) -> Bool {
+  readings.any(reading => reading.card.occasion == :before_act(act))
+}
+
+fn breaks_used(readings: [Reading], act: ActId) -> Int {
+  readings.count(reading => reading.card.occasion.used_break()?.act == act)
+}
+
+fn has_break_left(readings: [Reading], act: Act) -> Bool {
+  was_introduced(readings, act.id) and breaks_used(readings, act.id) < act.breaks
 }
 
 pub fn Evening.new() -> Evening { Evening {} }
@@ -136,6 +177,31 @@ pub fn Evening.begun_acts(self) -> List<Act> { @program.acts.filter(act => @has_
 
 pub fn Evening.upcoming_acts(self) -> List<Act> {
   @program.acts.filter(act => not @has_begun(act.id))
+}
+
+// The break whose turn it is, if the act on stage has one left.
+pub fn Evening.next_break(self) -> Break? {
+  claim (result is none)
+    == (@is_over() or every act in @program.acts { not has_break_left(@readings, act) })
+  claim if result is some(coming) {
+    coming.number == breaks_used(@readings, coming.act) + 1
+      and any act in @program.acts { act.id == coming.act and has_break_left(@readings, act) }
+  }
+
+  if @is_over() { return none }
+  act = try @program.acts.first_where(
+    act => act.breaks > 0 and @has_begun(act.id) and @breaks_over(act.id) < act.breaks
+  )
+  Break { act: act.id, number: @breaks_over(act.id) + 1 }
+}
+
+// For a break that's next, or has been used.
+pub fn Evening.act_of(self, which: Break) -> Act {
+  @program.act(which.act) else panic("an act that has begun stays on the program")
+}
+
+fn Evening.breaks_over(self, act: ActId) -> Int {
+  @readings.count(reading => reading.card.occasion.used_break()?.act == act)
 }
 
 pub fn Evening.name_association(edit self, name: Str) { @program.association = name }
@@ -272,7 +338,8 @@ pub fn Evening.mark(edit self, id: SponsorId, presence: Presence) {
 // Whatever composed the card, and however long ago, this decides whether it may be read now.
 pub fn Evening.accepts(self, card: Card) -> Bool {
   fits_occasion = match card.occasion {
-    :before_act(act) => @upcoming_acts().first()?.id == act
+    :before_act(act) => @next_break() is none and @upcoming_acts().first()?.id == act
+    :in_break(coming) => @next_break() == coming
     :pause => not card.sponsors.is_empty()
     :closing => @sponsors.all((id, _) => @is_thanked(id) or card.sponsors.has(id))
   }

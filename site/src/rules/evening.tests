@@ -1,4 +1,4 @@
-import ./fixtures { dinner, family, three_acts, waltz }
+import ./fixtures { bands_night, dinner, family, three_acts, waltz }
 
 fn pause(ids: List<SponsorId>) -> Card { Card { occasion: :pause, sponsors: ids } }
 fn closing(ids: List<SponsorId>) -> Card { Card { occasion: :closing, sponsors: ids } }
@@ -27,6 +27,37 @@ test "acts are introduced in order, once each" {
   expect not dance.record(Card { occasion: :before_act(waltz), sponsors: [] }, 0)
   expect dance.record(Card { occasion: :before_act(dinner), sponsors: [] }, 0)
   expect not dance.record(Card { occasion: :before_act(dinner), sponsors: [] }, 0)
+}
+
+const the_band = ActId(0)
+
+fn introduction(act: ActId) -> Card { Card { occasion: :before_act(act), sponsors: [] } }
+
+fn in_break(number: Int) -> Card {
+  Card { occasion: :in_break(Break { act: the_band, number }), sponsors: [] }
+}
+
+test "breaks are read in order, once each, between their act and the next" {
+  var dance = bands_night()
+  raffle = dance.add_act(Words("la rifa", "the raffle"), 20)
+  turns = [introduction(the_band), in_break(1), in_break(2), in_break(3), introduction(raffle)]
+  for i, turn in turns {
+    for other in turns[..] + [in_break(0), in_break(4)] {
+      expect dance.accepts(other) == (other == turn)
+    }
+
+    expect dance.record(pause([SponsorId(i)]), 0)
+    expect dance.record(turn, 0)
+  }
+}
+
+test "the evening can close with breaks left, and taking that back brings them back" {
+  var dance = bands_night()
+  expect dance.record(introduction(the_band), 0)
+  expect dance.record(closing(dance.unthanked()), 0)
+  expect dance.next_break() is none
+  dance.take_back()
+  expect dance.next_break() == Break { act: the_band, number: 1 }
 }
 
 test "taking a card back makes its sponsors wait again" {

@@ -20,3 +20,12 @@ pub fn three_acts() -> Evening {
 pub fn family(name: Str, act: ActId? = none, presence: Presence = :here) -> Sponsor {
   Sponsor { name, gifts: [Gift { what: Words("las flores", "the flowers"), act }], presence }
 }
+
+// The band plays from 7:00 to 10:00, with breaks at 7:45, 8:30 and 9:15. Its padrinos are P1, P2
+// and so on, and all are in the hall.
+pub fn bands_night(padrinos: Int = 20) -> Evening {
+  var dance = Evening()
+  act = dance.add_act(Words("La banda", "The band"), 180, breaks: 3)
+  for n in 1..=padrinos { dance.add_sponsor(family("P{n}", act: act)) }
+  dance
+}

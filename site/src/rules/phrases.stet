@@ -60,6 +60,13 @@ pub fn introduction(act: Words) -> Words {
   Words("Y ahora: {act.in_language(:spanish)}", "And now: {act.in_language(:english)}")
 }
 
+pub fn resumption(act: Words) -> Words {
+  Words(
+    "Seguimos con: {act.in_language(:spanish)}",
+    "We continue with: {act.in_language(:english)}",
+  )
+}
+
 pub fn thanks_for(gifts: [Words]) -> Words {
   if gifts.all(gift => gift.is_blank()) {
     return Words("Por su apoyo, gracias a", "For their support, we thank")

@@ -86,7 +86,7 @@ fn in_order(dance: Evening, chosen: Set<SponsorId>) -> List<SponsorId> {
   dance.unthanked().filter(id => chosen.has(id) and not dance.sponsors[id].is_absent())
 }
 
-// The card to read when the act on stage ends.
+// The card to read when the act on stage breaks or ends.
 pub fn next_card(dance: Evening, now: NightTime) -> Card {
   // The host is never stuck with a card that can't be recorded.
   claim dance.is_over() or dance.accepts(result)
@@ -120,6 +120,11 @@ pub fn next_card(dance: Evening, now: NightTime) -> Card {
         sponsor.gave_for(act.id) or may_miss_card_after(dance, act, now, sponsor)
       }
     }
+  }
+
+  if dance.next_break() is some(coming) {
+    chosen = choose_for_pause(dance, now)
+    return Card { occasion: :in_break(coming), sponsors: in_order(dance, chosen) }
   }
 
   act = dance.upcoming_acts().first() else return last_card(dance)

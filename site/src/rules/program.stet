@@ -23,6 +23,17 @@ pub const id_limit = 1 << 62
 pub data Act { key id: ActId, title: Words, minutes: Minutes, breaks: BreakCount = 0 }
   where minutes >= minutes_needed(breaks)
 
+// How long after the act's introduction this part of it ends, counting from 1. Each part ends in a
+// break, but for the last, which ends with the act.
+pub fn Act.part_ends(self, part: Int) -> Size {
+  require 1 <= part <= @breaks + 1
+
+  part * @minutes / (@breaks + 1)
+}
+
+// One of an act's breaks, which are numbered from 1.
+pub data Break { act: ActId, number: Int }
+
 pub type Program {
   pub association: Text = "",
   pub starts_at: NightTime = night.at(19, 0),

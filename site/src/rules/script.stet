@@ -93,7 +93,7 @@ fn opening(dance: Evening, card: Card) -> Words? {
   if card.sponsors.is_empty() { return none }
   match card.occasion {
     :before_act(_) => phrases.opening(dance.readings.size)
-    :pause => phrases.pause_opening
+    :in_break(_) | :pause => phrases.pause_opening
     :closing => phrases.last_opening
   }
 }
@@ -101,6 +101,7 @@ fn opening(dance: Evening, card: Card) -> Words? {
 fn ending(dance: Evening, card: Card) -> Words? {
   match card.occasion {
     :before_act(id) => phrases.introduction((try dance.program.act(id)).title)
+    :in_break(which) => phrases.resumption((try dance.program.act(which.act)).title)
     :pause => none
     :closing => phrases.farewell
   }

@@ -1,4 +1,4 @@
-import ./fixtures { dinner, family, three_acts }
+import ./fixtures { bands_night, dinner, family, three_acts }
 import ./planner
 import ./sponsors { Gift, Presence }
 
@@ -62,6 +62,20 @@ test "a card with nobody to thank only introduces the act" {
   var dance = three_acts()
   expect dance.record(planner.next_card(dance, 0), 0)
   expect read(dance, planner.next_card(dance, 0), :spanish) == ["Y ahora: el vals"]
+}
+
+test "a break opens as a pause does, and ends by going back to its act" {
+  var dance = bands_night(padrinos: 0)
+  expect dance.record(planner.next_card(dance, 0), 0)
+  expect read(dance, planner.next_card(dance, 0), :spanish) == ["Seguimos con: La banda"]
+  dance.add_sponsor(family("Ruiz"))
+  expect read(dance, planner.next_card(dance, 0), :english) == [
+    "Let's take this moment to say thank you.",
+    "For the flowers, we thank",
+    "Ruiz",
+    "Let's hear it for them!",
+    "We continue with: The band",
+  ]
 }
 
 type Dish = Int where 0 <= it <= 2
