@@ -1,25 +1,45 @@
 // Chooses who goes on each card.
-import ./departures { leaving_by, must_warn_of, next_card_at }
+import ./departures { leaving_by, must_warn_of, next_card_at, part_ends_at, planned_for }
 import ./evening { Card, Evening, Reading }
 import ./night { NightTime }
-import ./program { Act, ActId }
+import ./program { Act, ActId, Break }
 import ./sponsors { Sponsor, SponsorId }
 
 // A room stops listening after about this many names, so a card only has more when it must.
 const comfortable_size = 4
 
-// Only claims use these three.
-spec fn next_act(dance: Evening) -> Act? {
-  dance.program.acts.first_where(act => not dance.has_begun(act.id))
+// An act with breaks has a crowd to get through, and the band is resting.
+const size_with_breaks = 8
+
+// Only claims use these. A `Turn` is an act's introduction if its `number` is 0, and else that
+// break.
+spec data Turn { act: Act, number: Int }
+
+spec fn next_turn(dance: Evening) -> Turn? {
+  if dance.next_break() is some(coming) {
+    return Turn {
+      act: try dance.program.acts.first_where(act => act.id == coming.act),
+      number: coming.number,
+    }
+  }
+
+  Turn { act: try dance.program.acts.first_where(act => not dance.has_begun(act.id)), number: 0 }
 }
 
 spec fn has_gift_to_come(dance: Evening, sponsor: Sponsor) -> Bool {
   any act in dance.program.acts { sponsor.gave_for(act.id) and not dance.has_begun(act.id) }
 }
 
-// Whether they may be gone by the card that follows this act.
-spec fn may_miss_card_after(dance: Evening, act: Act, now: NightTime, sponsor: Sponsor) -> Bool {
-  must_warn_of(sponsor, next_card_at(dance, now) + act.minutes)
+// Whether they may be gone by the card that follows this one.
+spec fn may_miss_card_after(dance: Evening, turn: Turn, now: NightTime, sponsor: Sponsor) -> Bool {
+  must_warn_of(
+    sponsor,
+    if turn.number == 0 {
+      next_card_at(dance, now) + turn.act.minutes / (turn.act.breaks + 1)
+    } else {
+      max(now, planned_for(dance, turn.act.id, turn.number + 1))
+    },
+  )
 }
 
 // Where a sponsor's gifts stand in the program. One that's still to come counts first.
@@ -92,56 +112,84 @@ pub fn next_card(dance: Evening, now: NightTime) -> Card {
   claim dance.is_over() or dance.accepts(result)
   claim every id in departures.at_risk(dance, now) { result.sponsors.has(id) }
 
-  // A family in the hall never watches its gift appear without having been thanked.
-  claim if result.occasion is :before_act(act) {
+  // A family in the hall is thanked by the last card of its gift's act. If the act has no breaks,
+  // that's the introduction, so they never watch their gift appear without having been thanked.
+  claim if next_turn(dance) is some(turn) and turn.number == turn.act.breaks {
     every id, sponsor in dance.sponsors {
-      if sponsor.gave_for(act) and not sponsor.is_absent() {
+      if sponsor.gave_for(turn.act.id) and not sponsor.is_absent() {
         dance.is_thanked(id) or result.sponsors.has(id)
       }
     }
   }
 
-  // It introduces the next act, and only closes the evening once there's none left.
-  claim result.occasion == if next_act(dance) is some(act) { :before_act(act.id) } else { :closing }
+  // An act's last break leaves nobody in the hall unthanked, unless they're waiting for a later
+  // act.
+  claim if next_turn(dance) is some(turn) and 0 < turn.number == turn.act.breaks {
+    every id, sponsor in dance.sponsors {
+      sponsor.is_absent()
+        or has_gift_to_come(dance, sponsor)
+        or dance.is_thanked(id)
+        or result.sponsors.has(id)
+    }
+  }
+
+  // It's for the next break, or else the next act, and only closes the evening once there's
+  // neither.
+  claim result.occasion == match next_turn(dance) {
+    some(turn) if turn.number == 0 => :before_act(turn.act.id)
+    some(turn) => :in_break(Break { act: turn.act.id, number: turn.number })
+    none => :closing
+  }
 
   // A family that may be gone by the card after this one isn't left for it.
-  claim if next_act(dance) is some(act) {
+  claim if next_turn(dance) is some(turn) {
     every id, sponsor in dance.sponsors {
-      if may_miss_card_after(dance, act, now, sponsor) {
+      if may_miss_card_after(dance, turn, now, sponsor) {
         dance.is_thanked(id) or result.sponsors.has(id)
       }
     }
   }
 
   // Nobody else is thanked early, while a gift of theirs is still to come.
-  claim if next_act(dance) is some(act) {
+  claim if next_turn(dance) is some(turn) {
     every id, sponsor in dance.sponsors {
       if result.sponsors.has(id) and has_gift_to_come(dance, sponsor) {
-        sponsor.gave_for(act.id) or may_miss_card_after(dance, act, now, sponsor)
+        sponsor.gave_for(turn.act.id) or may_miss_card_after(dance, turn, now, sponsor)
       }
     }
   }
 
   if dance.next_break() is some(coming) {
-    chosen = choose_for_pause(dance, now)
+    on_stage = dance.act_of(coming)
+    following_at = max(now, part_ends_at(dance, on_stage, coming.number + 1))
+    chosen =
+      choose_from_queue(dance, on_stage.id, following_at, on_stage.breaks + 1 - coming.number)
     return Card { occasion: :in_break(coming), sponsors: in_order(dance, chosen) }
   }
 
   act = dance.upcoming_acts().first() else return last_card(dance)
-  chosen = choose_for_act(dance, act, now)
+  chosen = if act.breaks == 0 {
+    choose_for_act(dance, act, now)
+  } else {
+    following_at = night.later(next_card_at(dance, now), act.part_ends(1))
+    choose_from_queue(dance, act.id, following_at, act.breaks + 1)
+  }
+
   Card { occasion: :before_act(act.id), sponsors: in_order(dance, chosen) }
 }
 
 fn choose_for_act(dance: Evening, act: Act, now: NightTime) -> Set<SponsorId> {
+  proved require act.breaks == 0
+  spec turn = Turn { act, number: 0 }
   claim every id in departures.at_risk(dance, now) { result.has(id) }
   claim every id in waiting_for(dance, act.id) { result.has(id) }
   claim every id, sponsor in dance.sponsors {
-    if may_miss_card_after(dance, act, now, sponsor) { dance.is_thanked(id) or result.has(id) }
+    if may_miss_card_after(dance, turn, now, sponsor) { dance.is_thanked(id) or result.has(id) }
   }
 
   claim every id, sponsor in dance.sponsors {
     if result.has(id) and has_gift_to_come(dance, sponsor) {
-      sponsor.gave_for(act.id) or may_miss_card_after(dance, act, now, sponsor)
+      sponsor.gave_for(act.id) or may_miss_card_after(dance, turn, now, sponsor)
     }
   }
 
@@ -154,6 +202,27 @@ fn choose_for_act(dance: Evening, act: Act, now: NightTime) -> Set<SponsorId> {
   fill(edit chosen, waiting_with(dance, :passed), max(share, comfortable_size))
   fill(edit chosen, waiting_with(dance, :any_time), share)
   chosen
+}
+
+// For the introduction or a break of an act that has breaks. `cards_left` counts this one.
+fn choose_from_queue(
+  dance: Evening,
+  act: ActId,
+  following_at: NightTime,
+  cards_left: Int,
+) -> Set<SponsorId> {
+  require cards_left > 0
+
+  leaving = leaving_by(dance, following_at)
+  groups = leaving
+    + waiting_for(dance, act)
+    + waiting_with(dance, :passed)
+    + waiting_with(dance, :any_time)
+
+  // A set keeps each padrino in the first group that they fit.
+  queue = Set.of(groups).keys()
+  size = max(size_with_breaks, queue.size.ceil_div(cards_left))
+  Set.of(leaving + queue[..min(size, queue.size)])
 }
 
 // A card for right now, or none if there's nobody to thank.

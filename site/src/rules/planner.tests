@@ -1,4 +1,4 @@
-import ./fixtures { band, dinner, family, three_acts, waltz }
+import ./fixtures { band, bands_night, dinner, family, three_acts, waltz }
 import ./night { at }
 import ./sponsors { Gift, Sponsor }
 import ./words { Words }
@@ -84,6 +84,59 @@ test "the sponsor of an act that's cut is still thanked in the hall" {
   dance.add_sponsor(family("Ruiz", act: band))
   dance.remove_act(band)
   expect cards_to_come(dance) == ["Ruiz", "", ""]
+}
+
+fn padrinos(first: Int, last: Int) -> Text {
+  List.filled_by(last - first + 1, i => "P{first + i}").join(" ")
+}
+
+test "the band's padrinos are thanked eight at a time, or in even shares if there are more" {
+  expect cards_to_come(bands_night()) == [padrinos(1, 8), padrinos(9, 16), padrinos(17, 20), "", ""]
+  expect forecast(bands_night(), seven).map(reading => reading.at)
+    == [seven, at(19, 45), at(20, 30), at(21, 15), at(22, 0)]
+  expect cards_to_come(bands_night(padrinos: 42))
+    == [padrinos(1, 11), padrinos(12, 22), padrinos(23, 32), padrinos(33, 42), ""]
+}
+
+test "those who may be gone by the following break go first, and are warned of once it's late" {
+  var dance = bands_night(padrinos: 18)
+  p19 = dance.add_sponsor(Sponsor { ..family("P19", act: ActId(0)), leaves_at: at(20, 1) })
+  dance.add_sponsor(Sponsor { ..family("P20", act: ActId(0)), leaves_at: at(20, 0) })
+  expect names(dance, next_card(dance, seven)) == "{padrinos(1, 7)} P20"
+  expect dance.record(next_card(dance, seven), seven)
+  expect departures.at_risk(dance, each(seven..=at(19, 45))).is_empty()
+  expect departures.at_risk(dance, at(19, 46)) == [p19]
+  expect names(dance, next_card(dance, at(19, 45))) == "{padrinos(8, 14)} P19"
+}
+
+test "a card takes everyone who's leaving, however many they are" {
+  var dance = bands_night()
+  for n in 10..20 { dance.mark(SponsorId(n), :leaving) }
+  expect cards_to_come(dance) == [padrinos(11, 20), padrinos(1, 8), padrinos(9, 10), "", ""]
+}
+
+test "an act with breaks takes its own, then latecomers, then all-evening gifts, and no later act's" {
+  var dance = Evening()
+  supper = dance.add_act(Words("la cena", "dinner"), 30)
+  music = dance.add_act(Words("la banda", "the band"), 100, breaks: 2)
+  raffle = dance.add_act(Words("la rifa", "the raffle"), 20)
+  groups: List<(Str, ActId?)> = [
+    ("A1 A2 A3", none),
+    ("C1 C2 C3", supper),
+    ("B1 B2 B3 B4 B5 B6", music),
+    ("R1", raffle),
+  ]
+  for (group, act) in groups {
+    for name in group.words() {
+      dance.add_sponsor(family(name, act: act, presence: :expected))
+    }
+  }
+
+  expect dance.record(next_card(dance, seven), seven)
+  for id in dance.sponsors.keys() { dance.mark(id, :here) }
+  expect cards_to_come(dance) == ["C1 C2 B1 B2 B3 B4 B5 B6", "A1 A2 A3 C3", "", "R1", ""]
+  expect forecast(dance, seven).map(reading => reading.at)
+    == [at(19, 30), at(20, 3), at(20, 36), at(21, 10), at(21, 30)]
 }
 
 expect cards_to_come(Evening()) == [""]

@@ -4,7 +4,7 @@ import ./fixtures { family, three_acts }
 import ./held_card { HeldCard }
 import ./night
 import ./planner
-import ./program { ActId }
+import ./program { Act, ActId }
 import ./script { script }
 import ./sponsors { Presence, Sponsor, SponsorId }
 import ./words { Language, Words }
@@ -16,7 +16,7 @@ type Step =
   | mark(Few, Presence)
   | turn_anonymous(Few)
   | withdraw(Few)
-  | add_act
+  | add_act(breaks: Few)
   | cut_act(Few)
   | read_next
   | pause
@@ -39,8 +39,10 @@ fn Hall.read(edit self, card: Card) {
   expect @dance.record(card, nine)
   @heard.push(spanish)
 
-  // Whoever is in the hall for the final act doesn't have to wait for the closing.
-  if card.occasion is :before_act(_) and @dance.upcoming_acts().is_empty() {
+  // Whoever is in the hall for the final act's last card doesn't have to wait for the closing.
+  if card.occasion is :before_act(_) | :in_break(_)
+      and @dance.upcoming_acts().is_empty()
+      and @dance.next_break() is none {
     expect @only_absent_remain()
   }
 }
@@ -63,7 +65,8 @@ fn Hall.play(edit self, step: Step, name: Str) {
       @dance.remove_sponsor(SponsorId(n)) catch :already_thanked { return }
       @owed.swap_remove(n)
     }
-    :add_act => _ = @dance.add_act(Words("la rifa", "the raffle"), 10)
+    :add_act(breaks) =>
+      _ = @dance.add_act(Words("la rifa", "the raffle"), 10 + 10 * breaks, breaks: breaks)
     :cut_act(n) => @dance.remove_act(ActId(n))
     :read_next => @read(planner.next_card(@dance, nine))
     :pause => if planner.pause_card(@dance, nine) is some(card) {
@@ -79,9 +82,11 @@ fn Hall.play(edit self, step: Step, name: Str) {
 }
 
 test "whatever happens, the room hears each name once, and no name that was withheld" (
+  dinner_breaks: Few,
   steps: List<Step>,
 ) {
   var hall = Hall { dance: three_acts() }
+  expect hall.dance.revise_act(Act { ..hall.dance.program.acts[0], breaks: dinner_breaks })
   for i, step in steps {
     if step is :take_back or not hall.dance.is_over() { hall.play(step, " Núñez  {i}") }
   }
