@@ -169,21 +169,27 @@
   "site/src/views/sponsors_screen.Say.thanked_at: Thanked at {time}": "Hecho: {time}",
   "site/src/views/sponsors_screen.Say.thanks: Thanks": "Agradecimiento",
   "site/src/views/timeline.Say.ask_to_take_back: Take this card back?": "¿Marcar esta tarjeta como no leída?",
+  "site/src/views/timeline.Say.ask_to_take_back_skip: Take this skip back?": "¿Recuperar este descanso?",
   "site/src/views/timeline.Say.confirm_taking_back: Yes, take it back": "Sí, no se leyó",
+  "site/src/views/timeline.Say.confirm_taking_back_skip: Yes, take it back": "Sí, recuperarlo",
   "site/src/views/timeline.Say.end_early: Skip to the last card": "Ir a la última tarjeta",
   "site/src/views/timeline.Say.heading: The whole evening": "La noche completa",
   "site/src/views/timeline.Say.lead: The cards to come change as families arrive and leave.": "Las tarjetas que faltan cambian según llegan y se van las familias.",
   "site/src/views/timeline.Say.no_names: No names on this card": "Esta tarjeta no lleva nombres",
   "site/src/views/timeline.Say.not_here: not here": "no está",
   "site/src/views/timeline.Say.take_back: Take back": "No se leyó",
+  "site/src/views/timeline.Say.take_back_skip: Take back": "Deshacer",
   "site/src/views/timeline.Say.taking_back: Do this only if you didn't read it aloud, since its names will come up again.": "Hazlo solo si no la leíste en voz alta, porque sus nombres volverán a salir.",
+  "site/src/views/timeline.Say.taking_back_skip: The break will be your next card again.": "El descanso volverá a ser tu próxima tarjeta.",
   "site/src/views/timeline.Say.was_read: Read": "Leída",
+  "site/src/views/timeline.Say.was_skipped: Skipped": "Se saltó",
   "site/src/views/tonight_screen.Say.fill_pause: Fill a pause": "Llenar pausa",
   "site/src/views/tonight_screen.Say.finished: Every padrino has been thanked.": "Ya se agradeció a todos los padrinos.",
   "site/src/views/tonight_screen.Say.next_card: Your next card": "Tu próxima tarjeta",
   "site/src/views/tonight_screen.Say.no_acts: Add some acts to the program, or all the thanks will be on one card.": "Agrega números al programa, o todos los agradecimientos quedarán en una sola tarjeta.",
   "site/src/views/tonight_screen.Say.nobody_waits: Nobody in the hall is waiting for thanks.": "No falta agradecer a nadie de los que están en el salón.",
   "site/src/views/tonight_screen.Say.read: Read this card": "Leer tarjeta",
+  "site/src/views/tonight_screen.Say.skip_break: Skip this break": "Saltar este descanso",
   "site/src/views/tonight_screen.Say.tally: {sponsors, plural, one {# padrino} other {# padrinos}}, {cards, plural, one {# card} other {# cards}}, and nobody twice.": "{sponsors, plural, one {# padrino} other {# padrinos}}, {cards, plural, one {# tarjeta} other {# tarjetas}} y nadie repetido.",
   "site/src/views/tonight_screen.Say.to_door: Check families in": "Recibir a las familias",
   "site/src/views/unsaved.Say.question: Leave without saving what you typed?": "¿Salir sin guardar lo que escribiste?",

@@ -1,6 +1,15 @@
 // A night with breaks, as the host sees it.
-import test_tabs { css }
-import ./host { go_to, open_sample, read_next_card, set_breaks }
+import json
+import test_tabs { BrowserTab, css, open_blank_tab, open_tab, wait }
+import ./host {
+  go_to, names_on, open_sample, read_next_card, read_to_the_end, saved_dance, set_breaks, warnings,
+}
+import ./other_tab { read_card_elsewhere }
+import ./rules/evening { Evening }
+import ./rules/fixtures { bands_night }
+import ./rules/night { at }
+import ./rules/sponsors { Sponsor, SponsorId }
+import ./state { Saved }
 
 with test_tabs
 
@@ -41,4 +50,96 @@ test "the sample's latecomers are thanked in the band's first break" {
     == "We send a hug to those who aren't in the hall."
   expect read_next_card(tab) == ["Los hermanos Bañuelos", "Familia de la Torre"]
   expect tab.texts(css(".finale p")) == ["16 padrinos, 10 cards, and nobody twice."]
+}
+
+// A test's clock starts at 7:00 PM in Brisbane.
+fn open_at_seven(dance: Evening) -> BrowserTab {
+  tab = open_blank_tab()
+  tab.set_time_zone("Australia/Brisbane")
+  tab.visit("/")
+  tab.store(:unsent, "dance", json.encode(Saved { dance }))
+  tab
+}
+
+fn padrinos(first: Int, last: Int) -> List<Text> {
+  List.filled_by(last - first + 1, i => "P{first + i}")
+}
+
+// The next card's title and names, and who the warning lists.
+fn up_next(tab: BrowserTab) -> (Text, List<Text>, List<Text>) {
+  (tab.texts(css(".next-card h2"))[0], names_on(tab, ".next-card"), warnings(tab))
+}
+
+fn skip(tab: BrowserTab) {
+  tab.click("Skip this break")
+  wait(1s)
+}
+
+test "a skip moves on and thanks nobody, and can be taken back" {
+  set_time_limit(120s)
+  var dance = bands_night()
+  p20 = SponsorId(19)
+  dance.revise_sponsor(p20, Sponsor { ..dance.sponsors[p20], leaves_at: at(21, 0) })
+  tab = open_at_seven(dance)
+  expect not tab.is_visible("Skip this break")
+  expect read_next_card(tab) == padrinos(1, 8)
+  wait(45m)
+  second: (Text, List<Text>, List<Text>) =
+    ("The band · break 2 of 3", padrinos(9, 15) + ["P20"], [])
+  third: (Text, List<Text>, List<Text>) =
+    ("The band · break 3 of 3", padrinos(9, 20), ["P20 · leaves at 9:00 PM"])
+  for i, expected in [second, third, second] {
+    if i < 2 {
+      skip(tab)
+    } else {
+      for label in ["Take back", "Yes, take it back"] { tab.click(label) }
+    }
+
+    for _ in 0..2 {
+      expect up_next(tab) == expected and tab.is_visible("Padrinos thanked: 8 of 20")
+      tab.reload()
+    }
+  }
+
+  expect tab.texts(css(".entry.skipped :is(time, h3, small)"))
+    == ["7:45 PM", "The band · break 1 of 3", "Skipped"]
+  expect tab.texts(css(".entry.read h3")) == ["The band"]
+  expect read_to_the_end(tab) == [second.1, padrinos(16, 19), []]
+  expect tab.texts(css(".finale p")) == ["20 padrinos, 4 cards, and nobody twice."]
+}
+
+test "the last card can be skipped to while breaks are left" {
+  tab = open_at_seven(bands_night())
+  _ = read_next_card(tab)
+  tab.click("Skip to the last card")
+  expect host.finish_card(tab) == padrinos(9, 20)
+  expect tab.texts(css(".entry h3")) == ["The band", "The last card"]
+}
+
+test "two tabs can't both use one break, even if its card has no names" {
+  tab = open_at_seven(bands_night(padrinos: each(1, 20)))
+  _ = read_next_card(tab)
+  if each(true, false) {
+    tab.click("Read this card")
+    skip(open_tab("/"))
+    expect tab.is_visible("This card is out of date, because of a change in another tab.")
+  } else {
+    dance = read_card_elsewhere(tab, false)
+    skip(tab)
+    expect saved_dance(tab) == dance
+  }
+}
+
+test "a double tap skips just one break" {
+  tab = open_at_seven(bands_night())
+  _ = read_next_card(tab)
+  button = tab.bounding_box("Skip this break")
+  for _ in 0..2 {
+    tab.point_at(css("html"), button.x + 20.0, button.y + 20.0)
+    tab.pointer_down()
+    tab.pointer_up()
+    wait(200ms)
+  }
+
+  expect tab.count(css(".entry.skipped")) == 1
 }

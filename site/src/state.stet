@@ -6,7 +6,7 @@ import ./rules/evening { Evening, Reading, Refusal, Seen }
 import ./rules/held_card { HeldCard }
 import ./rules/namesakes { Namesake }
 import ./rules/night { NightTime }
-import ./rules/program { Act, ActId, BreakCount, Minutes }
+import ./rules/program { Act, ActId, Break, BreakCount, Minutes }
 import ./rules/sample
 import ./rules/sponsors { Presence, Sponsor, SponsorId }
 import ./rules/stakes { Stakes }
@@ -137,10 +137,19 @@ pub fn restart() {
   })
 }
 
+// For the record, which can't wait for the clock's next tick.
+fn exact_time() -> NightTime { if @is_sample { @now } else { wall_clock.look() } }
+
 // Returns false if the card is out of date.
 pub fn record(held: HeldCard) -> Bool {
-  at = if @is_sample { @now } else { wall_clock.look() }
+  at = exact_time()
   store.change(it => held.lines(it.dance) is not none and it.dance.record(held.card, at))
+}
+
+// Does nothing if another tab has used the break, or changed its act, since the host saw them.
+pub fn skip_break(seen: Act, number: Int) {
+  at = exact_time()
+  store.change(it => if it.dance.program.acts.has(seen) { it.dance.skip_break(Break { act: seen.id, number }, at) })
 }
 
 pub fn mark(seen: Seen, presence: Presence) {

@@ -7,11 +7,12 @@ import ./spelling { is_same_name }
 import ./sponsors { Presence, Sponsor, SponsorId }
 import ./words { Words }
 
-pub type Occasion = before_act(ActId) | in_break(Break) | pause | closing
+// A skip has its place in the record as a card does, so that it's taken back in the same way.
+pub type Occasion = before_act(ActId) | in_break(Break) | skipped_break(Break) | pause | closing
 
 pub fn Occasion.used_break(self) -> Break? {
   match self {
-    :in_break(used) => used
+    :in_break(used) | :skipped_break(used) => used
     :before_act(_) | :pause | :closing => none
   }
 }
@@ -75,6 +76,10 @@ pub type Evening {
       every act in @program.acts { not has_break_left(@readings[..i], act) }
     }
   }
+  // Skipping a break thanks nobody.
+  claim every reading in @readings {
+    if reading.card.occasion is :skipped_break(_) { reading.card.sponsors.is_empty() }
+  }
   // Nobody drops off the list, or changes name, gifts or leaving time, unless the host edits or
   // removes them.
   claim every method except [revise_sponsor, remove_sponsor] {
@@ -92,8 +97,9 @@ pub type Evening {
       if @sponsors.get(id) is some(now) { now.presence == was.presence }
     }
   }
-  // The record of cards only changes when one is read or taken back, or the night starts over.
-  claim every method except [record, take_back, restart] { @readings == old @readings }
+  // The record of cards only changes when one is read, skipped or taken back, or the night starts
+  // over.
+  claim every method except [record, skip_break, take_back, restart] { @readings == old @readings }
   // An act that has begun stays on the program, and keeps its minutes and its breaks.
   claim every method {
     every was in old @program.acts {
@@ -164,6 +170,10 @@ pub fn Evening.unthanked(self) -> List<SponsorId> {
   claim every id in result { result.count(other => other == id) == 1 }
 
   @sponsors.keys().filter(id => not @is_thanked(id))
+}
+
+pub fn Evening.cards_read(self) -> Size {
+  @readings.count(reading => reading.card.occasion is not :skipped_break(_))
 }
 
 // An act begins when the card that introduces it has been read.
@@ -340,6 +350,7 @@ pub fn Evening.accepts(self, card: Card) -> Bool {
   fits_occasion = match card.occasion {
     :before_act(act) => @next_break() is none and @upcoming_acts().first()?.id == act
     :in_break(coming) => @next_break() == coming
+    :skipped_break(_) => false
     :pause => not card.sponsors.is_empty()
     :closing => @sponsors.all((id, _) => @is_thanked(id) or card.sponsors.has(id))
   }
@@ -372,7 +383,25 @@ pub fn Evening.record(edit self, card: Card, at: NightTime) -> Bool {
   true
 }
 
-// Takes back the latest card, for when it was marked as read by mistake.
+// Notes that the band has played through this break. Returns false if it's not the next.
+pub fn Evening.skip_break(edit self, skipped: Break, at: NightTime) -> ignorable Bool {
+  claim result == (old @next_break() == skipped)
+  claim if result {
+    @readings
+      == old @readings
+        + [Reading { card: Card { occasion: :skipped_break(skipped), sponsors: [] }, at }]
+  }
+
+  claim if not result { identical(self, old self) }
+  claim identical(self, Evening { ..old self, readings: @readings })
+  claim every id, _ in @sponsors { @is_thanked(id) == old @is_thanked(id) }
+
+  if @next_break() != skipped { return false }
+  @readings.push(Reading { card: Card { occasion: :skipped_break(skipped), sponsors: [] }, at })
+  true
+}
+
+// Takes back the latest card or skip, for when it was marked by mistake.
 pub fn Evening.take_back(edit self) {
   claim identical(self, Evening { ..old self, readings: @readings })
   claim @readings == (old @readings)[..max(old @readings.size - 1, 0)]

@@ -51,6 +51,18 @@ test "breaks are read in order, once each, between their act and the next" {
   }
 }
 
+test "only the next break can be skipped, which thanks nobody and is no card" {
+  var dance = bands_night()
+  (first, second) = (Break { act: the_band, number: 1 }, Break { act: the_band, number: 2 })
+  expect not dance.skip_break(first, 0)
+  expect dance.record(introduction(the_band), 0)
+  expect not dance.skip_break(second, 0)
+  expect not dance.record(Card { occasion: :skipped_break(first), sponsors: [SponsorId(0)] }, 0)
+  expect dance.skip_break(first, 0)
+  expect not dance.skip_break(first, 0) and not dance.record(in_break(1), 0)
+  expect (dance.next_break(), dance.unthanked().size, dance.cards_read()) == (second, 20, 1)
+}
+
 test "the evening can close with breaks left, and taking that back brings them back" {
   var dance = bands_night()
   expect dance.record(introduction(the_band), 0)

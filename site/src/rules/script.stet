@@ -77,7 +77,7 @@ pub fn script(dance: Evening, card: Card) -> List<Line> {
   proof opening_changes_nothing(lines, body)
   lines.append(body)
   prove mentions(lines) == heard
-  if not card.sponsors.is_empty() { lines.push(:speech(phrases.cheer(dance.readings.size))) }
+  if not card.sponsors.is_empty() { lines.push(:speech(phrases.cheer(dance.cards_read()))) }
   if ending(dance, card) is some(said) { lines.push(:ending(said)) }
   prove mentions(lines) == heard
   lines
@@ -92,8 +92,8 @@ fn opening(dance: Evening, card: Card) -> Words? {
 
   if card.sponsors.is_empty() { return none }
   match card.occasion {
-    :before_act(_) => phrases.opening(dance.readings.size)
-    :in_break(_) | :pause => phrases.pause_opening
+    :before_act(_) => phrases.opening(dance.cards_read())
+    :in_break(_) | :skipped_break(_) | :pause => phrases.pause_opening
     :closing => phrases.last_opening
   }
 }
@@ -102,7 +102,7 @@ fn ending(dance: Evening, card: Card) -> Words? {
   match card.occasion {
     :before_act(id) => phrases.introduction((try dance.program.act(id)).title)
     :in_break(which) => phrases.resumption((try dance.program.act(which.act)).title)
-    :pause => none
+    :skipped_break(_) | :pause => none
     :closing => phrases.farewell
   }
 }

@@ -78,6 +78,13 @@ test "a break opens as a pause does, and ends by going back to its act" {
   ]
 }
 
+test "a skip doesn't take a turn among the cheers" {
+  var dance = bands_night()
+  expect dance.record(planner.next_card(dance, 0), 0)
+  expect dance.next_break() is some(first) and dance.skip_break(first, 0)
+  expect read(dance, planner.next_card(dance, 0), :english).has("Let's hear it for them!")
+}
+
 type Dish = Int where 0 <= it <= 2
 
 data Cook { is_named: Bool, dish: Dish, presence: Presence }

@@ -5,7 +5,7 @@ import ./evening { Card, Evening }
 import ./fixtures { three_acts }
 import ./night { NightTime }
 import ./planner
-import ./program { ActId, BreakCount }
+import ./program { ActId, Break, BreakCount }
 import ./sponsors { Gift, Presence, Sponsor, SponsorId }
 import ./words { Words }
 
@@ -138,7 +138,7 @@ type Arrivals = List<Arrival> where 12 <= it.size <= 24
 
 // How long the host takes to get to a card, which makes it early or late, and what she does first.
 type Wait = Int where 0 <= it <= 40
-data Habit { wait: Wait, fills_pause: Bool }
+data Habit { wait: Wait, fills_pause: Bool, skips_break: Bool }
 type Habits = List<Habit> where 1 <= it.size <= 5
 
 fn read(edit dance: Evening, edit model: Model, card: Card?, expected: [Int], now: NightTime) {
@@ -192,7 +192,12 @@ test "with breaks, each card is due when the model says, and takes just those wh
         model.queue_card(act, following_at, n + 1 - k)
       }
 
-      read(edit dance, edit model, planner.next_card(dance, now), expected, now)
+      if k > 0 and habit.skips_break {
+        expect dance.skip_break(Break { act: ActId(act), number: k }, now)
+      } else {
+        read(edit dance, edit model, planner.next_card(dance, now), expected, now)
+      }
+
       if k == 0 { introduced = now }
       model.next_act = act + 1
       planned = introduced + part_ends
@@ -202,5 +207,8 @@ test "with breaks, each card is due when the model says, and takes just those wh
 
   expect planner.next_card(dance, now) == planner.last_card(dance)
   expect departures.next_card_at(dance, now) == max(now, planned)
+
+  // Nobody who's in the hall has to wait for the closing, unless the very last break was skipped.
   expect model.waiting.is_empty()
+    or (breaks.2 > 0 and habits[(number - 1) % habits.size].skips_break)
 }

@@ -20,6 +20,7 @@ type Step =
   | cut_act(Few)
   | read_next
   | pause
+  | skip_break
   | take_back
 
 const nine = night.at(21, 0)
@@ -73,6 +74,10 @@ fn Hall.play(edit self, step: Step, name: Str) {
       @read(card)
     } else {
       expect @only_absent_remain()
+    }
+    :skip_break => if @dance.next_break() is some(coming) {
+      expect @dance.skip_break(coming, nine)
+      @heard.push([])
     }
     :take_back => {
       @dance.take_back()

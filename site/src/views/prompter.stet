@@ -9,6 +9,7 @@ import widgets/dialog
 import ../rules/evening { Card }
 import ../rules/held_card { HeldCard }
 import ../rules/planner
+import ../rules/program { Break }
 import ../rules/script { Line }
 import ../state
 import ./card_face { CardFace }
@@ -48,6 +49,12 @@ action lower_curtain() {
 fn finish(held: HeldCard) {
   if not state.record(held) { return }
   put_down()
+  lower_curtain()
+}
+
+// The curtain falls here too, so that a second tap can't skip the break after this one.
+pub fn skip_break(skipped: Break) {
+  state.skip_break(state.dance.act_of(skipped), skipped.number)
   lower_curtain()
 }
 

@@ -35,7 +35,7 @@ pub fn gifts(sponsor: Sponsor) -> Text {
 pub fn occasion(dance: Evening, card: Card) -> Text {
   match card.occasion {
     :before_act(id) => dance.program.act(id).map(act => text(act.title)) else say(:removed_act)
-    :in_break(which) => break_title(dance, which)
+    :in_break(which) | :skipped_break(which) => break_title(dance, which)
     :pause => say(:pause)
     :closing => say(:closing)
   }

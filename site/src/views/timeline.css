@@ -35,6 +35,8 @@ h3 { margin: 0; font-size: 1rem; line-height: 1.5rem; overflow-wrap: anywhere }
 }
 
 .read .dot { border-color: var(--jade); background: var(--jade); color: #fff }
+.skipped .dot, .skipped h3 { color: var(--muted-foreground) }
+.skipped .dot { font-size: 0.75rem }
 [aria-current] .dot { border: 0.45rem solid var(--rosa) }
 
 ul { display: flex; flex-wrap: wrap; gap: 0.3rem; margin-top: 0.3rem }

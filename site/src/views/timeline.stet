@@ -8,20 +8,27 @@ import ../state
 import ./prompter
 import ./reader
 
-table Say             | text: Literal? {
-  heading             | `The whole evening`
-  lead                | `The cards to come change as families arrive and leave.`
-  was_read            | `Read`
-  no_names            | `No names on this card`
-  not_here            | `not here`
-  take_back           | `Take back`
-  ask_to_take_back    | `Take this card back?`
-  taking_back         | `Do this only if you didn't read it aloud, since its names will come up again.`
-  confirm_taking_back | `Yes, take it back`
-  end_early           | `Skip to the last card`
+table Say                  | text: Literal? {
+  heading                  | `The whole evening`
+  lead                     | `The cards to come change as families arrive and leave.`
+  was_read                 | `Read`
+  was_skipped              | `Skipped`
+  no_names                 | `No names on this card`
+  not_here                 | `not here`
+  take_back                | `Take back`
+  ask_to_take_back         | `Take this card back?`
+  taking_back              | `Do this only if you didn't read it aloud, since its names will come up again.`
+  confirm_taking_back      | `Yes, take it back`
+  take_back_skip           | `Take back`
+  ask_to_take_back_skip    | `Take this skip back?`
+  taking_back_skip         | `The break will be your next card again.`
+  confirm_taking_back_skip | `Yes, take it back`
+  end_early                | `Skip to the last card`
 }
 
 Say is translated
+
+fn is_skip(reading: Reading) -> Bool { reading.card.occasion is :skipped_break(_) }
 
 pub view Timeline() {
   live to_come = planner.forecast(state.dance, state.now)
@@ -33,10 +40,11 @@ pub view Timeline() {
     </hgroup>
     <ol tabindex="-1">
       for i, reading in state.dance.readings key i {
-        <Entry reading={reading} is_read>
+        <Entry reading={reading} is_read={not is_skip(reading)}>
           if i + 1 == state.dance.readings.size {
             <button class="small" on.click={ask_to_take_back(reading)}>
-              <Icon name={icons.undo_2}/>{say(:take_back)}
+              <Icon name={icons.undo_2}/>
+              {if is_skip(reading) { say(:take_back_skip) } else { say(:take_back) }}
             </button>
           }
         </Entry>
@@ -55,16 +63,27 @@ pub view Timeline() {
 }
 
 view Entry(reading: Reading, is_read: Bool = false, is_next: Bool = false, children: view()) {
-  <li class="entry" class.read={is_read} aria-current={if is_next { "step" }}>
+  <li
+    class="entry"
+    class.read={is_read}
+    class.skipped={is_skip(reading)}
+    aria-current={if is_next { "step" }}
+  >
     <time>{reader.time(reading.at)}</time>
     <span class="dot">
       if is_read {
         <Icon name={icons.check}/><span class="sr-only">{say(:was_read)}</span>
+      } else if is_skip(reading) {
+        <Icon name={icons.skip_forward}/>
       }
     </span>
     <div>
       <header><h3>{reader.occasion(state.dance, reading.card)}</h3>children()</header>
-      if reading.card.sponsors.is_empty() { <small class="muted">{say(:no_names)}</small> }
+      if reading.card.sponsors.is_empty() {
+        <small class="muted">
+          {if is_skip(reading) { say(:was_skipped) } else { say(:no_names) }}
+        </small>
+      }
       <ul>
         for id in reading.card.sponsors {
           sponsor = state.dance.sponsors[id]
@@ -82,11 +101,11 @@ view Entry(reading: Reading, is_read: Bool = false, is_next: Bool = false, child
 action ask_to_take_back(reading: Reading) {
   skip if running
 
-  if await dialog.confirm(
-    say(:ask_to_take_back),
-    detail: say(:taking_back),
-    accept: say(:confirm_taking_back),
-  ) {
-    state.take_back(reading)
+  (question, detail, accept) = if is_skip(reading) {
+    (say(:ask_to_take_back_skip), say(:taking_back_skip), say(:confirm_taking_back_skip))
+  } else {
+    (say(:ask_to_take_back), say(:taking_back), say(:confirm_taking_back))
   }
+
+  if await dialog.confirm(question, detail: detail, accept: accept) { state.take_back(reading) }
 }

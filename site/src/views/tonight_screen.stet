@@ -16,6 +16,7 @@ table Say                          | text: Literal? {
   no_acts                          | `Add some acts to the program, or all the thanks will be on one card.`
   read                             | `Read this card`
   fill_pause                       | `Fill a pause`
+  skip_break | `Skip this break`
   nobody_waits                     | `Nobody in the hall is waiting for thanks.`
   finished                         | `Every padrino has been thanked.`
   tally(sponsors: Int, cards: Int) | `{sponsors, plural, one {# padrino} other {# padrinos}}, {cards, plural, one {# card} other {# cards}}, and nobody twice.`
@@ -47,6 +48,11 @@ view NextCard() {
       <button class="large" disabled={not @can_pause} on.click={prompter.fill_pause()}>
         <Icon name={icons.hourglass}/>{say(:fill_pause)}
       </button>
+      if @card.occasion is :in_break(coming) {
+        <button class="large" on.click={prompter.skip_break(coming)}>
+          <Icon name={icons.skip_forward}/>{say(:skip_break)}
+        </button>
+      }
       <button class="primary large" on.click={prompter.pick_up(@card)}>
         <Icon name={icons.mic_vocal}/>{say(:read)}
       </button>
@@ -60,6 +66,6 @@ view Finale() {
   <section class="paper finale">
     <Icon name={icons.party_popper}/>
     <h2>{say(:finished)}</h2>
-    <p>{say(:tally(state.dance.sponsors.size, state.dance.readings.size))}</p>
+    <p>{say(:tally(state.dance.sponsors.size, state.dance.cards_read()))}</p>
   </section>
 }
