@@ -99,6 +99,35 @@ h2 { font-family: var(--font-heading); font-size: 1.5rem }
 button.onward { align-self: end; justify-self: end }
 button.large { min-height: 3rem; padding-inline: 1.1rem; font-size: 1rem; font-weight: 600 }
 
+/* These stay in sight while she scrolls down the door's list. */
+.notices { position: sticky; z-index: 2; top: 0.5rem; display: grid; gap: 0.25rem }
+.notices:has(.notice) { margin-bottom: 1rem }
+main:has(.notice + .notice) #door { scroll-margin-top: 12rem }
+
+.notice {
+  display: flex;
+  align-items: center;
+  gap: 0.75rem;
+  padding: 0.5rem 0.5rem 0.5rem 1rem;
+  border-radius: 1rem;
+  color: var(--ink);
+  line-height: 1.3;
+}
+
+.notice > svg { flex: none; width: 1.75rem; height: 1.75rem }
+.notice > div { flex: 1 }
+.notice p { margin: 0; font-size: 0.8125rem }
+.notice button { background: var(--ink); color: var(--paper) }
+
+@media (width < 32rem) {
+  .notice > svg { display: none }
+  .notice button { width: 7.5rem; padding-inline: 0.5rem; line-height: 1.15; white-space: normal }
+}
+
+@media (width >= 60rem) {
+  .notices { position: static }
+}
+
 .sample-note {
   margin: -0.75rem 0 0.75rem;
   font-size: 0.875rem;

@@ -53,6 +53,8 @@
   "site/src/views/backup_dialog.Say.open: Open a copy": "Abrir una copia",
   "site/src/views/backup_dialog.Say.thanks_return: Families thanked since the copy was made will come up again.": "Las familias a las que se agradeció después de hacer la copia volverán a salir.",
   "site/src/views/backup_dialog.Say.unreadable: That file isn't a dance from this page. Nothing was changed.": "Ese archivo no es un baile de esta página. No se cambió nada.",
+  "site/src/views/break_notice.Say.heading: A break is due": "Es hora de un descanso",
+  "site/src/views/break_notice.Say.read_now: Read it now": "Leer ahora",
   "site/src/views/dance_menu.Say.ask_to_erase: Erase the program, the padrinos and every card?": "¿Borrar el programa, los padrinos y todas las tarjetas?",
   "site/src/views/dance_menu.Say.ask_to_restart: Start the night over?": "¿Reiniciar la noche?",
   "site/src/views/dance_menu.Say.back_up: Back up, or move to another device": "Respaldar o pasar a otro dispositivo",

@@ -10,6 +10,7 @@ import ./rules/program { Program }
 import ./rules/sample
 import ./state
 import ./store
+import ./views/break_notice { BreakNotice }
 import ./views/garland { Garland }
 import ./views/leaving_warning { LeavingWarning }
 import ./views/masthead { Masthead, Screen }
@@ -85,7 +86,7 @@ view Page() {
       if state.is_unreadable {
         <p class="alert danger" role="alert">{say(:unreadable)}</p>
       }
-      <LeavingWarning/>
+      <div class="notices"><BreakNotice/><LeavingWarning/></div>
       <tabs.Panel id="screens">
         match @screen.value {
           :program => <ProgramScreen on.finish={show(:sponsors)}/>

@@ -2,7 +2,8 @@
 import json
 import test_tabs { BrowserTab, css, open_blank_tab, open_tab, wait }
 import ./host {
-  go_to, names_on, open_sample, read_next_card, read_to_the_end, saved_dance, set_breaks, warnings,
+  finish_card, go_to, names_on, open_sample, read_next_card, read_to_the_end, saved_dance,
+  set_breaks, warnings,
 }
 import ./other_tab { read_card_elsewhere }
 import ./rules/evening { Evening }
@@ -75,6 +76,60 @@ fn skip(tab: BrowserTab) {
   wait(1s)
 }
 
+fn notice(tab: BrowserTab) -> List<Text> { tab.texts(css(".break-notice strong")) }
+
+fn expect_on_every_screen(tab: BrowserTab, expected: List<Text>) {
+  for screen in ["Program", "Padrinos", "Tonight"] {
+    go_to(tab, screen)
+    expect notice(tab) == expected
+  }
+}
+
+test "every screen says that a break is due until it's read, which moves nothing else" {
+  set_time_limit(120s)
+  tab = open_at_seven(bands_night())
+  wait(10m)
+  _ = read_next_card(tab)
+  expect tab.texts(css(".entry time")) == ["7:10 PM", "7:55 PM", "8:40 PM", "9:25 PM", "10:10 PM"]
+  wait(10m)
+  tab.click("Fill a pause")
+  expect finish_card(tab) == padrinos(9, 12)
+  expect tab.texts(css(".next-card h2")) == ["The band · break 1 of 3"]
+
+  // It's 7:20 and four seconds, so the page starts again between two of its old ticks.
+  tab.reload()
+  wait(34m + 50s)
+  expect_on_every_screen(tab, [])
+  wait(6s)
+  expect_on_every_screen(tab, ["The band · break 1 of 3"])
+  wait(10m)
+  go_to(tab, "Padrinos")
+  tab.click("Read it now")
+  expect finish_card(tab) == padrinos(13, 20)
+  expect_on_every_screen(tab, [])
+  expect tab.texts(css(".entry time"))[2..] == ["8:05 PM", "8:40 PM", "9:25 PM", "10:10 PM"]
+}
+
+test "the notice goes on to the next late break, and goes with the last, or with the closing" {
+  tab = open_at_seven(bands_night())
+  _ = read_next_card(tab)
+  wait(4h)
+  expect notice(tab) == ["The band · break 1 of 3"]
+  if each(true, false) {
+    for number in 2..=3 {
+      skip(tab)
+      expect notice(tab) == ["The band · break {number} of 3"]
+    }
+
+    skip(tab)
+  } else {
+    tab.click("Skip to the last card")
+    _ = finish_card(tab)
+  }
+
+  expect notice(tab).is_empty()
+}
+
 test "a skip moves on and thanks nobody, and can be taken back" {
   set_time_limit(120s)
   var dance = bands_night()
@@ -112,7 +167,7 @@ test "the last card can be skipped to while breaks are left" {
   tab = open_at_seven(bands_night())
   _ = read_next_card(tab)
   tab.click("Skip to the last card")
-  expect host.finish_card(tab) == padrinos(9, 20)
+  expect finish_card(tab) == padrinos(9, 20)
   expect tab.texts(css(".entry h3")) == ["The band", "The last card"]
 }
 

@@ -1,5 +1,5 @@
 import test_tabs { css, wait }
-import ./host { add_sponsor, go_to, open_sample, type_over }
+import ./host { add_sponsor, go_to, mark_again, open_sample, read_next_card, set_breaks, type_over }
 
 test "every screen fits a small phone, even with a long name" with test_tabs {
   set_time_limit(120s)
@@ -29,4 +29,38 @@ test "on a phone, the form's questions show their last answer without scrolling"
     expect not tab.overflows_horizontally(css("dialog"))
     tab.click("It's someone else")
   }
+}
+
+test "breaks fit a small phone in both languages, and no notice covers another" with test_tabs {
+  set_time_limit(120s)
+  tab = open_sample()
+  tab.resize(340, 700)
+  set_breaks(tab, "Dinner and mariachi", "5")
+  expect tab.count(css("dialog [role=alert]")) == 1
+    and not tab.overflows_horizontally(css("dialog"))
+  tab.type(css("dialog .breaks input"), "4")
+  tab.type(css("#edited-act"), "Parangaricutirimícuaro".repeat(3))
+  tab.click("Save act")
+  go_to(tab, "Tonight")
+  _ = read_next_card(tab)
+  tab.click("Skip this break")
+  wait(1s)
+  mark_again(tab, "In the hall: Familia Núñez Peña", "Leaving")
+  (notice, warning) =
+    (tab.bounding_box(css(".break-notice")), tab.bounding_box(css(".leaving-warning")))
+  expect 0.0 <= notice.y and notice.y + notice.height <= warning.y
+
+  is_spanish = each(true, false)
+  if is_spanish { tab.click("Español") }
+  for screen in if is_spanish {
+    ["Programa", "Padrinos", "El baile"]
+  } else {
+    ["Program", "Padrinos", "Tonight"]
+  } {
+    go_to(tab, screen)
+    expect not tab.overflows_horizontally(css("html"))
+  }
+
+  tab.click(if is_spanish { "Leer ahora" } else { "Read it now" })
+  expect not tab.overflows_horizontally(css("dialog"))
 }

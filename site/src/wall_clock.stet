@@ -10,7 +10,8 @@ pub fn look() -> NightTime {
 
 task tick {
   loop {
-    await sleep(10s)
+    // A tick falls on each minute, so that a break is announced as its time comes.
+    await sleep(10s - Duration.from_ms(Clock.now().ms().floor_mod(10_000)))
     @shown = look()
   }
 }

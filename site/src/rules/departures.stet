@@ -1,7 +1,7 @@
-// Who might be gone before the host next has the microphone.
+// When the host next has the microphone, and who might be gone before then.
 import ./evening { Evening, Reading }
 import ./night { NightTime }
-import ./program { Act, ActId, Program }
+import ./program { Act, ActId, Break, Program }
 import ./sponsors { Sponsor, SponsorId }
 
 // Acts run over, and families head for the door a little early.
@@ -67,6 +67,13 @@ pub fn next_card_at(dance: Evening, now: NightTime) -> NightTime {
   }
 
   max(now, due)
+}
+
+// The break that the host should be told about, if its time has come.
+pub fn due_break(dance: Evening, now: NightTime) -> Break? {
+  claim result == if next_card_planned_for(dance) <= now { dance.next_break() } else { none }
+
+  if next_card_at(dance, now) == now { dance.next_break() } else { none }
 }
 
 fn may_leave_by(sponsor: Sponsor, time: NightTime) -> Bool {

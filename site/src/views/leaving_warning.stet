@@ -20,7 +20,7 @@ pub view LeavingWarning() {
   live at_risk = departures.at_risk(state.dance, state.now)
 
   if @at_risk.is_empty() { return }
-  <div class="leaving-warning" role="alert">
+  <div class="notice leaving-warning" role="alert">
     <Icon name={icons.door_open}/>
     <div>
       <p>{say(:heading)}</p>

@@ -23,7 +23,7 @@ header {
 }
 
 header button { flex: none }
-h2 { margin: 0; color: #e6cfe4; font-size: 1.25rem; outline: none }
+h2 { margin: 0; color: #e6cfe4; font-size: 1.25rem; outline: none; overflow-wrap: anywhere }
 .words { font-size: clamp(1.35rem, 2.3vw, 2.4rem) }
 footer { display: flex; justify-content: center; margin-top: 5vh }
 footer button { width: min(24rem, 100%); min-height: 3.5rem }
