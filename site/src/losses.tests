@@ -2,11 +2,12 @@
 import json
 import test_tabs { BrowserTab, css, open_tab }
 import ./host {
-  add_act, add_sponsor, go_to, open_sample, read_next_card, read_to_the_end, saved_dance, type_over,
+  add_act, add_sponsor, go_to, open_sample, read_next_card, read_to_the_end, saved_dance,
+  set_breaks, type_over,
 }
 import ./rules/evening { Evening }
 import ./rules/planner
-import ./rules/program { ActId }
+import ./rules/program { Act, ActId }
 import ./rules/sample
 import ./rules/sponsors { SponsorId }
 import ./state { Saved }
@@ -28,8 +29,13 @@ test "changing the start time after the last card keeps the whole dance" {
 type Stage = before | during | after
 
 // The night ends early, so that there are still acts to move and remove.
-fn dance_at(stage: Stage) -> Evening {
+fn dance_at(stage: Stage, change: Change) -> Evening {
   var dance = sample.dance()
+  if change is :skip_break {
+    expect dance.revise_act(Act { ..dance.program.acts[2], breaks: 1 })
+    expect dance.record(planner.next_card(dance, 0), 0)
+  }
+
   if stage is :before { dance.restart() }
   if stage is :after { expect dance.record(planner.last_card(dance), 0) }
   dance
@@ -40,6 +46,7 @@ table Change       | screen: Str | is_offered_after: Bool {
   set_start        | "Program"   | true
   add_act          | "Program"   | true
   retitle_act      | "Program"   | true
+  plan_breaks      | "Program"   | true
   move_act         | "Program"   | true
   remove_act       | "Program"   | true
   add_sponsor      | "Padrinos"  | false
@@ -48,6 +55,7 @@ table Change       | screen: Str | is_offered_after: Bool {
   remove_sponsor   | "Padrinos"  | false
   check_in         | "Tonight"   | true
   read_card        | "Tonight"   | false
+  skip_break       | "Tonight"   | false
   take_back        | "Tonight"   | true
   restart          | "Tonight"   | true
 }
@@ -66,6 +74,7 @@ fn make(tab: BrowserTab, change: Change) {
       tab.type(css("#edited-act"), "El himno")
       tab.click("Save act")
     }
+    :plan_breaks => set_breaks(tab, "The grand raffle", "1")
     :move_act => {
       tab.press_in("Move The grand raffle", "space")
       for key in ["down", "space"] { tab.press(key) }
@@ -80,6 +89,7 @@ fn make(tab: BrowserTab, change: Change) {
     :remove_sponsor => for label in ["Remove Taller Argüelles", "Remove"] { tab.click(label) }
     :check_in => tab.click("Check in Taller Argüelles")
     :read_card => _ = read_next_card(tab)
+    :skip_break => tab.click("Skip this break")
     :take_back => for label in ["Take back", "Yes, take it back"] { tab.click(label) }
     :restart => for label in ["More", "Start the night over", "Start over"] { tab.click(label) }
   }
@@ -89,8 +99,8 @@ test "no change drops a padrino, an act or a card, but for those that she was as
   set_time_limit(240s)
   (stage, change) = (each(Stage.all), each(Change.all))
   if stage is :after and not change.is_offered_after { return }
-  if stage is :before and change is :take_back | :restart { return }
-  was = dance_at(stage)
+  if stage is :before and change is :skip_break | :take_back | :restart { return }
+  was = dance_at(stage, change)
   tab = open_tab("/")
   tab.store(:unsent, "dance", json.encode(Saved { dance: was }))
   make(tab, change)

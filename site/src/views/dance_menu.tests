@@ -1,12 +1,13 @@
 import json
-import test_tabs { BrowserTab, css, open_tab }
+import test_tabs { BrowserTab, css, open_tab, wait }
 import ../host {
-  add_act, add_sponsor, go_to, open_sample, read_next_card, read_to_the_end, saved_dance,
+  add_act, add_sponsor, go_to, names_on, open_sample, read_next_card, read_to_the_end, saved_dance,
 }
 import ../rules/evening { Card }
-import ../rules/fixtures { dinner, family, three_acts }
+import ../rules/fixtures { bands_night, dinner, family, three_acts }
+import ../rules/night
 import ../rules/program { id_limit }
-import ../rules/sponsors { Sponsor }
+import ../rules/sponsors { Sponsor, SponsorId }
 import ../state { Saved }
 
 with test_tabs
@@ -89,6 +90,58 @@ test "a file that's well formed but breaks a rule changes nothing" {
   open_copy(tab, broken.bytes)
   expect tab.is_visible("That file isn't a dance from this page. Nothing was changed.")
   expect saved_dance(tab) == before
+}
+
+const copy_from_before_breaks: [u8] = embed "sample_before_breaks.json"
+
+test "a copy from before there were breaks opens with none, and has the same cards to come" {
+  set_time_limit(120s)
+  tab = open_tab("/")
+  if each(true, false) {
+    open_copy(tab, copy_from_before_breaks)
+    tab.click("Replace it")
+  } else {
+    tab.store(:unsent, "dance", copy_from_before_breaks.utf8_lossy())
+  }
+
+  expect saved_dance(tab).program.acts.map(act => act.breaks) == [0, 0, 0, 0, 0, 0]
+  cards = read_to_the_end(tab)
+  sample = open_tab("/", browser: "phone")
+  sample.click("Try a sample dance")
+  expect cards.size == 5 and cards == read_to_the_end(sample)
+}
+
+test "a skip goes along with a copy, unless it's repeated or its act has no breaks" {
+  set_time_limit(120s)
+  var dance = bands_night()
+  p20 = SponsorId(19)
+  dance.revise_sponsor(p20, Sponsor { ..dance.sponsors[p20], leaves_at: night.at(21, 0) })
+  laptop = open_tab("/")
+  laptop.store(:unsent, "dance", json.encode(Saved { dance, is_sample: true }))
+  _ = read_next_card(laptop)
+  laptop.click("Skip this break")
+  wait(1s)
+  choose(laptop, "Back up, or move to another device")
+  laptop.click("Download a copy")
+  file = laptop.downloads()[0].body.utf8_lossy()
+
+  phone = open_tab("/", browser: "phone")
+  skip = `{"card":{"occasion":{"skipped_break":{"act":0,"number":1}},"sponsors":[]},"at":825}`
+  for (sound, broken) in [
+    (skip, List.filled(4, skip).join(",")[..]),
+    (`"breaks":3`, `"breaks":0`),
+  ] {
+    open_copy(phone, file.replace(sound, broken).bytes)
+    expect phone.is_visible("That file isn't a dance from this page. Nothing was changed.")
+    expect phone.stored(:unsent, "dance") is none
+    phone.click("Close")
+  }
+
+  open_copy(phone, file.bytes)
+  phone.click("Replace it")
+  expect phone.texts(css(".entry.skipped h3")) == ["The band · break 1 of 3"]
+  expect phone.texts(css(".next-card h2")) == ["The band · break 2 of 3"]
+  expect names_on(phone, ".next-card") == ["P9", "P10", "P11", "P12", "P13", "P14", "P15", "P20"]
 }
 
 test "a file with one id left takes one more padrino and act, refuses the next, and still opens" {
