@@ -138,7 +138,9 @@ pub fn restart() {
 }
 
 // For the record, which can't wait for the clock's next tick.
-fn exact_time() -> NightTime { if @is_sample { @now } else { wall_clock.look() } }
+fn exact_time() -> NightTime {
+  if @is_sample { @now } else { wall_clock.look() }
+}
 
 // Returns false if the card is out of date.
 pub fn record(held: HeldCard) -> Bool {
@@ -149,7 +151,9 @@ pub fn record(held: HeldCard) -> Bool {
 // Does nothing if another tab has used the break, or changed its act, since the host saw them.
 pub fn skip_break(seen: Act, number: Int) {
   at = exact_time()
-  store.change(it => if it.dance.program.acts.has(seen) { it.dance.skip_break(Break { act: seen.id, number }, at) })
+  store.change(it => if it.dance.program.acts.has(seen) {
+    it.dance.skip_break(Break { act: seen.id, number }, at)
+  })
 }
 
 pub fn mark(seen: Seen, presence: Presence) {

@@ -35,6 +35,11 @@ pub spec fn planned_for(dance: Evening, id: ActId, k: Int) -> Int {
   min(start.at + k * act.minutes / (act.breaks + 1), night.at(5, 59))
 }
 
+pub proof fn parts_end_in_order(dance: Evening, id: ActId, k: Int) {
+  require k >= 0
+  claim planned_for(dance, id, k) <= planned_for(dance, id, k + 1)
+}
+
 spec fn next_card_planned_for(dance: Evening) -> Int {
   coming = dance.next_break() else return stage_is_free_at(dance.program, dance.readings)
   planned_for(dance, coming.act, coming.number)
@@ -55,9 +60,13 @@ pub fn part_ends_at(dance: Evening, act: Act, part: Int) -> NightTime {
 pub fn next_card_at(dance: Evening, now: NightTime) -> NightTime {
   claim result == max(now, next_card_planned_for(dance))
 
-  if dance.next_break() is some(coming) {
-    return max(now, part_ends_at(dance, dance.act_of(coming), coming.number))
-  }
+  coming = dance.next_break() else return max(now, act_ends_at(dance))
+  max(now, part_ends_at(dance, dance.act_of(coming), coming.number))
+}
+
+// Before the first act, this is when the program starts.
+fn act_ends_at(dance: Evening) -> NightTime {
+  claim result == stage_is_free_at(dance.program, dance.readings)
 
   var due = dance.program.starts_at
   for reading in dance.readings {
@@ -66,7 +75,7 @@ pub fn next_card_at(dance: Evening, now: NightTime) -> NightTime {
     }
   }
 
-  max(now, due)
+  due
 }
 
 // The break that the host should be told about, if its time has come.

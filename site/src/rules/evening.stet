@@ -10,13 +10,6 @@ import ./words { Words }
 // A skip has its place in the record as a card does, so that it's taken back in the same way.
 pub type Occasion = before_act(ActId) | in_break(Break) | skipped_break(Break) | pause | closing
 
-pub fn Occasion.used_break(self) -> Break? {
-  match self {
-    :in_break(used) | :skipped_break(used) => used
-    :before_act(_) | :pause | :closing => none
-  }
-}
-
 // A card holds ids and never names, so erasing a donor's name erases it from past cards too.
 pub data Card { occasion: Occasion, sponsors: List<SponsorId> }
 Card is Json
@@ -113,8 +106,7 @@ pub type Evening {
 
 pub Evening is Json
 
-// Only claims use these, so that one slip can't get into both a rule and the code that keeps
-// it.
+// Only claims use these, so that one slip can't get into both a rule and the code that keeps it.
 fn times_thanked(readings: [Reading], id: SponsorId) -> Int {
   readings.count(reading => reading.card.sponsors.has(id))
 }
@@ -123,6 +115,10 @@ fn Card.mentions(self, id: SponsorId) -> Int { @sponsors.count(other => other ==
 
 fn has_closed(readings: [Reading]) -> Bool {
   readings.last() is some(reading) and reading.card.occasion is :closing
+}
+
+fn Occasion.used_break(self) -> Break? {
+  if self is :in_break(used) | :skipped_break(used) { used } else { none }
 }
 
 fn was_introduced(readings: [Reading], act: ActId) -> Bool {
@@ -211,7 +207,11 @@ pub fn Evening.act_of(self, which: Break) -> Act {
 }
 
 fn Evening.breaks_over(self, act: ActId) -> Int {
-  @readings.count(reading => reading.card.occasion.used_break()?.act == act)
+  claim result == breaks_used(@readings, act)
+
+  @readings.count(
+    reading => reading.card.occasion is :in_break(over) | :skipped_break(over) and over.act == act
+  )
 }
 
 pub fn Evening.name_association(edit self, name: Str) { @program.association = name }

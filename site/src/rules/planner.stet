@@ -162,6 +162,8 @@ pub fn next_card(dance: Evening, now: NightTime) -> Card {
   if dance.next_break() is some(coming) {
     on_stage = dance.act_of(coming)
     following_at = max(now, part_ends_at(dance, on_stage, coming.number + 1))
+    proof departures.parts_end_in_order(dance, coming.act, coming.number)
+    prove next_card_at(dance, now) <= following_at
     chosen =
       choose_from_queue(dance, on_stage.id, following_at, on_stage.breaks + 1 - coming.number)
     return Card { occasion: :in_break(coming), sponsors: in_order(dance, chosen) }
@@ -212,6 +214,20 @@ fn choose_from_queue(
   cards_left: Int,
 ) -> Set<SponsorId> {
   require cards_left > 0
+  claim every id in leaving_by(dance, following_at) { result.has(id) }
+  claim every id, sponsor in dance.sponsors {
+    if result.has(id) and has_gift_to_come(dance, sponsor) {
+      sponsor.gave_for(act) or must_warn_of(sponsor, following_at)
+    }
+  }
+
+  claim if cards_left == 1 {
+    every id, sponsor in dance.sponsors {
+      if sponsor.gave_for(act) or not has_gift_to_come(dance, sponsor) {
+        sponsor.is_absent() or dance.is_thanked(id) or result.has(id)
+      }
+    }
+  }
 
   leaving = leaving_by(dance, following_at)
   groups = leaving

@@ -16,7 +16,7 @@ table Say                          | text: Literal? {
   no_acts                          | `Add some acts to the program, or all the thanks will be on one card.`
   read                             | `Read this card`
   fill_pause                       | `Fill a pause`
-  skip_break | `Skip this break`
+  skip_break                       | `Skip this break`
   nobody_waits                     | `Nobody in the hall is waiting for thanks.`
   finished                         | `Every padrino has been thanked.`
   tally(sponsors: Int, cards: Int) | `{sponsors, plural, one {# padrino} other {# padrinos}}, {cards, plural, one {# card} other {# cards}}, and nobody twice.`
