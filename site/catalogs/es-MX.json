@@ -141,9 +141,11 @@
   "site/src/views/sponsor_form.Say.gives_away: “{text}” would be read aloud, and has this donor's name in it.": "“{text}” se leería en voz alta, y lleva el nombre de este donante.",
   "site/src/views/sponsor_form.Say.leaves_at: Leaving early? At what time": "¿Se va temprano? A qué hora",
   "site/src/views/sponsor_form.Say.list_full: This dance has no room for another padrino.": "En este baile ya no cabe otro padrino.",
+  "site/src/views/sponsor_form.Say.long_note: “How to say it” can have {most} characters at most. Shorten it, and save again.": "En “Cómo se pronuncia” caben {most} caracteres como máximo. Acórtalo y vuelve a guardar.",
   "site/src/views/sponsor_form.Say.name: Name, as you'll say it": "Nombre, tal como lo dirás",
   "site/src/views/sponsor_form.Say.namesake: {name} is already on the list, and should only be thanked once.": "{name} ya está en la lista, y hay que agradecerle una sola vez.",
   "site/src/views/sponsor_form.Say.new_heading: New padrino": "Nuevo padrino",
+  "site/src/views/sponsor_form.Say.note: How to say it": "Cómo se pronuncia",
   "site/src/views/sponsor_form.Say.other_family: It's someone else": "Es alguien más",
   "site/src/views/sponsor_form.Say.renamed: {name} has already been thanked. Is the new name a correction, or someone else who's still to be thanked?": "A {name} ya se le dieron las gracias. ¿El nombre nuevo es una corrección, o es alguien más a quien falta agradecer?",
   "site/src/views/sponsor_form.Say.same_family: Add the gift to them": "Sumarle este donativo",

@@ -36,6 +36,13 @@ pub fn type_over(tab: BrowserTab, from: Str, to: Str) {
   tab.click("Save padrino")
 }
 
+pub fn give_note(tab: BrowserTab, name: Str, note: Str) {
+  go_to(tab, "Padrinos")
+  tab.click("Edit {name}")
+  tab.type("How to say it", note)
+  tab.click("Save padrino")
+}
+
 // Changes how a family is marked at the door, where `marked` is as in "In the hall: Ruiz".
 pub fn mark_again(tab: BrowserTab, marked: Str, choice: Str) {
   tab.click(marked)
@@ -60,6 +67,11 @@ pub fn open_program() -> BrowserTab {
 pub fn saved_dance(tab: BrowserTab) -> Evening {
   text = tab.stored(:unsent, "dance") else panic("nothing is saved")
   (json.try_decode<Saved>(text) else panic("what's saved can't be read")).dance
+}
+
+// Each note that's saved, after its padrino's name.
+pub fn saved_notes(tab: BrowserTab) -> List<(Text?, Text)> {
+  saved_dance(tab).sponsors.values().filter_map(sponsor => (sponsor.name, try sponsor.note))
 }
 
 // The names on the card that's inside `place`, which have to be the same in both languages.

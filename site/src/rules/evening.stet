@@ -73,8 +73,8 @@ pub type Evening {
   claim every reading in @readings {
     if reading.card.occasion is :skipped_break(_) { reading.card.sponsors.is_empty() }
   }
-  // Nobody drops off the list, or changes name, gifts or leaving time, unless the host edits or
-  // removes them.
+  // Nobody drops off the list, or changes name, note, gifts or leaving time, unless the host edits
+  // or removes them.
   claim every method except [revise_sponsor, remove_sponsor] {
     every id, was in old @sponsors {
       @sponsors.get(id) is some(now) and now == Sponsor { ..was, presence: now.presence }

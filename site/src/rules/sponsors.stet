@@ -1,6 +1,7 @@
 // The padrinos, and what they gave.
 import json { Json }
 import ./night { NightTime }
+import ./notes { Note }
 import ./program { ActId }
 import ./words { Words }
 
@@ -13,13 +14,14 @@ pub data Gift { what: Words, act: ActId? = none }
 pub type Presence = expected | here | leaving | gone
 
 // An anonymous donor is a sponsor with no name. There's no hidden name to leak, on a card or
-// anywhere else.
+// anywhere else, and no note on how to say one.
 pub data Sponsor {
   name: Text?,
+  note: Note? = none,
   gifts: List<Gift> = [],
   leaves_at: NightTime? = none,
   presence: Presence = :expected,
-}
+} where name is not none or note is none
 
 Sponsor is Json
 

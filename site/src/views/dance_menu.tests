@@ -1,7 +1,8 @@
 import json
 import test_tabs { BrowserTab, css, open_tab, wait }
 import ../host {
-  add_act, add_sponsor, go_to, names_on, open_sample, read_next_card, read_to_the_end, saved_dance,
+  add_act, add_sponsor, give_note, go_to, names_on, open_sample, read_next_card, read_to_the_end,
+  saved_dance, saved_notes,
 }
 import ../rules/evening { Card }
 import ../rules/fixtures { bands_night, dinner, family, three_acts }
@@ -109,6 +110,47 @@ test "a copy from before there were breaks opens with none, and has the same car
   sample = open_tab("/", browser: "phone")
   sample.click("Try a sample dance")
   expect cards.size == 5 and cards == read_to_the_end(sample)
+}
+
+const copy_from_before_notes: [u8] = embed "sample_before_notes.json"
+
+test "a copy from before there were notes opens with none, and has the same cards to come" {
+  set_time_limit(120s)
+  tab = open_tab("/")
+  if each(true, false) {
+    open_copy(tab, copy_from_before_notes)
+    tab.click("Replace it")
+  } else {
+    tab.store(:unsent, "dance", copy_from_before_notes.utf8_lossy())
+  }
+
+  sample = open_tab("/", browser: "phone")
+  sample.click("Try a sample dance")
+  expect saved_notes(tab).is_empty() and saved_notes(sample).is_empty()
+  cards = read_to_the_end(tab)
+  expect cards.size == 5 and cards == read_to_the_end(sample)
+}
+
+test "a note outlasts a reload, a new leaving time and starting over, and goes along with a copy" {
+  set_time_limit(120s)
+  laptop = open_sample()
+  give_note(laptop, "Doña Cuca Saldívar", "KOO-kah")
+  laptop.reload()
+  expect laptop.texts(css(".note")) == ["[KOO-kah]"]
+  laptop.click("Edit Doña Cuca Saldívar")
+  laptop.type("Leaving early? At what time", "21:00")
+  laptop.click("Save padrino")
+  expect saved_dance(laptop).sponsors[SponsorId(15)].leaves_at == night.at(21, 0)
+  choose(laptop, "Start the night over")
+  laptop.click("Start over")
+  expect laptop.is_visible("Padrinos thanked: 0 of 16")
+
+  choose(laptop, "Back up, or move to another device")
+  laptop.click("Download a copy")
+  phone = open_tab("/", browser: "phone")
+  open_copy(phone, laptop.downloads()[0].body)
+  phone.click("Replace it")
+  expect saved_notes(phone) == [("Doña Cuca Saldívar", "KOO-kah")]
 }
 
 test "a skip goes along with a copy, unless it's repeated or its act has no breaks" {

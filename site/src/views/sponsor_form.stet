@@ -7,6 +7,7 @@ import ../rules/doubts { Doubt, doubt_about }
 import ../rules/evening { Refusal }
 import ../rules/namesakes { Namesake }
 import ../rules/night
+import ../rules/notes { longest_note }
 import ../rules/sponsors { Gift, Sponsor, SponsorId }
 import ../rules/words { Words }
 import ../state
@@ -18,6 +19,8 @@ table Say                | text: Literal? {
   new_heading            | `New padrino`
   edit_heading           | `Edit padrino`
   name                   | `Name, as you'll say it`
+  note                   | `How to say it`
+  long_note(most: Int)   | `“How to say it” can have {most} characters at most. Shorten it, and save again.`
   anonymous              | `Keep this donor anonymous`
   anonymous_hint         | `No name is kept. Keep it out of the gifts and the acts too, since those are read aloud.`
   was_thanked            | `They've already been thanked, and won't be on another card.`
@@ -68,13 +71,16 @@ pub view SponsorForm(id: SponsorId?, on.close) {
 
   var opened = id.map(known => state.as_shown(known))
   var name = @saved.name else ""
+  var note_line: Text = @saved.note else ""
   var is_anonymous = @saved.name is none
   var gifts: List<Gift> = if @saved.gifts.is_empty() { [blank_gift] } else { @saved.gifts }
   var leaves_at: TimeOfDay? = @saved.leaves_at.map(at => night.to_clock(at))
   var refusal: Refusal? = none
 
+  live is_note_too_long = not @is_anonymous and notes.is_too_long(@note_line)
   live entered = Sponsor {
     name: if @is_anonymous { none } else { @name },
+    note: if @is_anonymous or @is_note_too_long { none } else { notes.from_line(@note_line) },
     gifts: @gifts.filter(gift => not gift.what.is_blank() or gift.act is not none),
     leaves_at: if @is_anonymous { none } else { @leaves_at.map(at => night.from_clock(at)) },
   }
@@ -82,7 +88,7 @@ pub view SponsorForm(id: SponsorId?, on.close) {
   var untouched = @entered
 
   task guard_typing {
-    run while @entered != @untouched
+    run while @entered != @untouched or @is_note_too_long
 
     await unsaved.ask_before_leaving()
   }
@@ -90,21 +96,23 @@ pub view SponsorForm(id: SponsorId?, on.close) {
   // A doubt is raised when she saves, and goes as soon as she changes the form.
   var submitted: Sponsor? = none
   var renaming: Renaming? = none
+  live is_submitted = @submitted == @entered and not @is_note_too_long
   live editing = if @renaming == :someone_else { none } else { @opened }
 
   // This is asked first, since the answer decides whether the form holds a new padrino.
-  live asks_about_renaming = @submitted == @entered
+  live asks_about_renaming = @is_submitted
     and @renaming is none
     and @opened is some(seen)
     and state.dance.still_has(seen)
     and state.dance.renames_thanked(seen.id, @entered)
-  live doubt = if @submitted == @entered {
+  live doubt = if @is_submitted {
     doubt_about(state.dance, @editing?.id, @entered, @name)
   } else {
     none
   }
 
   fn submit(answer: Renaming? = none) {
+    if @is_note_too_long { return Window.focus("note") }
     @submitted = @entered
     @renaming = answer
     if not @asks_about_renaming and @doubt is none { save() }
@@ -143,6 +151,20 @@ pub view SponsorForm(id: SponsorId?, on.close) {
             value={edit @name}
           />
         </label>
+        <label>
+          {say(:note)}
+          <input
+            id="note"
+            autocomplete="off"
+            autocapitalize="off"
+            spellcheck="false"
+            aria-invalid={@is_note_too_long}
+            value={edit @note_line}
+          />
+        </label>
+        if @is_note_too_long {
+          <p class="alert danger" role="alert">{say(:long_note(longest_note))}</p>
+        }
       }
       <label>
         <input

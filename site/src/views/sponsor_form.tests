@@ -1,7 +1,7 @@
 import test_tabs { BrowserTab, TabStorageArea, css }
 import ../host {
-  add_act, add_sponsor, go_to, mark_again, names_on, open_program, open_sample, read_next_card,
-  saved_dance, type_over, warnings,
+  add_act, add_sponsor, give_note, go_to, mark_again, names_on, open_program, open_sample,
+  read_next_card, saved_dance, type_over, warnings,
 }
 
 with test_tabs
@@ -147,6 +147,24 @@ test "a new anonymous donor's name is never stored, though it was typed first" {
   tab.click("Save padrino")
   expect tab.is_visible("Padrinos thanked: 4 of 17")
   expect keys_with(tab, "Eufrosina").is_empty() and not tab.screen().contains("Eufrosina")
+}
+
+test "a note goes with the name that's withheld, from the page and from storage" {
+  tab = open_sample()
+  give_note(tab, "Doña Cuca Saldívar", "KOO-kah")
+  go_to(tab, "Tonight")
+  tab.click("Read this card")
+  expect keys_with(tab, "KOO-kah") == ["dance"]
+  tab.click("I didn't read it")
+  go_to(tab, "Padrinos")
+  tab.click("Edit Doña Cuca Saldívar")
+
+  // A line that she can no longer see mustn't hold up the form.
+  if each(true, false) { tab.type("How to say it", "KOO-kah".repeat(9)) }
+  tab.click("Keep this donor anonymous")
+  expect not tab.is_visible("How to say it")
+  tab.click("Save padrino")
+  expect keys_with(tab, "KOO-kah").is_empty() and not tab.screen().contains("KOO-kah")
 }
 
 test "the form says to keep an anonymous donor's name out of gifts and acts" {

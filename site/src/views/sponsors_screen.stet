@@ -5,8 +5,10 @@ import messages
 import extra/data_table { DataTable }
 import widgets/dialog
 import ../rules/night { NightTime }
+import ../rules/notes { Note }
 import ../rules/sponsors { Sponsor, SponsorId }
 import ../state
+import ./note { NoteLine }
 import ./reader
 import ./sponsor_form { SponsorForm }
 
@@ -33,7 +35,7 @@ table Say                | text: Literal? {
 
 Say is translated
 
-data Row { id: Int, name: Text, gifts: Text, moment: Text, thanked_at: NightTime? }
+data Row { id: Int, name: Text, note: Note?, gifts: Text, moment: Text, thanked_at: NightTime? }
 Row is fields.Fields
 
 fn row_for(id: SponsorId, sponsor: Sponsor) -> Row {
@@ -42,6 +44,7 @@ fn row_for(id: SponsorId, sponsor: Sponsor) -> Row {
   Row {
     id: Int(id),
     name: reader.name(sponsor),
+    note: sponsor.note,
     gifts: reader.gifts(sponsor),
     moment: if titles.is_empty() { say(:all_evening) } else { titles.join(", ") },
     thanked_at: state.dance.readings.first_where(reading => reading.card.sponsors.has(id))?.at,
@@ -72,7 +75,10 @@ pub view SponsorsScreen(on.finish) {
       }
       view cell(row, field) {
         match field {
-          "name" => <strong class="name" translate="no">{row.name}</strong>
+          "name" => <div>
+            <strong class="name" translate="no">{row.name}</strong>
+            <NoteLine note={row.note}/>
+          </div>
           "thanked_at" => <Thanks at={row.thanked_at}/>
           "actions" => <Buttons row={row} on.edit={@editing = SponsorId(row.id)}/>
           else => "{@table.cell_text(row, field)}"
