@@ -1,5 +1,7 @@
 import test_tabs { css, wait }
-import ./host { add_sponsor, go_to, mark_again, open_sample, read_next_card, set_breaks, type_over }
+import ./host {
+  add_sponsor, give_note, go_to, mark_again, open_sample, read_next_card, set_breaks, type_over,
+}
 
 test "every screen fits a small phone, even with a long name" with test_tabs {
   set_time_limit(120s)
@@ -63,4 +65,35 @@ test "breaks fit a small phone in both languages, and no notice covers another" 
 
   tab.click(if is_spanish { "Leer ahora" } else { "Read it now" })
   expect not tab.overflows_horizontally(css("dialog"))
+}
+
+test "the longest note fits a phone, under its name and smaller, and its refusal is in sight"
+    with test_tabs {
+  set_time_limit(120s)
+  tab = open_sample()
+  width = each(340, 390)
+  tab.resize(width, 600)
+  give_note(tab, "Doña Cuca Saldívar", "ñ".repeat(61))
+  wait(1s)
+  (form, refusal) = (tab.bounding_box(css("dialog")), tab.bounding_box(css("dialog [role=alert]")))
+  expect form.y <= refusal.y and refusal.y + refusal.height <= form.y + form.height
+  expect not tab.overflows_horizontally(css("dialog"))
+
+  tab.type("How to say it", "ñ".repeat(60))
+  tab.click("Save padrino")
+  give_note(tab, "Don Chuy y doña Lupe", "CHOO-ee")
+  for screen in ["Padrinos", "Tonight"] {
+    go_to(tab, screen)
+    expect not tab.overflows_horizontally(css("html"))
+  }
+
+  tab.click("Read this card")
+  expect not tab.overflows_horizontally(css("dialog"))
+  for language in ["es", "en"] {
+    names = tab.bounding_boxes(css("dialog [lang={language}] .name"))
+    notes = tab.bounding_boxes(css("dialog [lang={language}] .note"))
+    expect names[0].y + names[0].height <= notes[0].y + 0.5
+    expect notes[0].x + notes[0].width <= F64(width) and notes[0].height > 1.9 * notes[1].height
+    expect notes[1].height < names[0].height
+  }
 }

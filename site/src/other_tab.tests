@@ -9,7 +9,15 @@ import ./rules/sponsors { Gift, Sponsor, SponsorId }
 import ./rules/words { Words }
 import ./state { Saved }
 
-pub type Meddling = arrival | departure | new_name | new_gift | withholding | removal | other_dance
+pub type Meddling =
+  | arrival
+  | departure
+  | new_name
+  | new_note
+  | new_gift
+  | withholding
+  | removal
+  | other_dance
 
 // Returns the dance as that leaves it. A tab that's frozen doesn't hear of the change.
 pub fn meddle(tab: BrowserTab, meddling: Meddling, id: SponsorId, is_heard: Bool) -> Evening {
@@ -21,6 +29,7 @@ pub fn meddle(tab: BrowserTab, meddling: Meddling, id: SponsorId, is_heard: Bool
     :departure => dance.mark(id, :gone)
     :new_name =>
       dance.revise_sponsor(id, Sponsor { ..sponsor, name: "Tío Beto" }, is_correction: true)
+    :new_note => dance.revise_sponsor(id, Sponsor { ..sponsor, note: "BEH-toh" })
     :new_gift => dance.revise_sponsor(id, Sponsor { ..sponsor, gifts: sponsor.gifts + [rice] })
     :withholding => dance.revise_sponsor(id, Sponsor { ..sponsor, name: none })
     :removal => dance.remove_sponsor(id)

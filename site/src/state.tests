@@ -53,7 +53,7 @@ test "a decision is dropped if its padrino or act is no longer as the host saw i
   meddling = if decision is :retime_act | :cut_act {
     Meddling.other_dance
   } else {
-    each(Meddling.new_name, :new_gift, :withholding, :removal, :other_dance)
+    each(Meddling.new_name, :new_note, :new_gift, :withholding, :removal, :other_dance)
   }
 
   tab = begin(decision)

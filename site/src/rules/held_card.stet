@@ -37,6 +37,7 @@ pub fn HeldCard.lines(self, dance: Evening) -> List<Line>? {
   if checksum_of(lines) == @checksum { lines } else { none }
 }
 
+// Notes are left out. A new one would otherwise spoil the card, and get its names read twice.
 fn checksum_of(lines: [Line]) -> u32 {
   texts = lines.map(line => (line.in_language(:spanish), line.in_language(:english)))
   crc.crc32(0, json.encode(texts))

@@ -1,23 +1,25 @@
 // Turns a card into the lines that the host reads.
 import ./evening { Card, Evening }
+import ./notes { Note }
 import ./phrases
 import ./sponsors { Sponsor }
 import ./words { Language, Words }
 
 // There's one script for both languages. A sentence has two wordings, and a name has only one.
-pub type Line = speech(Words) | gift(Words) | name(Text) | unnamed(Words) | ending(Words)
+// A name carries its own note, which isn't one of the words that are read.
+pub type Line = speech(Words) | gift(Words) | name(Text, Note?) | unnamed(Words) | ending(Words)
 
 pub fn Line.in_language(self, language: Language) -> Text {
-  claim if self is :name(name) { result == name }
+  claim if self is :name(name, _) { result == name }
 
   match self {
-    :name(name) => name
+    :name(name, _) => name
     :speech(said) | :gift(said) | :unnamed(said) | :ending(said) => said.in_language(language)
   }
 }
 
 pub spec fn times_named(lines: [Line], name: Text) -> Int {
-  lines.count(line => line == :name(name))
+  lines.count(line => line is :name(said, _) and said == name)
 }
 
 // How the room hears a name: under which thanks, and whether after the words for the absent.
@@ -26,7 +28,7 @@ spec data Mention { name: Text?, under: Words?, is_among_absent: Bool }
 spec fn mentions(lines: [Line]) -> [Mention] {
   last = lines.last() else return []
   earlier = lines[..lines.size - 1]
-  :name(name) = last else return mentions(earlier)
+  :name(name, _) = last else return mentions(earlier)
   mentions(earlier)
     + [Mention { name, under: heading(earlier), is_among_absent: greets_absent(earlier) }]
 }
@@ -35,7 +37,7 @@ spec fn mentions(lines: [Line]) -> [Mention] {
 spec fn heading(lines: [Line]) -> Words? {
   match try lines.last() {
     :gift(said) => said
-    :name(_) => heading(lines[..lines.size - 1])
+    :name(_, _) => heading(lines[..lines.size - 1])
     else => none
   }
 }
@@ -187,7 +189,7 @@ fn thanks(ordered: [Sponsor]) -> List<Line> {
     prove mentions(lines) == mentions(start)
     prove heading(lines) == thanks_for_own_gifts(sponsor)
     prove greets_absent(lines) == sponsor.is_absent()
-    if sponsor.name is some(name) { lines.push(:name(name)) } else { unnamed += 1 }
+    if sponsor.name is some(name) { lines.push(:name(name, sponsor.note)) } else { unnamed += 1 }
     prove heading(lines) == thanks_for_own_gifts(sponsor)
     prove every mention: Mention {
       mentions(lines).count_of(mention)

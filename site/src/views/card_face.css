@@ -32,5 +32,8 @@ p { margin: 0 }
   line-height: 1.15;
 }
 
+/* A note is nearer to its own name than to the next. */
+:global(.note) + .name { margin-top: 0.5em }
+
 .unnamed { margin-top: 0.1em; color: var(--tint); font-size: 1.1em }
 .ending { font-weight: 700 }

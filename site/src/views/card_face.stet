@@ -1,6 +1,7 @@
 // A card as the host reads it, with Spanish first and English beside it.
 import ../rules/script { Line }
 import ../rules/words { Language }
+import ./note { NoteLine }
 
 pub view CardFace(lines: [Line]) {
   <div class="card-face">
@@ -15,7 +16,10 @@ view Lines(lines: [Line], language: Language) {
     match line {
       :speech(_) => <p class="speech">{text}</p>
       :gift(_) => <p class="lead">{text}</p>
-      :name(_) => <p class="name" translate="no">{text}</p>
+      :name(_, note) => {
+        <p class="name" translate="no">{text}</p>
+        <NoteLine note={note}/>
+      }
       :unnamed(_) => <p class="unnamed">{text}</p>
       :ending(_) => <p class="ending">{text}</p>
     }

@@ -1,1 +1,7 @@
-.note { display: block; font-size: 0.875em; white-space: pre-wrap; overflow-wrap: anywhere }
+.note {
+  display: block;
+  font-size: 0.875em;
+  font-weight: 400;
+  white-space: pre-wrap;
+  overflow-wrap: anywhere;
+}

@@ -122,8 +122,9 @@ test "whatever another tab does, a card keeps its words, or else it can't be rec
   is_heard = each(true, false)
   dance = meddle(tab, meddling, id, is_heard)
 
-  // Comings and goings only spoil a card that would then thank an empty chair.
-  if meddling is :arrival or (meddling is :departure and button == "Skip to the last card") {
+  // Comings and goings only spoil a card that would then thank an empty chair. Notes spoil none.
+  if meddling is :arrival | :new_note
+      or (meddling is :departure and button == "Skip to the last card") {
     expect tab.texts(css("dialog .words p")) == picked_up
     tab.click("I've read it")
     expect saved_dance(tab).readings.size == dance.readings.size + 1
