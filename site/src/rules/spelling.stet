@@ -1,6 +1,7 @@
 // Compares names loosely, since nobody types one the same way twice.
 import text_search
 import unicode
+import ./notes { Note }
 
 // Leaves out capitals, accents, punctuation and extra spaces.
 pub fn plain(text: Str) -> Text {
@@ -28,8 +29,9 @@ fn bare(name: Str) -> Text {
   kept
 }
 
-// The words may come in any order, and "obrien" finds O'Brien.
-pub fn is_found_by(name: Str, search: Str) -> Bool {
-  letters = plain(name).replace(" ", "")
-  plain(search).words().all(word => letters.contains(word))
+// The words may come in any order, and "obrien" finds O'Brien. Each may be in the name or in its
+// note, since a note often has only the hard part of a name.
+pub fn is_found_by(name: Str, note: Note?, search: Str) -> Bool {
+  (written, heard) = (plain(name).replace(" ", ""), plain(note else "").replace(" ", ""))
+  plain(search).words().all(word => written.contains(word) or heard.contains(word))
 }

@@ -52,7 +52,8 @@ pub view Door() {
   var search = ""
   var is_adding = false
   live families = alphabetical(state.dance.sponsors)
-  live found = @families.filter(family => spelling.is_found_by(family.name, @search))
+  live found =
+    @families.filter(family => spelling.is_found_by(family.name, family.sponsor.note, @search))
   live in_hall = @families.count(family => family.sponsor.is_in_hall())
 
   <section id="door" class="sheet door">

@@ -1,7 +1,7 @@
 import test_tabs { css, open_blank_tab, open_tab, wait }
 import ../host {
-  add_act, add_sponsor, finish_card, go_to, mark_again, names_on, open_sample, read_next_card,
-  warnings,
+  add_act, add_sponsor, finish_card, give_note, go_to, mark_again, names_on, open_sample,
+  read_next_card, warnings,
 }
 
 with test_tabs
@@ -39,6 +39,21 @@ test "the door finds a family, and no other, by any two of its words, with any m
     }
 
     tab.type("Find a family", "{first} Robles")
+    expect tab.is_visible("Nobody on the list has that name.")
+  }
+}
+
+test "the door finds a family by its note as it does by its name, or by a word of each" {
+  tab = open_sample()
+  give_note(tab, "Maestra Xóchitl Ibarra", "SOH-cheel")
+  go_to(tab, "Tonight")
+  for typed in ["cheel", "xochitl", "sohcheel", "CHÉEL, soh", "maestra cheel"] {
+    tab.type("Find a family", typed)
+    expect tab.texts(css(".door .name")) == ["Maestra Xóchitl Ibarra"]
+  }
+
+  for typed in ["cheel Robles", "ibarrasoh"] {
+    tab.type("Find a family", typed)
     expect tab.is_visible("Nobody on the list has that name.")
   }
 }
