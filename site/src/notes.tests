@@ -118,6 +118,25 @@ test "a thanked padrino takes a note with nothing asked, and the list has it und
   expect lines_on(tab, ".next-card").join("\n").contains("{xochitl}\n[SOH-cheel]")
 }
 
+test "with a gift that's added to a family, a typed note replaces theirs and a blank leaves it" {
+  set_time_limit(120s)
+  name = "Familia Núñez Peña"
+  tab = open_sample()
+  for (gift, typed, kept) in [
+    ("ice", "NOON-yes", "NOON-yes"),
+    ("napkins", "", "NOON-yes"),
+    ("cups", "NOO-nyes PEH-nyah", "NOO-nyes PEH-nyah"),
+  ] {
+    tab.click("Add padrino")
+    tab.type("Name, as you'll say it", name)
+    tab.type("How to say it", typed)
+    tab.type("Gift in English", gift)
+    for label in ["Save padrino", "Add the gift to them"] { tab.click(label) }
+    expect tab.is_visible("Padrinos thanked: 4 of 16")
+    expect saved_notes(tab) == [(name, kept)]
+  }
+}
+
 test "a note that's too long can't be got past by answering an earlier question" {
   tab = open_sample()
   tab.click("Add padrino")

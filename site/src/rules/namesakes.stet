@@ -25,6 +25,11 @@ pub fn add_gifts(edit dance: Evening, chosen: Namesake, entered: Sponsor) {
     dance.sponsors.get(id) is some(now) and every gift in entered.gifts { now.gifts.has(gift) }
   }
 
+  // A note that she typed replaces theirs, and a blank line leaves it.
+  claim if succeeds {
+    dance.sponsors.get(id)?.note == if entered.note is none { chosen.seen.sponsor.note } else { entered.note }
+  }
+
   claim every other, was in old dance.sponsors { other == id or dance.sponsors.get(other) == was }
 
   seen = chosen.seen

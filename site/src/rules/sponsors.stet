@@ -43,6 +43,7 @@ pub fn Sponsor.gave_for(self, act: ActId) -> Bool {
 
 // Combines two entries that turned out to be one family.
 pub fn Sponsor.joined_with(self, other: Sponsor) -> Sponsor {
+  require @name is not none or other.note is none
   claim result.name == @name and result.presence == @presence
   claim every gift: Gift {
     result.gifts.has(gift) == (@gifts.has(gift) or other.gifts.has(gift))
@@ -54,6 +55,9 @@ pub fn Sponsor.joined_with(self, other: Sponsor) -> Sponsor {
   // A leaving time is only ever replaced by a new one, and never forgotten.
   claim result.leaves_at == if other.leaves_at is none { @leaves_at } else { other.leaves_at }
 
+  // So is a note.
+  claim result.note == if other.note is none { @note } else { other.note }
+
   new_gifts = other.gifts.filter(gift => not @gifts.has(gift))
-  Sponsor { ..self, gifts: @gifts + new_gifts, leaves_at: other.leaves_at else @leaves_at }
+  Sponsor { ..self, note: other.note else @note, gifts: @gifts + new_gifts, leaves_at: other.leaves_at else @leaves_at }
 }
