@@ -1,6 +1,8 @@
 // Typing a name over that of a padrino who has been thanked.
 import test_tabs { BrowserTab, css }
-import ../host { go_to, open_sample, read_to_the_end, saved_dance, type_over }
+import ../host {
+  give_note, go_to, open_sample, read_to_the_end, saved_dance, saved_notes, type_over,
+}
 import ../other_tab { meddle, read_card_elsewhere }
 import ../rules/sponsors { Sponsor, SponsorId }
 
@@ -93,6 +95,42 @@ test "a new name that's already on the list is asked about next, whatever the fi
   sponsors = saved_dance(tab).sponsors.values()
   expect sponsors[0].name == thanked_name and sponsors[10].gifts.size == garage_gifts
   expect sponsors.count(sponsor => sponsor.name == "Taller Argüelles") == garages
+}
+
+// Types over Familia Ortega Luna, who has a note, as does Taller Argüelles.
+fn rename_with_notes(name: Str, note: Str?) -> BrowserTab {
+  tab = open_sample()
+  give_note(tab, "Familia Ortega Luna", "or-TEH-gah")
+  give_note(tab, "Taller Argüelles", "ar-GWEH-yes")
+  tab.click("Edit Familia Ortega Luna")
+  tab.type("Name, as you'll say it", name)
+  if note is some(typed) { tab.type("How to say it", typed) }
+  tab.click("Save padrino")
+  tab
+}
+
+test "someone else gets a note that she typed, and never the thanked padrino's" {
+  set_time_limit(120s)
+  (is_namesake, typed) = (each(true, false), each(none, some("REH-yes")))
+  tab = rename_with_notes(if is_namesake { "Taller Argüelles" } else { "Familia Reyes" }, typed)
+  tab.click("It's someone else")
+  if is_namesake { tab.click("Add the gift to them") }
+
+  var expected: List<(Text?, Text)> = [
+    ("Familia Ortega Luna", "or-TEH-gah"),
+    ("Taller Argüelles", "ar-GWEH-yes"),
+  ]
+  if typed is some(note) {
+    if is_namesake { expected[1].1 = note } else { expected.push(("Familia Reyes", note)) }
+  }
+
+  expect tab.count(css("dialog")) == 0 and saved_notes(tab) == expected
+}
+
+test "a corrected name keeps its note" {
+  tab = rename_with_notes("Familia Ortega Lunas", none)
+  tab.click("It's a correction")
+  expect saved_notes(tab)[0] == ("Familia Ortega Lunas", "or-TEH-gah")
 }
 
 test "an answer doesn't carry over to the next name that she types" {

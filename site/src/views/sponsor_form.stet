@@ -119,11 +119,14 @@ pub view SponsorForm(id: SponsorId?, on.close) {
   }
 
   fn save(same_as: Namesake? = none) {
+    // The note that the form opened with says the thanked padrino's name, and not someone else's.
+    is_note_left_over = @renaming == :someone_else and @entered.note == @untouched.note
+    sponsor = if is_note_left_over { Sponsor { ..@entered, note: none } } else { @entered }
     {
       if same_as is some(other) {
-        state.add_gifts(other, @entered)
+        state.add_gifts(other, sponsor)
       } else {
-        state.save_sponsor(@editing, @entered, @renaming == :correction)
+        state.save_sponsor(@editing, sponsor, @renaming == :correction)
       }
     } catch reason {
       @refusal = reason
