@@ -36,7 +36,8 @@ pub fn doubt_about(dance: Evening, id: SponsorId?, entered: Sponsor, typed_name:
 fn spoken_texts(dance: Evening, givers: [Sponsor]) -> List<Text> {
   gifts = givers.flat_map(sponsor => sponsor.gifts.map(gift => gift.what))
   entries = gifts + dance.program.acts.map(act => act.title)
-  entries.flat_map(entry => [entry.spanish, entry.english]) + [dance.program.association]
+  notes: List<Text> = givers.filter_map(sponsor => sponsor.note)
+  entries.flat_map(entry => [entry.spanish, entry.english]) + notes + [dance.program.association]
 }
 
 // An initial, a title or an article gives nobody away.
@@ -49,7 +50,7 @@ fn telling_words(name: Str) -> List<Text> {
   found
 }
 
-// In a gift or an act's title, a surname alone is enough to give someone away.
+// In a gift, a note or an act's title, a surname alone is enough to give someone away.
 fn has_part_of(text: Str, name: [Text]) -> Bool { name.any(word => mentions(text, word)) }
 
 // Half the town may share a surname, so another padrino's name has to match in full.

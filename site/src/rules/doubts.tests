@@ -51,6 +51,14 @@ test "a withheld name is noticed in another sponsor's gift, and in the associati
   expect doubt_about(dance, none, donor, "Ibarra") == :gives_name_away(["Club Ibarra"])
 }
 
+test "a withheld name is noticed in another padrino's note, but the donor's own goes with it" {
+  var dance = three_acts()
+  id = dance.add_sponsor(Sponsor { name: "Luis Vega", note: "loo-EES Vega" })
+  dance.add_sponsor(Sponsor { name: "Ortega", note: "rhymes with Vega" })
+  expect doubt_about(dance, id, Sponsor { name: none }, "")
+    == :gives_name_away(["rhymes with Vega"])
+}
+
 test "another padrino who only shares a surname doesn't give a donor away" {
   var dance = three_acts()
   dance.add_sponsor(family("Ana Peña"))
@@ -59,7 +67,7 @@ test "another padrino who only shares a surname doesn't give a donor away" {
   expect doubt_about(dance, none, donor, "Sra. Peña") == :gives_name_away(["Ana Peña"])
 }
 
-type Place = association | act | own_gift | other_gift | other_name
+type Place = association | act | own_gift | other_gift | other_name | other_note
 
 table Spelling | text: Str {
   plain        | "Quiroz"
@@ -89,6 +97,7 @@ test "the host is shown just those texts that would say a withheld name on some 
       :own_gift => donor.gifts.push(Gift { what: entry })
       :other_gift => _ = dance.add_sponsor(Sponsor { name: "Ruiz", gifts: [Gift { what: entry }] })
       :other_name => _ = dance.add_sponsor(family(text))
+      :other_note => _ = dance.add_sponsor(Sponsor { name: "Ruiz", note: text })
     }
   }
 
@@ -99,6 +108,7 @@ test "the host is shown just those texts that would say a withheld name on some 
     card = planner.next_card(dance, 0)
     for line in script(dance, card) {
       heard.add("{line.in_language(:spanish)} {line.in_language(:english)} ")
+      if line is :name(_, some(note)) { heard.add("{note} ") }
     }
 
     expect dance.record(card, 0)
