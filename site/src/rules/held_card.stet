@@ -3,6 +3,7 @@
 import crc
 import json { Json }
 import ./evening { Card, Evening }
+import ./notes { Note }
 import ./script { Line, script, times_named }
 import ./sponsors { SponsorId }
 
@@ -22,6 +23,16 @@ pub fn HeldCard.lines(self, dance: Evening) -> List<Line>? {
   claim if result is some(lines) {
     dance.accepts(@card) and every name: Text {
       times_named(lines, name) == @card.sponsors.count(id => dance.sponsors[id].name == name)
+    }
+  }
+
+  // Each name has the note that its padrino has now.
+  claim if result is some(lines) {
+    every name: Text {
+      every note: Note? {
+        lines.count_of(:name(name, note))
+          == @card.sponsors.count(id => dance.sponsors[id].goes_by(name, note))
+      }
     }
   }
 

@@ -27,7 +27,8 @@ pub fn add_gifts(edit dance: Evening, chosen: Namesake, entered: Sponsor) {
 
   // A note that she typed replaces theirs, and a blank line leaves it.
   claim if succeeds {
-    dance.sponsors.get(id)?.note == if entered.note is none { chosen.seen.sponsor.note } else { entered.note }
+    dance.sponsors.get(id)?.note
+      == if entered.note is none { chosen.seen.sponsor.note } else { entered.note }
   }
 
   claim every other, was in old dance.sponsors { other == id or dance.sponsors.get(other) == was }

@@ -12,6 +12,11 @@ pub fn is_too_long(line: Str) -> Bool { unicode.grapheme_count(unicode.trim(line
 // The note that a line of the form holds, or none if it's blank.
 pub fn from_line(line: Str) -> Note? {
   require not is_too_long(line)
+  claim if result is some(note) {
+    note == unicode.trim(line)
+  } else {
+    unicode.trim(line).is_empty()
+  }
 
   text = unicode.trim(line)
   if text.is_empty() { none } else { text }

@@ -1,5 +1,4 @@
 import json
-import ./evening { Evening }
 import ./fixtures { family, three_acts }
 import ./held_card { HeldCard }
 import ./night

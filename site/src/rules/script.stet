@@ -22,15 +22,16 @@ pub spec fn times_named(lines: [Line], name: Text) -> Int {
   lines.count(line => line is :name(said, _) and said == name)
 }
 
-// How the room hears a name: under which thanks, and whether after the words for the absent.
-spec data Mention { name: Text?, under: Words?, is_among_absent: Bool }
+// How a name is read: with which note, under which thanks, and whether after the words for the
+// absent.
+spec data Mention { name: Text?, note: Note?, under: Words?, is_among_absent: Bool }
 
 spec fn mentions(lines: [Line]) -> [Mention] {
   last = lines.last() else return []
   earlier = lines[..lines.size - 1]
-  :name(name, _) = last else return mentions(earlier)
+  :name(name, note) = last else return mentions(earlier)
   mentions(earlier)
-    + [Mention { name, under: heading(earlier), is_among_absent: greets_absent(earlier) }]
+    + [Mention { name, note, under: heading(earlier), is_among_absent: greets_absent(earlier) }]
 }
 
 // The thanks that these lines end with, if nothing but names has been read since.
@@ -48,6 +49,7 @@ spec fn is_owed(sponsor: Sponsor, mention: Mention) -> Bool {
   opaque
   sponsor.name is not none
     and mention.name == sponsor.name
+    and mention.note == sponsor.note
     and mention.under == thanks_for_own_gifts(sponsor)
     and mention.is_among_absent == sponsor.is_absent()
 }
@@ -63,7 +65,16 @@ pub fn script(dance: Evening, card: Card) -> List<Line> {
     times_named(result, name) == card.sponsors.count(id => dance.sponsors[id].name == name)
   }
 
-  // Each is read under its own gifts. The absent, and only they, follow the words for the absent.
+  // No note strays to another name, or to a namesake as well, and none is left out.
+  claim every name: Text {
+    every note: Note? {
+      result.count_of(:name(name, note))
+        == card.sponsors.count(id => dance.sponsors[id].goes_by(name, note))
+    }
+  }
+
+  // Each is read with its own note, under its own gifts. The absent, and only they, follow the
+  // words for the absent.
   claim every mention: Mention {
     mentions(result).count_of(mention)
       == card.sponsors.count(id => is_owed(dance.sponsors[id], mention))
@@ -118,6 +129,13 @@ fn in_reading_order(dance: Evening, card: Card) -> List<Sponsor> {
       == card.sponsors.count(id => dance.sponsors[id].name == name)
   }
 
+  claim every name: Text {
+    every note: Note? {
+      result.count(sponsor => sponsor.goes_by(name, note))
+        == card.sponsors.count(id => dance.sponsors[id].goes_by(name, note))
+    }
+  }
+
   claim every mention: Mention {
     result.count(sponsor => is_owed(sponsor, mention))
       == card.sponsors.count(id => is_owed(dance.sponsors[id], mention))
@@ -159,6 +177,12 @@ fn thanks(ordered: [Sponsor]) -> List<Line> {
     times_named(result, name) == ordered.count(sponsor => sponsor.name == name)
   }
 
+  claim every name: Text {
+    every note: Note? {
+      result.count_of(:name(name, note)) == ordered.count(sponsor => sponsor.goes_by(name, note))
+    }
+  }
+
   claim every mention: Mention {
     mentions(result).count_of(mention) == ordered.count(sponsor => is_owed(sponsor, mention))
   }
@@ -169,6 +193,12 @@ fn thanks(ordered: [Sponsor]) -> List<Line> {
   for i, sponsor in ordered {
     invariant every name: Text {
       times_named(lines, name) == ordered[..i].count(done => done.name == name)
+    }
+
+    invariant every name: Text {
+      every note: Note? {
+        lines.count_of(:name(name, note)) == ordered[..i].count(done => done.goes_by(name, note))
+      }
     }
 
     invariant greets_absent(lines) == any done in ordered[..i] { done.is_absent() }

@@ -25,6 +25,10 @@ pub data Sponsor {
 
 Sponsor is Json
 
+pub spec fn Sponsor.goes_by(self, name: Text, note: Note?) -> Bool {
+  @name == name and @note == note
+}
+
 pub fn Sponsor.is_in_hall(self) -> Bool { @presence is :here | :leaving }
 
 // Nobody checks an anonymous donor in, since that would give them away. So they never count as
@@ -59,5 +63,10 @@ pub fn Sponsor.joined_with(self, other: Sponsor) -> Sponsor {
   claim result.note == if other.note is none { @note } else { other.note }
 
   new_gifts = other.gifts.filter(gift => not @gifts.has(gift))
-  Sponsor { ..self, note: other.note else @note, gifts: @gifts + new_gifts, leaves_at: other.leaves_at else @leaves_at }
+  Sponsor {
+    ..self,
+    note: other.note else @note,
+    gifts: @gifts + new_gifts,
+    leaves_at: other.leaves_at else @leaves_at,
+  }
 }
