@@ -1,5 +1,5 @@
 // When the host next has the microphone, and who might be gone before then.
-import ./evening { Evening, Reading }
+import ./evening { Evening, Reading, differ_only_in_notes }
 import ./night { NightTime }
 import ./program { Act, ActId, Break, Program }
 import ./sponsors { Sponsor, SponsorId }
@@ -127,4 +127,15 @@ pub fn at_risk(dance: Evening, now: NightTime) -> List<SponsorId> {
   }
 
   leaving_by(dance, next_card_at(dance, now))
+}
+
+pub proof fn same_leaving(first: Evening, second: Evening, time: NightTime) {
+  require differ_only_in_notes(first, second)
+  claim leaving_by(first, time) == leaving_by(second, time)
+
+  filter_same(
+    first.unthanked(),
+    id => may_leave_by(first.sponsors[id], time),
+    id => may_leave_by(second.sponsors[id], time),
+  )
 }

@@ -424,3 +424,13 @@ pub fn Evening.restart(edit self) {
   @readings.clear()
   for id in @sponsors.keys() { @mark(id, :expected) }
 }
+
+pub spec fn differ_only_in_notes(first: Evening, second: Evening) -> Bool {
+  first.program == second.program
+    and first.readings == second.readings
+    and first.sponsors.keys() == second.sponsors.keys()
+    and every id, sponsor in first.sponsors {
+      second.sponsors.get(id) is some(other)
+        and Sponsor { ..other, note: none } == Sponsor { ..sponsor, note: none }
+    }
+}

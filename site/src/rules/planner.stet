@@ -1,6 +1,6 @@
 // Chooses who goes on each card.
 import ./departures { leaving_by, must_warn_of, next_card_at, part_ends_at, planned_for }
-import ./evening { Card, Evening, Reading }
+import ./evening { Card, Evening, Reading, differ_only_in_notes }
 import ./night { NightTime }
 import ./program { Act, ActId, Break }
 import ./sponsors { Sponsor, SponsorId }
@@ -46,6 +46,8 @@ spec fn may_miss_card_after(dance: Evening, turn: Turn, now: NightTime, sponsor:
 type Timing = passed | any_time | to_come
 
 fn timing(dance: Evening, id: SponsorId) -> Timing {
+  proved require dance.sponsors.has(id)
+  claim never panics
   claim if dance.sponsors.get(id) is some(sponsor) {
     (result is :to_come) == has_gift_to_come(dance, sponsor)
   }
@@ -57,6 +59,7 @@ fn timing(dance: Evening, id: SponsorId) -> Timing {
 
 // Those who haven't been thanked, and could be right now.
 fn waiting(dance: Evening) -> List<SponsorId> {
+  claim result == dance.unthanked().filter(id => not dance.sponsors[id].is_absent())
   claim every id: SponsorId {
     result.has(id)
       == (dance.sponsors.get(id) is some(sponsor)
@@ -77,6 +80,7 @@ fn waiting_for(dance: Evening, act: ActId) -> List<SponsorId> {
 }
 
 fn waiting_with(dance: Evening, wanted: Timing) -> List<SponsorId> {
+  claim result == waiting(dance).filter(id => timing(dance, id) == wanted)
   claim every id: SponsorId {
     result.has(id) == (waiting(dance).has(id) and timing(dance, id) == wanted)
   }
@@ -238,6 +242,8 @@ fn choose_from_queue(
   // A set keeps each padrino in the first group that they fit.
   queue = Set.of(groups).keys()
   size = max(size_with_breaks, queue.size.ceil_div(cards_left))
+  prove every id in groups { queue.has(id) }
+  prove if cards_left == 1 { size >= queue.size }
   Set.of(leaving + queue[..min(size, queue.size)])
 }
 
@@ -272,6 +278,12 @@ fn choose_for_pause(dance: Evening, now: NightTime) -> Set<SponsorId> {
 }
 
 fn soonest_due(dance: Evening) -> List<SponsorId> {
+  claim result
+    == match dance.upcoming_acts().first_where(act => not waiting_for(dance, act.id).is_empty()) {
+      some(act) => waiting_for(dance, act.id)
+      none => []
+    }
+
   claim every id in result { waiting(dance).has(id) }
   claim if result.is_empty() {
     every id in waiting(dance) { not has_gift_to_come(dance, dance.sponsors[id]) }
@@ -302,4 +314,105 @@ pub fn forecast(dance: Evening, now: NightTime) -> List<Reading> {
   }
 
   future.readings[dance.readings.size..]
+}
+
+// A note never changes who's on a card.
+pub proof fn notes_change_no_card(first: Evening, second: Evening, now: NightTime) {
+  require differ_only_in_notes(first, second)
+  claim last_card(first) == last_card(second)
+  claim pause_card(first, now) == pause_card(second, now)
+  claim next_card(first, now) == next_card(second, now)
+
+  prove every act: ActId { waiting_for(first, act) == waiting_for(second, act) } by {
+    same_waiting_for(first, second, act)
+  }
+
+  prove every wanted: Timing { waiting_with(first, wanted) == waiting_with(second, wanted) } by {
+    same_waiting_with(first, second, wanted)
+  }
+
+  prove every time: NightTime { leaving_by(first, time) == leaving_by(second, time) } by {
+    departures.same_leaving(first, second, time)
+  }
+
+  prove every chosen: Set<SponsorId> { in_order(first, chosen) == in_order(second, chosen) } by {
+    same_in_order(first, second, chosen)
+  }
+
+  same_waiting(first, second)
+  same_soonest(first, second)
+}
+
+proof fn same_soonest(first: Evening, second: Evening) {
+  require differ_only_in_notes(first, second)
+  claim soonest_due(first) == soonest_due(second)
+
+  prove every act: ActId { waiting_for(first, act) == waiting_for(second, act) } by {
+    same_waiting_for(first, second, act)
+  }
+}
+
+proof fn same_waiting(first: Evening, second: Evening) {
+  require differ_only_in_notes(first, second)
+  claim waiting(first) == waiting(second)
+
+  prove identical(first.unthanked(), second.unthanked())
+  prove every id in first.unthanked() { first.sponsors.has(id) and second.sponsors.has(id) }
+  prove every id in first.unthanked() {
+    first.sponsors[id].is_absent() == second.sponsors[id].is_absent()
+  }
+
+  filter_same(
+    first.unthanked(),
+    id => not first.sponsors[id].is_absent(),
+    id => not second.sponsors[id].is_absent(),
+  )
+}
+
+proof fn same_waiting_for(first: Evening, second: Evening, act: ActId) {
+  require differ_only_in_notes(first, second)
+  claim waiting_for(first, act) == waiting_for(second, act)
+
+  same_waiting(first, second)
+  filter_same(
+    waiting(first),
+    id => first.sponsors[id].gave_for(act),
+    id => second.sponsors[id].gave_for(act),
+  )
+}
+
+proof fn same_timing(first: Evening, second: Evening, id: SponsorId) {
+  require differ_only_in_notes(first, second) and first.sponsors.has(id)
+  claim timing(first, id) == timing(second, id)
+
+  filter_same(
+    first.program.acts,
+    act => first.sponsors[id].gave_for(act.id),
+    act => second.sponsors[id].gave_for(act.id),
+  )
+}
+
+proof fn same_waiting_with(first: Evening, second: Evening, wanted: Timing) {
+  require differ_only_in_notes(first, second)
+  claim waiting_with(first, wanted) == waiting_with(second, wanted)
+
+  same_waiting(first, second)
+  prove identical(waiting(first), waiting(second))
+  prove every id in waiting(first) { first.sponsors.has(id) and second.sponsors.has(id) }
+  prove every id in waiting(first) { timing(first, id) == timing(second, id) } by {
+    same_timing(first, second, id)
+  }
+
+  filter_same(waiting(first), id => timing(first, id) == wanted, id => timing(second, id) == wanted)
+}
+
+proof fn same_in_order(first: Evening, second: Evening, chosen: Set<SponsorId>) {
+  require differ_only_in_notes(first, second)
+  claim in_order(first, chosen) == in_order(second, chosen)
+
+  filter_same(
+    first.unthanked(),
+    id => chosen.has(id) and not first.sponsors[id].is_absent(),
+    id => chosen.has(id) and not second.sponsors[id].is_absent(),
+  )
 }

@@ -153,6 +153,11 @@ fn place(sponsor: Sponsor, card: Card) -> (Bool, Bool, Text, Bool) {
   (sponsor.is_absent(), leads_into_act, lead(sponsor).spanish, sponsor.name is none)
 }
 
+// A card is sorted by `place` alone, so a note moves nobody on it.
+pub proof fn notes_change_no_place(sponsor: Sponsor, card: Card) {
+  claim place(sponsor, card) == place(Sponsor { ..sponsor, note: none }, card)
+}
+
 fn lead(sponsor: Sponsor) -> Words {
   claim result == thanks_for_own_gifts(sponsor)
 
