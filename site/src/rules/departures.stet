@@ -129,6 +129,7 @@ pub fn at_risk(dance: Evening, now: NightTime) -> List<SponsorId> {
   leaving_by(dance, next_card_at(dance, now))
 }
 
+// A note has no bearing on who may leave.
 pub proof fn same_leaving(first: Evening, second: Evening, time: NightTime) {
   require differ_only_in_notes(first, second)
   claim leaving_by(first, time) == leaving_by(second, time)

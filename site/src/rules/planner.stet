@@ -59,6 +59,7 @@ fn timing(dance: Evening, id: SponsorId) -> Timing {
 
 // Those who haven't been thanked, and could be right now.
 fn waiting(dance: Evening) -> List<SponsorId> {
+  // `notes_change_no_card` needs the order too.
   claim result == dance.unthanked().filter(id => not dance.sponsors[id].is_absent())
   claim every id: SponsorId {
     result.has(id)
@@ -80,6 +81,7 @@ fn waiting_for(dance: Evening, act: ActId) -> List<SponsorId> {
 }
 
 fn waiting_with(dance: Evening, wanted: Timing) -> List<SponsorId> {
+  // `notes_change_no_card` needs the order too.
   claim result == waiting(dance).filter(id => timing(dance, id) == wanted)
   claim every id: SponsorId {
     result.has(id) == (waiting(dance).has(id) and timing(dance, id) == wanted)
@@ -170,6 +172,7 @@ pub fn next_card(dance: Evening, now: NightTime) -> Card {
     prove next_card_at(dance, now) <= following_at
     chosen =
       choose_from_queue(dance, on_stage.id, following_at, on_stage.breaks + 1 - coming.number)
+    prove every id in departures.at_risk(dance, now) { chosen.has(id) and waiting(dance).has(id) }
     return Card { occasion: :in_break(coming), sponsors: in_order(dance, chosen) }
   }
 
@@ -181,6 +184,7 @@ pub fn next_card(dance: Evening, now: NightTime) -> Card {
     choose_from_queue(dance, act.id, following_at, act.breaks + 1)
   }
 
+  prove every id in departures.at_risk(dance, now) { chosen.has(id) and waiting(dance).has(id) }
   Card { occasion: :before_act(act.id), sponsors: in_order(dance, chosen) }
 }
 
@@ -294,6 +298,10 @@ fn soonest_due(dance: Evening) -> List<SponsorId> {
     if not due.is_empty() { return due }
   }
 
+  prove every act in dance.program.acts {
+    dance.has_begun(act.id) or waiting_for(dance, act.id).is_empty()
+  }
+
   []
 }
 
@@ -343,6 +351,7 @@ pub proof fn notes_change_no_card(first: Evening, second: Evening, now: NightTim
   same_soonest(first, second)
 }
 
+// The rest say the same of each list that a card is chosen from.
 proof fn same_soonest(first: Evening, second: Evening) {
   require differ_only_in_notes(first, second)
   claim soonest_due(first) == soonest_due(second)
@@ -357,10 +366,6 @@ proof fn same_waiting(first: Evening, second: Evening) {
   claim waiting(first) == waiting(second)
 
   prove identical(first.unthanked(), second.unthanked())
-  prove every id in first.unthanked() { first.sponsors.has(id) and second.sponsors.has(id) }
-  prove every id in first.unthanked() {
-    first.sponsors[id].is_absent() == second.sponsors[id].is_absent()
-  }
 
   filter_same(
     first.unthanked(),
@@ -397,13 +402,10 @@ proof fn same_waiting_with(first: Evening, second: Evening, wanted: Timing) {
   claim waiting_with(first, wanted) == waiting_with(second, wanted)
 
   same_waiting(first, second)
-  prove identical(waiting(first), waiting(second))
   prove every id in waiting(first) { first.sponsors.has(id) and second.sponsors.has(id) }
   prove every id in waiting(first) { timing(first, id) == timing(second, id) } by {
     same_timing(first, second, id)
   }
-
-  filter_same(waiting(first), id => timing(first, id) == wanted, id => timing(second, id) == wanted)
 }
 
 proof fn same_in_order(first: Evening, second: Evening, chosen: Set<SponsorId>) {
