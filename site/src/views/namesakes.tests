@@ -86,3 +86,53 @@ test "a padrino who's being edited is shown their namesakes, but can't be joined
   expect listed(tab) == ["Familia Ortega Luna", "the hall", "Already thanked."]
   expect not tab.is_visible("Add the gift to them")
 }
+
+test "a family that's entered with other spaces, marks or titles is asked about, and keeps its name" {
+  set_time_limit(120s)
+  (typed, known) = each(
+    ("Kevin & Itzel OBrien", "Kevin & Itzel O'Brien"),
+    ("Familia Dela Torre", "Familia de la Torre"),
+    ("Efraín Quiñones", "Dr. Efraín Quiñones"),
+    ("Fam. Ortega Luna", "Familia Ortega Luna"),
+    ("La familia Ortega Luna", "Familia Ortega Luna"),
+    ("Familia Ortega Luna\u{200b}", "Familia Ortega Luna"),
+  )
+  tab = open_sample()
+  before = saved_dance(tab)
+  add_sponsor(tab, typed, "el pastel", "the cake", "All evening")
+  expect tab.texts(css(".namesakes .name")) == [known] and saved_dance(tab) == before
+  tab.click("Add the gift to them")
+  sponsors = saved_dance(tab).sponsors.values()
+  expect sponsors.map(sponsor => sponsor.name) == before.sponsors.values().map(was => was.name)
+  expect sponsors.filter(sponsor => sponsor.gifts.size == 2).map(sponsor => sponsor.name) == [known]
+  expect tab.is_visible("Padrinos thanked: 4 of 16")
+}
+
+fn added_names(tab: BrowserTab) -> List<Text> {
+  saved_dance(tab).sponsors.values()[16..].filter_map(sponsor => sponsor.name)
+}
+
+test "nothing is asked about fewer surnames, another order, or names that are all titles" {
+  set_time_limit(120s)
+  names = each<List<Text>>(["Familia Ortega"], ["Familia Luna Ortega"], ["La Familia", "El Don"])
+  tab = open_sample()
+  for name in names {
+    add_sponsor(tab, name, "el pastel", "the cake", "All evening")
+  }
+
+  expect tab.count(css("dialog")) == 0 and added_names(tab) == names
+}
+
+test "namesakes that she keeps apart are saved as typed, and nobody is their own namesake" {
+  tab = open_sample()
+  add_sponsor(tab, "Familia De León", "el pastel", "the cake", "All evening")
+  add_sponsor(tab, "Familia DeLeón", "el hielo", "the ice", "All evening")
+  expect listed(tab) == ["Familia De León", "the cake", waiting]
+  tab.click("It's someone else")
+  expect added_names(tab) == ["Familia De León", "Familia DeLeón"]
+
+  type_over(tab, "Familia Ortega Luna", "Fam. Ortega Luna")
+  tab.click("It's a correction")
+  expect tab.count(css("dialog")) == 0 and tab.is_visible("Padrinos thanked: 4 of 18")
+  expect saved_dance(tab).sponsors[SponsorId(0)].name == "Fam. Ortega Luna"
+}
