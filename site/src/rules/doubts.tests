@@ -3,6 +3,7 @@ import ./fixtures { family, three_acts }
 import ./planner
 import ./script { script }
 import ./sponsors { Gift }
+import ./typing { Gap, Phrase, Style, are_one_name, short_phrases, written }
 import ./words { Language, Words }
 
 test "a namesake is noticed however it's typed, but a sponsor isn't their own" {
@@ -14,6 +15,35 @@ test "a namesake is noticed however it's typed, but a sponsor isn't their own" {
   expect doubt_about(dance, none, family("Sra. Peña Ruiz"), "") is none
   second = dance.add_sponsor(family("Sra. Peña"))
   expect doubt_about(dance, second, family("Sra. Peña"), "") is none
+}
+
+fn listed(doubt: Doubt?) -> List<Text> {
+  if doubt is some(:namesakes(found)) {
+    found.filter_map(other => other.seen.sponsor.name)
+  } else {
+    []
+  }
+}
+
+test "a name that's added or typed over is shown just its namesakes, however each is written" (
+  name: Phrase,
+  old_name: Phrase,
+  style: Style,
+  gap: Gap,
+) {
+  others = short_phrases(style, gap)
+  var dance = three_acts()
+  for other in others { dance.add_sponsor(family(written(other))) }
+  alike = others.filter(other => are_one_name(other, name))
+  (entered, expected) = (family(written(name)), alike.map(other => written(other)))
+  expect listed(doubt_about(dance, none, entered, "")) == expected
+
+  // She has already answered for the old name's namesakes, so those alone needn't be asked about.
+  id = dance.add_sponsor(family(written(old_name)))
+  asked = listed(doubt_about(dance, id, entered, ""))
+  expect asked == expected
+    or (asked.is_empty() and alike.all(other => are_one_name(other, old_name)))
+  expect doubt_about(dance, id, family(written(old_name)), "") is none
 }
 
 test "a withheld name is noticed in a gift, but not inside another word" {
