@@ -3,10 +3,7 @@
 import ./evening { Evening }
 import ./namesakes { Namesake }
 import ./sponsors { Sponsor, SponsorId }
-import ./spelling { plain }
-
-const titles_and_articles =
-  "familia family don dona sr sra dr dra mr mrs de del el la los las the and of"
+import ./spelling { are_namesakes, is_title_or_article, plain }
 
 pub type Doubt =
   | namesakes(List<Namesake>)    // A family that's entered twice would be thanked twice.
@@ -14,16 +11,16 @@ pub type Doubt =
 
 // `typed_name` is what the name's field held, even if the donor was then made anonymous.
 pub fn doubt_about(dance: Evening, id: SponsorId?, entered: Sponsor, typed_name: Str) -> Doubt? {
-  saved_name = (if id is some(known) { dance.sponsors.get(known)?.name } else { none }) else ""
+  saved_name = if id is some(known) { dance.sponsors.get(known)?.name } else { none }
   if entered.name is some(name) {
-    if plain(name) == plain(saved_name) { return none }
-    found = namesakes.called(dance, name)
-    return if found.is_empty() { none } else { :namesakes(found) }
+    found = namesakes.called(dance, name).filter(other => other.seen.id != id)
+    is_settled = saved_name is some(was) and was_asked(was, name, found)
+    return if found.is_empty() or is_settled { none } else { :namesakes(found) }
   }
 
   // She's shown them all, since one answer covers them all.
   others = dance.sponsors.filter((other, _) => other != id)
-  withheld = [telling_words(typed_name), telling_words(saved_name)]
+  withheld = [telling_words(typed_name), telling_words(saved_name else "")]
   texts = spoken_texts(dance, others.values() + [entered])
     .filter(text => withheld.any(name => has_part_of(text, name)))
   names = others.values()
@@ -31,6 +28,14 @@ pub fn doubt_about(dance: Evening, id: SponsorId?, entered: Sponsor, typed_name:
     .filter(other => withheld.any(name => has_all_of(other, name)))
   telling = Set.of(names + texts).keys()
   if telling.is_empty() { none } else { :gives_name_away(telling) }
+}
+
+// She isn't asked again about a name that has kept its words, unless it has gained a namesake.
+fn was_asked(saved_name: Str, name: Str, found: [Namesake]) -> Bool {
+  plain(name) == plain(saved_name)
+    and found.all(
+      other => other.seen.sponsor.name is some(taken) and are_namesakes(taken, saved_name)
+    )
 }
 
 fn spoken_texts(dance: Evening, givers: [Sponsor]) -> List<Text> {
@@ -44,7 +49,7 @@ fn spoken_texts(dance: Evening, givers: [Sponsor]) -> List<Text> {
 fn telling_words(name: Str) -> List<Text> {
   var found = List<Text>()
   for word in plain(name).words() {
-    if word.size > 1 and not has_word(titles_and_articles, word) { found.push(word) }
+    if word.size > 1 and not is_title_or_article(word) { found.push(word) }
   }
 
   found

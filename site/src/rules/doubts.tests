@@ -17,6 +17,14 @@ test "a namesake is noticed however it's typed, but a sponsor isn't their own" {
   expect doubt_about(dance, second, family("Sra. Peña"), "") is none
 }
 
+test "a name with no letters has namesakes too, and so may one that only loses a symbol" {
+  var dance = three_acts()
+  for name in ["🌹", "Fam. Ruiz"] { dance.add_sponsor(family(name)) }
+  id = dance.add_sponsor(family("Familia Ruiz 🌹"))
+  expect listed(doubt_about(dance, none, family("🌹"), "")) == ["🌹"]
+  expect listed(doubt_about(dance, id, family("Familia Ruiz"), "")) == ["Fam. Ruiz"]
+}
+
 fn listed(doubt: Doubt?) -> List<Text> {
   if doubt is some(:namesakes(found)) {
     found.filter_map(other => other.seen.sponsor.name)

@@ -1,6 +1,6 @@
 // Families that share a name. Only the host knows which of them a new gift is from.
 import ./evening { Evening, Refusal, Seen }
-import ./spelling { plain }
+import ./spelling { are_namesakes }
 import ./sponsors { Sponsor }
 
 // One of them, as she's shown it.
@@ -8,7 +8,7 @@ pub data Namesake { seen: Seen, is_thanked: Bool }
 
 pub fn called(dance: Evening, name: Str) -> List<Namesake> {
   dance.sponsors
-    .filter((_, sponsor) => sponsor.name is some(taken) and plain(taken) == plain(name))
+    .filter((_, sponsor) => sponsor.name is some(taken) and are_namesakes(taken, name))
     .map((id, sponsor) => Namesake { seen: Seen { id, sponsor }, is_thanked: dance.is_thanked(id) })
 }
 

@@ -12,6 +12,28 @@ test is_same_name {
   "李", "王"                           => false
 }
 
+test are_namesakes {
+  "Fam.Ortega Luna", "Los Ortega-Luna" => true
+  "Doña Cuca", "Sra. Cuca"             => true
+  "Ruiz\u{1}\u{2060}", "Ru\u{ad}iz"    => true
+  "La Familia", "lafamilia"            => true
+  "Tacos 🌹", "Tacos 🌻"               => true
+  "🌹", "🌹\u{fe0f}"                   => true
+  "🌹", "🌻"                           => false
+  "La Familia", "El Don"               => false
+  "Donato", "Ato"                      => false
+  "Don's Tacos", "S Tacos"             => false
+  "Maestra Ibarra", "Ibarra"           => false
+  "Familia Ruiz", "los Ruices"         => false
+}
+
+test "each title and article that README.md lists is left out of a name" {
+  spanish = "Familia Fam. Don Doña Sr. Sra. Dr. Dra. de del el la los las"
+  for title in "{spanish} Family Mr. Mrs. the and of".words() {
+    expect are_namesakes("{title} Ruiz", "Ruiz")
+  }
+}
+
 type Letter = Char where 'a' <= it <= 'z'
 
 table Mark | text: Str {
