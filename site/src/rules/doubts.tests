@@ -1,9 +1,12 @@
+import unicode
 import ./evening { Seen }
 import ./fixtures { family, three_acts }
 import ./planner
 import ./script { script }
 import ./sponsors { Gift }
-import ./typing { Gap, Phrase, Style, are_one_name, short_phrases, written }
+import ./typing {
+  Gap, Phrase, Style, Typed, are_one_name, short_phrases, spelled, untitled, written,
+}
 import ./words { Language, Words }
 
 test "a namesake is noticed however it's typed, but a sponsor isn't their own" {
@@ -107,6 +110,18 @@ test "another padrino who only shares a surname doesn't give a donor away" {
 
 type Place = association | act | own_gift | other_gift | other_name | other_note
 
+fn plant(edit dance: Evening, edit donor: Sponsor, text: Str, place: Place, language: Language) {
+  entry = if language is :spanish { Words(text, "bread") } else { Words("pan", text) }
+  match place {
+    :association => dance.name_association(text)
+    :act => _ = dance.add_act(entry, 10)
+    :own_gift => donor.gifts.push(Gift { what: entry })
+    :other_gift => _ = dance.add_sponsor(Sponsor { name: "Ruiz", gifts: [Gift { what: entry }] })
+    :other_name => _ = dance.add_sponsor(family(text))
+    :other_note => _ = dance.add_sponsor(Sponsor { name: "Ruiz", note: text })
+  }
+}
+
 table Spelling | text: Str {
   plain        | "Quiroz"
   shouted      | "¡QUIROZ!"
@@ -128,15 +143,7 @@ test "the host is shown just those texts that would say a withheld name on some 
   for i, (place, spelling, language) in planted {
     text = "({i}) {spelling.text}"
     if spelling is not :innocent { telling.push(text) }
-    entry = if language is :spanish { Words(text, "bread") } else { Words("pan", text) }
-    match place {
-      :association => dance.name_association(text)
-      :act => _ = dance.add_act(entry, 10)
-      :own_gift => donor.gifts.push(Gift { what: entry })
-      :other_gift => _ = dance.add_sponsor(Sponsor { name: "Ruiz", gifts: [Gift { what: entry }] })
-      :other_name => _ = dance.add_sponsor(family(text))
-      :other_note => _ = dance.add_sponsor(Sponsor { name: "Ruiz", note: text })
-    }
+    plant(edit dance, edit donor, text, place, language)
   }
 
   asked = shown(doubt_about(dance, id, donor, ""))
@@ -153,4 +160,58 @@ test "the host is shown just those texts that would say a withheld name on some 
   }
 
   expect asked.sorted() == telling.filter(text => heard.contains(text)).sorted()
+}
+
+// The next two are the rule for a withheld name, in README.md.
+fn says_who(text: [Typed], name: [Typed], note: [Typed]) -> Bool {
+  wanted = key_words(name) + [spelled(name), spelled(note)]
+  for start in 0..text.size {
+    for end in start + 1..=text.size {
+      if wanted.has(spelled(text[start..end])) { return true }
+    }
+  }
+
+  false
+}
+
+fn is_them(other: [Typed], name: [Typed]) -> Bool {
+  are_one_name(other, name)
+    or (not untitled(other).is_empty()
+      and untitled(other).all(typed => name.any(own => own.word.letters == typed.word.letters)))
+}
+
+fn key_words(name: [Typed]) -> List<Text> {
+  untitled(name).filter(typed => typed.word is not :initial).map(typed => spelled([typed]))
+}
+
+// Whether the host is shown `text`, when that's all that could give the donor away.
+fn is_shown(text: Str, place: Place, name: Str, note: Str) -> Bool {
+  var dance = Evening(), donor = Sponsor { name: none }
+  id = dance.add_sponsor(Sponsor { name, note: unicode.trim(note) })
+  plant(edit dance, edit donor, unicode.trim(text), place, :spanish)
+  not shown(doubt_about(dance, id, donor, "")).is_empty()
+}
+
+test "she's shown whatever spells a withheld name or note, however each is written" (
+  name: Phrase,
+  note: Phrase,
+  place: Place,
+  style: Style,
+  gap: Gap,
+) {
+  plain_name = written(name.map(typed => Typed { word: typed.word }))
+  for phrase in short_phrases(style, gap) {
+    is_name = place is :other_name
+    text = if is_name { written(phrase) } else { "con{gap.text}{written(phrase)}amor" }
+    if (if is_name { is_them(phrase, name) } else { says_who(phrase, name, note) }) {
+      expect is_shown(text, place, written(name), written(note))
+    } else if not (is_name and has_every(phrase, key_words(name))) {
+      // Marks inside a name give more ways to cut it, so only a plain one has just these matches.
+      expect not is_shown(text, place, plain_name, written(note))
+    }
+  }
+}
+
+fn has_every(other: [Typed], words: [Text]) -> Bool {
+  not words.is_empty() and words.all(word => key_words(other).has(word))
 }
