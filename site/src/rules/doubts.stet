@@ -1,31 +1,41 @@
 // Slips of typing that would get round the evening's rules. Each may be innocent, since two
 // families can share a name and the Flores can give "las flores", so the host has the last word.
+import unicode
 import ./evening { Evening }
 import ./namesakes { Namesake }
 import ./sponsors { Sponsor, SponsorId }
-import ./spelling { are_namesakes, is_title_or_article, plain }
+import ./spelling { are_namesakes, is_title_or_article, own_words, pieces, plain, spelling_of }
 
 pub type Doubt =
   | namesakes(List<Namesake>)    // A family that's entered twice would be thanked twice.
   | gives_name_away(List<Text>)  // These would be read aloud, and have a name that's withheld.
 
-// `typed_name` is what the name's field held, even if the donor was then made anonymous.
-pub fn doubt_about(dance: Evening, id: SponsorId?, entered: Sponsor, typed_name: Str) -> Doubt? {
-  saved_name = if id is some(known) { dance.sponsors.get(known)?.name } else { none }
+// `typed_name` and `typed_note` are what the form held, even if the donor was then made anonymous.
+pub fn doubt_about(
+  dance: Evening,
+  id: SponsorId?,
+  entered: Sponsor,
+  typed_name: Str,
+  typed_note: Str = "",
+) -> Doubt? {
+  saved: read Sponsor? = if id is some(known) { dance.sponsors.get(known) } else { none }
   if entered.name is some(name) {
     found = namesakes.called(dance, name).filter(other => other.seen.id != id)
-    is_settled = saved_name is some(was) and was_asked(was, name, found)
+    is_settled = saved?.name is some(was) and was_asked(was, name, found)
     return if found.is_empty() or is_settled { none } else { :namesakes(found) }
   }
 
   // She's shown them all, since one answer covers them all.
   others = dance.sponsors.filter((other, _) => other != id)
-  withheld = [telling_words(typed_name), telling_words(saved_name else "")]
+  withheld = [typed_name, saved?.name else ""].filter(name => not name.is_blank())
+  words = withheld.flat_map(name => telling_words(name))
+  spellings = withheld.flat_map(name => telling_spellings(name))
+    + [spelling_of(typed_note), spelling_of(saved?.note else "")]
   texts = spoken_texts(dance, others.values() + [entered])
-    .filter(text => withheld.any(name => has_part_of(text, name)))
+    .filter(text => has_part_of(text, words) or spells_any(text, spellings))
   names = others.values()
     .filter_map(other => other.name)
-    .filter(other => withheld.any(name => has_all_of(other, name)))
+    .filter(other => withheld.any(name => may_be(other, name)))
   telling = Set.of(names + texts).keys()
   if telling.is_empty() { none } else { :gives_name_away(telling) }
 }
@@ -55,10 +65,52 @@ fn telling_words(name: Str) -> List<Text> {
   found
 }
 
+// The whole name is looked for too, since it may have nothing but initials or titles.
+fn telling_spellings(name: Str) -> List<Text> {
+  name_words(name).filter(word => word.size > 1) + [spelling_of(name)]
+}
+
+// A mark may join a word, as in H-E-B, or part two, as in Núñez-Peña. So this has both readings.
+fn name_words(name: Str) -> List<Text> {
+  joined = unicode.words(name).map(word => spelling_of(word))
+  (own_words(name) + joined).filter(word => has_letters(word) and not is_title_or_article(word))
+}
+
+fn has_letters(word: Str) -> Bool { not plain(word).is_empty() }
+
+// Only a run of whole words counts, since "the band" has the letters of H-E-B in it.
+fn spells_any(text: Str, spellings: [Text]) -> Bool {
+  parts = pieces(text)
+  for start in 0..parts.size {
+    var run = ""
+    for part in parts[start..] {
+      run.add(part)
+      if spellings.has(run) { return true }
+      if not spellings.any(wanted => wanted.starts_with(run)) { break }
+    }
+  }
+
+  false
+}
+
 // In a gift, a note or an act's title, a surname alone is enough to give someone away.
 fn has_part_of(text: Str, name: [Text]) -> Bool { name.any(word => mentions(text, word)) }
 
-// Half the town may share a surname, so another padrino's name has to match in full.
+// Half the town may share a surname, so one of the two names has to match in full.
+fn may_be(other: Str, name: Str) -> Bool {
+  are_namesakes(other, name)
+    or has_all_of(other, telling_words(name))
+    or is_made_of(other, name_words(name))
+}
+
+// Whether it has some of these words and no others, titles and articles aside.
+fn is_made_of(other: Str, words: [Text]) -> Bool {
+  name_words(other).any(word => words.has(word)) and unicode.words(other).all(part => {
+    words.has(spelling_of(part))
+      or own_words(part).all(word => words.has(word) or not has_letters(word))
+  })
+}
+
 fn has_all_of(text: Str, name: [Text]) -> Bool {
   not name.is_empty() and name.all(word => mentions(text, word))
 }

@@ -108,6 +108,26 @@ test "another padrino who only shares a surname doesn't give a donor away" {
   expect doubt_about(dance, none, donor, "Sra. Peña") == :gives_name_away(["Ana Peña"])
 }
 
+test "a word of a withheld name is noticed whether a mark joins it or parts it from the next" {
+  (name, text, place) = each(
+    ("H-E-B Plus", "the HEB cake", Place.act),
+    ("A+ Tacos", "cake from A+", Place.act),
+    ("Ana O'Brien-Paz", "the OBrien prizes", Place.act),
+    ("J&R", "the J & R🎂", Place.act),
+    ("🌹", "cake from 🌹", Place.act),
+    ("H-E-B", "H-E-B", Place.other_name),
+    ("HEB Plus", "H-E-B", Place.other_name),
+    ("Ana Núñez-Peña", "Familia Peña", Place.other_name),
+    ("Kevin & Itzel O'Brien", "Itzel + Kevin", Place.other_name),
+  )
+  expect is_shown(text, place, name, "AH-nah")
+}
+
+test "a title, a symbol or part of a note gives nobody away" {
+  text = each("La Familia", "🌹", "Fam. Soto 🌹", "AH")
+  expect not is_shown(text, each(Place.all), "La Fam. Paz 🌹", "AH-nah")
+}
+
 type Place = association | act | own_gift | other_gift | other_name | other_note
 
 fn plant(edit dance: Evening, edit donor: Sponsor, text: Str, place: Place, language: Language) {
@@ -175,7 +195,9 @@ fn says_who(text: [Typed], name: [Typed], note: [Typed]) -> Bool {
 }
 
 fn is_them(other: [Typed], name: [Typed]) -> Bool {
+  is_one_word = other[..other.size - 1].all(typed => typed.gap is :dash | :stop)
   are_one_name(other, name)
+    or (is_one_word and key_words(name).has(spelled(other)))
     or (not untitled(other).is_empty()
       and untitled(other).all(typed => name.any(own => own.word.letters == typed.word.letters)))
 }

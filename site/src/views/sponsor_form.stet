@@ -106,7 +106,7 @@ pub view SponsorForm(id: SponsorId?, on.close) {
     and state.dance.still_has(seen)
     and state.dance.renames_thanked(seen.id, @entered)
   live doubt = if @is_submitted {
-    doubt_about(state.dance, @editing?.id, @entered, @name)
+    doubt_about(state.dance, @editing?.id, @entered, @name, typed_note: @note_line)
   } else {
     none
   }
