@@ -231,3 +231,35 @@ test "a begun act's breaks are fixed, until the night starts over" {
   set_breaks(tab, "The raffle", "0")
   expect breaks_of(tab) == [0, 0, 0, 0, 0, 0]
 }
+
+fn drag_down(tab: BrowserTab, target: Str, x: F64, y: F64, distance: F64) {
+  tab.point_at(target, x, y)
+  tab.pointer_down()
+  for part in [0.5, 1.0] {
+    tab.point_at(target, x, y + part * distance)
+    wait(100ms)
+  }
+
+  tab.pointer_up()
+  wait(1s)
+}
+
+test "dragging an act's editor, or the dimmed page, moves no act, and dragging its row does" {
+  set_time_limit(120s)
+  tab = open_sample()
+  before = saved_dance(tab)
+  go_to(tab, "Program")
+  tab.click("Edit Dinner and mariachi")
+  drag_down(tab, css("dialog h2"), 20.0, 10.0, 50.0)
+  drag_down(tab, css("dialog"), -100.0, 100.0, 120.0)
+  tab.click("Cancel")
+  tab.reload()
+  expect titles(tab) == before.program.acts.map(act => act.title.spanish)
+  expect saved_dance(tab) == before
+  go_to(tab, "Tonight")
+  expect tab.texts(css(".next-card .ending")).last() == "And now: Dinner and mariachi"
+
+  go_to(tab, "Program")
+  drag_down(tab, css(".acts ul"), 200.0, 25.0, 70.0)
+  expect titles(tab)[2..4] == ["La coronación de la reina", "La cena con mariachi"]
+}
