@@ -49,6 +49,19 @@ pub fn mark_again(tab: BrowserTab, marked: Str, choice: Str) {
   tab.click(role(:menuitemradio, choice))
 }
 
+// Drags with a mouse, from a point of the target.
+pub fn drag_down(tab: BrowserTab, target: Str, x: F64, y: F64, distance: F64) {
+  tab.point_at(target, x, y)
+  tab.pointer_down()
+  for part in [0.5, 1.0] {
+    tab.point_at(target, x, y + part * distance)
+    wait(100ms)
+  }
+
+  tab.pointer_up()
+  wait(1s)
+}
+
 pub fn warnings(tab: BrowserTab) -> List<Text> { tab.texts(css(".leaving-warning li")) }
 
 pub fn open_sample() -> BrowserTab {

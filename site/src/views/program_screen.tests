@@ -1,6 +1,6 @@
 import test_tabs { BrowserTab, TabStorageArea, css, open_tab, wait }
 import ../host {
-  add_act, go_to, names_on, open_program, open_sample, read_next_card, saved_dance, set_breaks,
+  add_act, drag_down, go_to, names_on, open_program, open_sample, read_next_card, saved_dance, set_breaks,
 }
 import ../other_tab { read_card_elsewhere }
 
@@ -230,18 +230,6 @@ test "a begun act's breaks are fixed, until the night starts over" {
   expect breaks_of(tab) == [0, 0, 0, 0, 1, 0]
   set_breaks(tab, "The raffle", "0")
   expect breaks_of(tab) == [0, 0, 0, 0, 0, 0]
-}
-
-fn drag_down(tab: BrowserTab, target: Str, x: F64, y: F64, distance: F64) {
-  tab.point_at(target, x, y)
-  tab.pointer_down()
-  for part in [0.5, 1.0] {
-    tab.point_at(target, x, y + part * distance)
-    wait(100ms)
-  }
-
-  tab.pointer_up()
-  wait(1s)
 }
 
 test "dragging an act's editor, or the dimmed page, moves no act, and dragging its row does" {
