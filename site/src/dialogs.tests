@@ -28,6 +28,7 @@ test "a dialog that's dragged, typed in and canceled leaves the dance as it was"
   set_time_limit(240s)
   opening = each(Opening.all)
   tab = open_sample()
+  tab.resize(1000, 1100)  // This leaves room to drag above the tallest form.
   tab.set_frame_rate(10)
   before = saved_dance(tab)
   go_to(tab, opening.screen)

@@ -4,7 +4,9 @@ import messages
 import extra/sortable { Sortable }
 import widgets/dialog
 import ../rules/night
-import ../rules/program { Act, BreakCount, Minutes, minutes_needed, most_breaks, shortest_part }
+import ../rules/program {
+  Act, ActId, BreakCount, Minutes, minutes_needed, most_breaks, shortest_part,
+}
 import ../rules/words { Words }
 import ../state
 import ./reader
@@ -66,14 +68,25 @@ fn add_new_act(title: Words, minutes: Minutes, breaks: BreakCount) {
 }
 
 pub view ProgramScreen(on.finish) {
+  var editing: ActId? = none
   live upcoming = state.dance.upcoming_acts()
+  live edited = state.dance.program.acts.first_where(act => act.id == @editing)
+
+  // If another tab erases the dance, a new act may get the same id.
+  task forget_removed_act {
+    run while @edited is none
+
+    @editing = none
+  }
 
   <section class="sheet stack">
     <hgroup><h2>{say(:heading)}</h2><p>{say(:lead)}</p></hgroup>
     <Occasion/>
     if state.dance.program.acts.is_empty() { <p class="empty">{say(:no_acts)}</p> }
     <div class="acts">
-      for act in state.dance.begun_acts() { <ActRow act={act} has_begun/> }
+      for act in state.dance.begun_acts() {
+        <ActRow act={act} has_begun on.edit={@editing = act.id}/>
+      }
       if not @upcoming.is_empty() {
         <Sortable
           items={@upcoming}
@@ -82,7 +95,7 @@ pub view ProgramScreen(on.finish) {
           label={say(:acts)}
           on.move={state.move_act(value)}
         >
-          view row(act) { <ActRow act={act}/> }
+          view row(act) { <ActRow act={act} on.edit={@editing = act.id}/> }
         </Sortable>
       }
     </div>
@@ -96,6 +109,16 @@ pub view ProgramScreen(on.finish) {
       </button>
     }
   </section>
+
+  // This is outside the list, which would take a drag in it for a drag of its row.
+  if @edited is some(act) {
+    <ActEditor
+      key={act.id}
+      act={act}
+      has_begun={not @upcoming.has(act)}
+      on.close={@editing = none}
+    />
+  }
 }
 
 view Occasion() {
@@ -129,8 +152,7 @@ view Title(act: Act) {
   </div>
 }
 
-view ActRow(act: Act, has_begun: Bool = false) {
-  var is_editing = false
+view ActRow(act: Act, has_begun: Bool = false, on.edit) {
   live title = reader.text(act.title)
 
   <div class="act" class.begun={has_begun}>
@@ -140,7 +162,7 @@ view ActRow(act: Act, has_begun: Bool = false) {
     } else {
       <span class="muted number">{say(:length(act.minutes))}</span>
     }
-    <button class="ghost icon" aria-label={say(:change(@title))} on.click={@is_editing = true}>
+    <button class="ghost icon" aria-label={say(:change(@title))} on.click={on.edit()}>
       <Icon name={icons.pencil}/>
     </button>
     if not has_begun {
@@ -149,9 +171,6 @@ view ActRow(act: Act, has_begun: Bool = false) {
       </button>
     }
   </div>
-  if @is_editing {
-    <ActEditor act={act} has_begun={has_begun} on.close={@is_editing = false}/>
-  }
 }
 
 view ActEditor(act: Act, has_begun: Bool, on.close) {

@@ -1,6 +1,7 @@
 import test_tabs { BrowserTab, TabStorageArea, css, open_tab, wait }
 import ../host {
-  add_act, drag_down, go_to, names_on, open_program, open_sample, read_next_card, saved_dance, set_breaks,
+  add_act, drag_down, go_to, names_on, open_program, open_sample, read_next_card, saved_dance,
+  set_breaks,
 }
 import ../other_tab { read_card_elsewhere }
 
@@ -152,6 +153,28 @@ test "an act that another tab has just introduced can't be given breaks" {
   dance = read_card_elsewhere(tab, false)
   tab.click("Save act")
   expect saved_dance(tab) == dance
+}
+
+test "an act's editor keeps her typing, and fixes the minutes, when another tab introduces the act" {
+  tab = open_sample()
+  go_to(tab, "Program")
+  tab.click("Edit Dinner and mariachi")
+  tab.type(css("#edited-act"), "La cena")
+  _ = read_card_elsewhere(tab, true)
+  expect tab.is_disabled(css("dialog .minutes input"))
+  tab.click("Save act")
+  expect tab.texts(css(".begun strong")).last() == "La cena"
+}
+
+test "an act's editor closes when another tab erases the act, and doesn't open on a new one" {
+  tab = two_acts()
+  tab.click("Edit Dinner")
+  other = open_tab("/")
+  for label in ["More", "Erase this dance", "Erase everything"] { other.click(label) }
+  expect tab.count(css("dialog")) == 0
+  go_to(other, "Program")
+  add_act(other, "El vals", "The waltz", "5")
+  expect titles(tab) == ["El vals"] and tab.count(css("dialog")) == 0
 }
 
 test "an act that another tab has just introduced can't be retimed or removed" {
