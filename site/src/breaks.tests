@@ -2,8 +2,8 @@
 import json
 import test_tabs { BrowserTab, css, open_blank_tab, open_tab, wait }
 import ./host {
-  finish_card, go_to, names_on, open_sample, read_next_card, read_to_the_end, saved_dance,
-  set_breaks, warnings,
+  expect_below_notices, finish_card, go_to, names_on, open_sample, read_next_card, read_to_the_end,
+  saved_dance, set_breaks, warnings,
 }
 import ./other_tab { read_card_elsewhere }
 import ./rules/evening { Evening }
@@ -197,4 +197,21 @@ test "a double tap skips just one break" {
   }
 
   expect tab.count(css(".entry.skipped")) == 1
+}
+
+test "on a laptop, both notices are in view from the end of the door's list" {
+  set_time_limit(120s)
+  var dance = bands_night(padrinos: 30)
+  p30 = SponsorId(29)
+  dance.revise_sponsor(p30, Sponsor { ..dance.sponsors[p30], leaves_at: at(21, 0) })
+  tab = open_at_seven(dance)
+  tab.resize(1280, 800)
+  expect read_next_card(tab) == padrinos(1, 8)
+  wait(110m)
+  tab.scroll_by(css(".door"), 0.0, 5000.0)
+  wait(1s)
+  expect notice(tab) == ["The band · break 1 of 3"] and warnings(tab) == ["P30 · leaves at 9:00 PM"]
+  expect_below_notices(tab, css(".door li:last-child"), 800)
+  tab.click("Read it now")
+  expect finish_card(tab) == padrinos(9, 15) + ["P30"]
 }

@@ -64,6 +64,18 @@ pub fn drag_down(tab: BrowserTab, target: Str, x: F64, y: F64, distance: F64) {
 
 pub fn warnings(tab: BrowserTab) -> List<Text> { tab.texts(css(".leaving-warning li")) }
 
+// Both notices, and then the target, are wholly in a window of this height, and none covers another.
+pub fn expect_below_notices(tab: BrowserTab, target: Str, height: Int) {
+  var top = 0.0
+  for part in [css(".break-notice"), css(".leaving-warning"), Text(target)] {
+    box = tab.bounding_box(part)
+    expect top <= box.y
+    top = box.y + box.height
+  }
+
+  expect top <= F64(height)
+}
+
 pub fn open_sample() -> BrowserTab {
   tab = open_tab("/")
   tab.click("Try a sample dance")
