@@ -1,7 +1,13 @@
-import test_tabs { css, wait }
+import json
+import test_tabs { BrowserTab, css, open_tab, wait }
 import ./host {
-  add_sponsor, give_note, go_to, mark_again, open_sample, read_next_card, set_breaks, type_over,
+  add_sponsor, expect_below_notices, give_note, go_to, mark_again, open_sample, read_next_card,
+  set_breaks, type_over,
 }
+import ./rules/fixtures { bands_night }
+import ./rules/planner
+import ./rules/sponsors { SponsorId }
+import ./state { Saved }
 
 test "every screen fits a small phone, even with a long name" with test_tabs {
   set_time_limit(120s)
@@ -95,5 +101,60 @@ test "the longest note fits a phone, under its name and smaller, and its refusal
     expect names[0].y + names[0].height <= notes[0].y + 0.5
     expect notes[0].x + notes[0].width <= F64(width) and notes[0].height > 1.9 * notes[1].height
     expect notes[1].height < names[0].height
+  }
+}
+
+const windows = [(340, 700), (844, 390), (959, 700), (960, 700), (1280, 800), (1920, 1080)]
+
+// A break is due, and so many of the 20 families are leaving that the warning is at its tallest.
+fn open_with_notices(width: Int, height: Int) -> BrowserTab {
+  var dance = bands_night()
+  expect dance.record(planner.next_card(dance, 0), 0)
+  for id in 14..20 { dance.mark(SponsorId(id), :leaving) }
+  tab = open_tab("/")
+  tab.resize(width, height)
+  tab.set_frame_rate(10)
+  tab.store(:unsent, "dance", json.encode(Saved { dance, is_sample: true }))
+  tab
+}
+
+fn scroll_page(tab: BrowserTab, distance: F64) {
+  tab.scroll_by(css("html"), 0.0, distance)
+  wait(500ms)
+}
+
+test "in any window, the notices stay in view on every screen, and each row can be scrolled clear"
+    with test_tabs {
+  set_time_limit(240s)
+  (width, height) = each(windows)
+  tab = open_with_notices(width, height)
+  for (screen, rows) in [
+    ("Program", ".acts .act"), ("Padrinos", "tbody tr"), ("Tonight", ".door li"),
+  ] {
+    go_to(tab, screen)
+    for end in ["last", "first"] {
+      row = css("{rows}:{end}-child")
+      box = tab.bounding_box(row)
+      scroll_page(tab, box.y + box.height + 10.0 - F64(height))
+      expect_below_notices(tab, row, height)
+    }
+
+    scroll_page(tab, 9000.0)
+    (notice, warning) =
+      (tab.bounding_box(css(".break-notice")), tab.bounding_box(css(".leaving-warning")))
+    expect 0.0 <= notice.y and warning.y + warning.height <= F64(height)
+  }
+}
+
+test "in any window, no row of the door is behind the notices when the keys reach it"
+    with test_tabs {
+  set_time_limit(240s)
+  (width, height) = each(windows)
+  tab = open_with_notices(width, height)
+  tab.focus(css(".door li:last-child .presence"))
+  for _ in 0..20 {
+    tab.press("shift+tab")
+    wait(500ms)
+    expect_below_notices(tab, css(".door :focus"), height)
   }
 }
