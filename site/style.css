@@ -104,6 +104,9 @@ button.large { min-height: 3rem; padding-inline: 1.1rem; font-size: 1rem; font-w
 .notices:has(.notice) { margin-bottom: 1rem }
 main:has(.notice + .notice) #door { scroll-margin-top: 12rem }
 
+/* A control that the keys reach is scrolled clear of them. */
+main:has(.notice) [role="tabpanel"] :is(button, input):not(dialog *) { scroll-margin-top: 15rem }
+
 .notice {
   display: flex;
   align-items: center;
@@ -122,10 +125,6 @@ main:has(.notice + .notice) #door { scroll-margin-top: 12rem }
 @media (width < 32rem) {
   .notice > svg { display: none }
   .notice button { width: 7.5rem; padding-inline: 0.5rem; line-height: 1.15; white-space: normal }
-}
-
-@media (width >= 60rem) {
-  .notices { position: static }
 }
 
 .sample-note {
