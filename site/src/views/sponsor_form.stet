@@ -111,6 +111,14 @@ pub view SponsorForm(id: SponsorId?, on.close) {
     none
   }
 
+  // Another gift's bin takes this one's place, so the second tap of a double tap mustn't count.
+  action remove_gift(position: Size) {
+    skip if running
+
+    _ = @gifts.remove(position)
+    await sleep(500ms)
+  }
+
   fn submit(answer: Renaming? = none) {
     if @is_note_too_long { return Window.focus("note") }
     @submitted = @entered
@@ -178,7 +186,7 @@ pub view SponsorForm(id: SponsorId?, on.close) {
         {say(:anonymous)}
       </label>
       for i, _ in @gifts key i {
-        <GiftFields number={i + 1} gift={edit @gifts[i]} on.remove={_ = @gifts.remove(i)}/>
+        <GiftFields number={i + 1} gift={edit @gifts[i]} on.remove={remove_gift(i)}/>
       }
       <button type="button" class="ghost" on.click={@gifts.push(blank_gift)}>
         <Icon name={icons.plus}/>{say(:another_gift)}
