@@ -64,7 +64,8 @@ pub fn drag_down(tab: BrowserTab, target: Str, x: F64, y: F64, distance: F64) {
 
 pub fn warnings(tab: BrowserTab) -> List<Text> { tab.texts(css(".leaving-warning li")) }
 
-// Both notices, and then the target, are wholly in a window of this height, and none covers another.
+// Both notices, and then the target, are wholly in a window of this height, and none covers
+// another.
 pub fn expect_below_notices(tab: BrowserTab, target: Str, height: Int) {
   var top = 0.0
   for part in [css(".break-notice"), css(".leaving-warning"), Text(target)] {

@@ -1,18 +1,18 @@
-// Names and other texts that tests build from known words, so that a test knows what each one spells
-// without asking the code.
+// Names and other texts that tests build from known words, so that a test knows what each one
+// spells without asking the code.
 
 // Some of these are others run together, and some are inside others.
-pub table Word | text: Str    | letters: Str | is_title: Bool {
-  familia      | "Familia"    | "familia"    | true
-  fam          | "Fam"        | "fam"        | true
-  de           | "De"         | "de"         | true
-  la           | "La"         | "la"         | true
-  dela         | "Dela"       | "dela"       | false
-  leon         | "León"       | "leon"       | false
-  deleon       | "DeLeón"     | "deleon"     | false
-  o_brien      | "O'Brien"    | "obrien"     | false
-  obrien       | "OBrien"     | "obrien"     | false
-  initial      | "D"          | "d"          | false
+pub table Word | text: Str | letters: Str | is_title: Bool {
+  familia      | "Familia" | "familia"    | true
+  fam          | "Fam"     | "fam"        | true
+  de           | "De"      | "de"         | true
+  la           | "La"      | "la"         | true
+  dela         | "Dela"    | "dela"       | false
+  leon         | "León"    | "leon"       | false
+  deleon       | "DeLeón"  | "deleon"     | false
+  o_brien      | "O'Brien" | "obrien"     | false
+  obrien       | "OBrien"  | "obrien"     | false
+  initial      | "D"       | "d"          | false
 }
 
 pub type Style = as_is | shouted | other_marks | zero_width_space | direction_marks
