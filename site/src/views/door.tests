@@ -113,3 +113,13 @@ test "nobody can be added after the last card" {
   add_sponsor(tab, "Tío Beto", "el hielo", "the ice", "All evening")
   expect tab.is_visible("The last card has been read. Take it back to add someone.")
 }
+
+test "a family that's added at the door is down for the last card until it's checked in" {
+  tab = open_sample()
+  add_sponsor(tab, "Familia Zamora", "el arroz", "the rice", "Dinner and mariachi")
+  expect tab.is_visible("10 of 16 in the hall")
+  expect tab.texts(css(".entry:last-child .missing")).has("Familia Zamora · not here")
+  tab.click("Check in Familia Zamora")
+  expect names_on(tab, ".next-card")
+    == ["Doña Cuca Saldívar", "Familia Zamora", "Don Chuy y doña Lupe", "Carnicería El Torito"]
+}

@@ -136,3 +136,22 @@ test "namesakes that she keeps apart are saved as typed, and nobody is their own
   expect tab.count(css("dialog")) == 0 and tab.is_visible("Padrinos thanked: 4 of 18")
   expect saved_dance(tab).sponsors[SponsorId(0)].name == "Fam. Ortega Luna"
 }
+
+test "a name with an emoji after it is a namesake of the same name without" {
+  tab = open_sample()
+  add_sponsor(tab, "Familia Ortega Luna 🌹", "el pastel", "the cake", "All evening")
+  expect tab.texts(css(".namesakes .name")) == ["Familia Ortega Luna"]
+}
+
+test "namesakes that she has kept apart are only asked about again if the name's words change" {
+  tab = open_sample()
+  add_sponsor(tab, "Taller Arguelles", "el pastel", "the cake", "All evening")
+  tab.click("It's someone else")
+  type_over(tab, "Taller Arguelles", "TALLER ARGUELLES")
+  expect tab.count(css("dialog")) == 0 and added_names(tab) == ["TALLER ARGUELLES"]
+  type_over(tab, "TALLER ARGUELLES", "El Taller Arguelles")
+  expect tab.texts(css(".namesakes .name")) == ["Taller Argüelles"]
+  expect not tab.is_visible("Add the gift to them")
+  tab.click("It's someone else")
+  expect tab.is_visible("Padrinos thanked: 4 of 17") and added_names(tab) == ["El Taller Arguelles"]
+}

@@ -274,3 +274,18 @@ test "dragging an act's editor, or the dimmed page, moves no act, and dragging i
   drag_down(tab, css(".acts ul"), 200.0, 25.0, 70.0)
   expect titles(tab)[2..4] == ["La coronación de la reina", "La cena con mariachi"]
 }
+
+test "new minutes that were typed before another tab introduced the act spoil the whole edit" {
+  tab = open_sample()
+  go_to(tab, "Program")
+  tab.click("Edit Dinner and mariachi")
+  tab.type(css("dialog .minutes input"), "60")
+  tab.type(css("dialog input[lang=en]"), "Dinner")
+  _ = read_card_elsewhere(tab, true)
+  expect tab.is_disabled(css("dialog .minutes input"))
+  tab.click("Save act")
+  expect tab.texts(css("dialog [role=alert]"))
+    == ["Nothing was saved, because another tab has changed this act. Cancel, and look again."]
+  dinner = saved_dance(tab).program.acts[2]
+  expect dinner.minutes == 50 and dinner.title.english == "Dinner and mariachi"
+}

@@ -164,3 +164,29 @@ test "another tab's correction isn't taken for a name that she typed" {
   expect tab.has_text(css("dialog [role=alert]"), "another tab has changed this padrino")
   expect saved_dance(tab) == dance
 }
+
+test "she's asked about an emoji or an invisible mark, but not about capitals or a hyphen" {
+  (typed, is_asked) = each(
+    ("Familia Ortega Luna 🌹", true),
+    ("Familia Ortega Luna\u{200b}", true),
+    ("familia ortega-luna", false),
+  )
+  tab = open_sample()
+  type_over(tab, "Familia Ortega Luna", typed)
+  expect tab.is_visible("It's a correction") == is_asked
+  if is_asked { tab.click("It's a correction") }
+  expect tab.count(css("dialog")) == 0 and tab.is_visible("Padrinos thanked: 4 of 16")
+  expect saved_dance(tab).sponsors[ortega_luna].name == typed
+}
+
+test "the thanked padrino's note doesn't pass to someone else, even if she types it again" {
+  tab = open_sample()
+  give_note(tab, "Maestra Xóchitl Ibarra", "SOH-cheel")
+  tab.click("Edit Maestra Xóchitl Ibarra")
+  tab.type("Name, as you'll say it", "Xóchitl Reyes")
+  for line in ["", " SOH-cheel "] { tab.type("How to say it", line) }
+  tab.click("Save padrino")
+  tab.click("It's someone else")
+  expect tab.is_visible("Padrinos thanked: 4 of 17")
+  expect saved_notes(tab) == [("Maestra Xóchitl Ibarra", "SOH-cheel")]
+}

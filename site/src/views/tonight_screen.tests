@@ -1,7 +1,8 @@
 import json
 import test_tabs { css, open_tab }
 import ../host {
-  add_act, finish_card, go_to, names_on, open_program, open_sample, read_next_card, saved_dance,
+  add_act, add_sponsor, finish_card, go_to, names_on, open_program, open_sample, read_next_card,
+  saved_dance,
 }
 import ../rules/fixtures { three_acts }
 
@@ -91,4 +92,33 @@ test "the sample isn't offered in place of a dance that has only a name or a tim
   tab.type(field, typed)
   go_to(tab, "Tonight")
   expect not tab.is_visible("Try a sample dance")
+}
+
+test "the small dance in README.md runs as it's shown there" {
+  tab = open_program()
+  tab.type("Association", "Club Jerez")
+  add_act(tab, "La cena", "Dinner", "60")
+  tab.click("On to the padrinos")
+  add_sponsor(tab, "Familia Ruiz", "las flores", "the flowers", "Dinner")
+  add_sponsor(tab, "Tía Chelo", "el pastel", "the cake", "Dinner")
+  tab.click("On to tonight")
+  tab.click("Check in Familia Ruiz")
+  expect tab.texts(css(".next-card [lang=en] p")) == [
+    "Good evening! Club Jerez welcomes you.",
+    "For the flowers, we thank",
+    "Familia Ruiz",
+    "A big round of applause, please!",
+    "And now: Dinner",
+  ]
+  expect read_next_card(tab) == ["Familia Ruiz"]
+  expect tab.texts(css(".next-card [lang=en] p")) == [
+    "Before we say good night, we have some thanks to give.",
+    "We send a hug to those who aren't in the hall.",
+    "For the cake, we thank",
+    "Tía Chelo",
+    "Let's hear it for them!",
+    "Thank you all for coming. Get home safely!",
+  ]
+  expect read_next_card(tab) == ["Tía Chelo"]
+  expect tab.texts(css(".finale p")) == ["2 padrinos, 2 cards, and nobody twice."]
 }

@@ -1,6 +1,6 @@
 // What the host is shown when she withholds a name.
 import test_tabs { BrowserTab, css }
-import ../host { add_sponsor, give_note, go_to, open_sample, saved_dance }
+import ../host { add_sponsor, give_note, go_to, open_sample, saved_dance, warnings }
 
 with test_tabs
 
@@ -72,4 +72,40 @@ test "the note that was saved is looked for, and so is one that she has just typ
   tab.click("Keep this donor anonymous")
   tab.click("Save padrino")
   expect_shown(tab, ["tío de SHO-chee", "mamá de SOH-cheel"])
+}
+
+test "a word of a name is noticed in the plural or cut at its apostrophe, but not inside another" {
+  set_time_limit(120s)
+  (gift, is_shown) = each(
+    ("Brien's prizes", true),
+    ("prizes from the O'Briens", true),
+    ("the Kevins", true),
+    ("#VivaItzel", false),
+    ("the OBriens", false),
+    ("the O prizes", false),
+  )
+  tab = open_sample()
+  go_to(tab, "Padrinos")
+  tab.click("Edit Kevin & Itzel O'Brien")
+  tab.type("Gift in English", gift)
+  tab.click("Save padrino")
+  withhold(tab, "Kevin & Itzel O'Brien")
+  expect_shown(tab, if is_shown { [gift] } else { [] })
+  expect tab.is_visible("Edit Kevin & Itzel O'Brien") == is_shown
+}
+
+test "unticking the box drops the question, and brings back the name and the leaving time" {
+  tab = open_sample()
+  go_to(tab, "Padrinos")
+  tab.click("Edit Doña Cuca Saldívar")
+  tab.type("Gift in English", "Cuca's band")
+  tab.click("Keep this donor anonymous")
+  tab.click("Save padrino")
+  expect_shown(tab, ["Cuca's band"])
+  tab.click("Keep this donor anonymous")
+  expect_shown(tab, [])
+  expect tab.value("Name, as you'll say it") == "Doña Cuca Saldívar"
+  tab.click("Save padrino")
+  expect tab.count(css("dialog")) == 0
+  expect warnings(tab) == ["Doña Cuca Saldívar · leaves at 7:45 PM"]
 }
