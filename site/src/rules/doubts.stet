@@ -4,7 +4,9 @@ import unicode
 import ./evening { Evening }
 import ./namesakes { Namesake }
 import ./sponsors { Sponsor, SponsorId }
-import ./spelling { are_namesakes, is_title_or_article, own_words, pieces, plain, spelling_of }
+import ./spelling {
+  are_namesakes, is_title_or_article, pieces, plain_words, spelling_of, untitled_pieces,
+}
 
 pub type Doubt =
   | namesakes(List<Namesake>)    // A family that's entered twice would be thanked twice.
@@ -42,7 +44,7 @@ pub fn doubt_about(
 
 // She isn't asked again about a name that has kept its words, unless it has gained a namesake.
 fn was_asked(saved_name: Str, name: Str, found: [Namesake]) -> Bool {
-  plain(name) == plain(saved_name)
+  plain_words(name) == plain_words(saved_name)
     and found.all(
       other => other.seen.sponsor.name is some(taken) and are_namesakes(taken, saved_name)
     )
@@ -58,7 +60,7 @@ fn spoken_texts(dance: Evening, givers: [Sponsor]) -> List<Text> {
 // An initial, a title or an article gives nobody away.
 fn telling_words(name: Str) -> List<Text> {
   var found = List<Text>()
-  for word in plain(name).words() {
+  for word in plain_words(name) {
     if word.size > 1 and not is_title_or_article(word) { found.push(word) }
   }
 
@@ -73,10 +75,12 @@ fn telling_spellings(name: Str) -> List<Text> {
 // A mark may join a word, as in H-E-B, or part two, as in Núñez-Peña. So this has both readings.
 fn name_words(name: Str) -> List<Text> {
   joined = unicode.words(name).map(word => spelling_of(word))
-  (own_words(name) + joined).filter(word => has_letters(word) and not is_title_or_article(word))
+  (untitled_pieces(name) + joined).filter(
+    word => has_letters(word) and not is_title_or_article(word)
+  )
 }
 
-fn has_letters(word: Str) -> Bool { not plain(word).is_empty() }
+fn has_letters(word: Str) -> Bool { not plain_words(word).is_empty() }
 
 // Only a run of whole words counts, since "the band" has the letters of H-E-B in it.
 fn spells_any(text: Str, spellings: [Text]) -> Bool {
@@ -107,7 +111,7 @@ fn may_be(other: Str, name: Str) -> Bool {
 fn is_made_of(other: Str, words: [Text]) -> Bool {
   name_words(other).any(word => words.has(word)) and unicode.words(other).all(part => {
     words.has(spelling_of(part))
-      or own_words(part).all(word => words.has(word) or not has_letters(word))
+      or untitled_pieces(part).all(word => words.has(word) or not has_letters(word))
   })
 }
 
@@ -117,7 +121,5 @@ fn has_all_of(text: Str, name: [Text]) -> Bool {
 
 // A family is also spoken of in the plural, as in "the Medinas".
 fn mentions(text: Str, word: Str) -> Bool {
-  ["", "s", "es"].any(ending => has_word(plain(text), "{word}{ending}"))
+  ["", "s", "es"].any(ending => plain_words(text).has("{word}{ending}"))
 }
-
-fn has_word(text: Str, word: Str) -> Bool { " {text} ".contains(" {word} ") }

@@ -3,7 +3,7 @@
 import json { Json }
 import ./night { NightTime }
 import ./program { Act, ActId, Break, BreakCount, Minutes, Program, id_limit, minutes_needed }
-import ./spelling { is_same_name }
+import ./spelling { differ_only_in_typography }
 import ./sponsors { Presence, Sponsor, SponsorId }
 import ./words { Words }
 
@@ -262,7 +262,7 @@ pub fn Evening.still_has(self, seen: Seen) -> Bool {
 // Whether this edit would count a name as thanked that the room may never have heard.
 pub fn Evening.renames_thanked(self, id: SponsorId, revised: Sponsor) -> Bool {
   heard = @sponsors.get(id)?.name else return false
-  @is_thanked(id) and revised.name is some(name) and not is_same_name(heard, name)
+  @is_thanked(id) and revised.name is some(name) and not differ_only_in_typography(heard, name)
 }
 
 pub type Refusal =
@@ -300,7 +300,7 @@ pub fn Evening.revise_sponsor(
   claim succeeds
     == ((old @sponsors).get(id) is some(was)
       and if old @is_thanked(id) and revised.name is some(name) {
-        was.name is some(heard) and (is_correction or is_same_name(heard, name))
+        was.name is some(heard) and (is_correction or differ_only_in_typography(heard, name))
       })
 
   claim if fails { identical(self, old self) }
@@ -315,7 +315,7 @@ pub fn Evening.revise_sponsor(
 
   // Short of a correction, a name that counts as thanked is one that the room heard.
   claim if not is_correction and old @is_thanked(id) and @sponsors.get(id)?.name is some(name) {
-    (old @sponsors).get(id)?.name is some(heard) and is_same_name(heard, name)
+    (old @sponsors).get(id)?.name is some(heard) and differ_only_in_typography(heard, name)
   }
 
   sponsor = @sponsors.get(id) else fail Refusal.unknown_sponsor

@@ -1,4 +1,4 @@
-test is_same_name {
+test differ_only_in_typography {
   "Familia Reyes", "familia  REYES."   => true
   "Núñez Peña", "Nun\u{303}ez-Pena"    => true
   "O'Brien", "OBrien"                  => true
@@ -9,6 +9,7 @@ test is_same_name {
   "Ortega Luna", "Luna Ortega"         => false
   "Taller 1", "Taller 2"               => false
   "Tacos 🌹", "Tacos 🌻"               => false
+  "Ruiz", "Ruiz\u{200b}"               => false
   "李", "王"                           => false
 }
 
@@ -45,18 +46,23 @@ table Mark | text: Str {
   accent   | "\u{301}"
 }
 
-type Typed = List<(Letter, Bool, Mark)>
+// Each letter, whether it's a capital, and the mark that follows it.
+type Keystrokes = List<(Letter, Bool, Mark)>
 
-fn spelled(typed: Typed) -> Text {
-  typed
+fn text_of(keys: Keystrokes) -> Text {
+  keys
     .map(((letter, is_capital, mark)) => {
       "{if is_capital { unicode.upper_char(letter) } else { letter }}{mark.text}"
     })
     .join("")
 }
 
-test "two names are the same just if they have the same letters" (first: Typed, second: Typed) {
+test "two names differ only in typography just if they have the same letters" (
+  first: Keystrokes,
+  second: Keystrokes,
+) {
   letters = first.map(part => part.0)
-  expect is_same_name(spelled(first), letters.map(letter => "{letter}").join(""))
-  expect is_same_name(spelled(first), spelled(second)) == (letters == second.map(part => part.0))
+  expect differ_only_in_typography(text_of(first), letters.map(letter => "{letter}").join(""))
+  expect differ_only_in_typography(text_of(first), text_of(second))
+    == (letters == second.map(part => part.0))
 }
