@@ -1,12 +1,28 @@
-// Families that share a name. Only the host knows which of them a new gift is from.
+// Families that share a name. One that's entered twice would be thanked twice, but two can have the
+// same name, and only the host knows which of them a new gift is from.
 import ./evening { Evening, Refusal, Seen }
-import ./spelling { are_namesakes }
-import ./sponsors { Sponsor }
+import ./spelling { are_namesakes, plain_words }
+import ./sponsors { Sponsor, SponsorId }
 
 // One of them, as she's shown it.
 pub data Namesake { seen: Seen, is_thanked: Bool }
 
-pub fn called(dance: Evening, name: Str) -> List<Namesake> {
+// The namesakes to show her before `name` is saved. `id` is none for a new sponsor.
+pub fn to_ask_about(dance: Evening, id: SponsorId?, name: Str) -> List<Namesake> {
+  found = called(dance, name).filter(other => other.seen.id != id)
+  saved_name =
+    (if id is some(known) { dance.sponsors.get(known)?.name } else { none }) else return found
+
+  // She has already answered for the saved name, so she's only asked again if something is new.
+  has_same_words = plain_words(name) == plain_words(saved_name)
+  if has_same_words and found.all(other => other.is_namesake_of(saved_name)) { [] } else { found }
+}
+
+fn Namesake.is_namesake_of(self, name: Str) -> Bool {
+  @seen.sponsor.name is some(taken) and are_namesakes(taken, name)
+}
+
+fn called(dance: Evening, name: Str) -> List<Namesake> {
   dance.sponsors
     .filter((_, sponsor) => sponsor.name is some(taken) and are_namesakes(taken, name))
     .map((id, sponsor) => Namesake { seen: Seen { id, sponsor }, is_thanked: dance.is_thanked(id) })

@@ -3,12 +3,12 @@ import icons { Icon }
 import messages
 import time { TimeOfDay }
 import widgets/dialog
-import ../rules/doubts { Doubt, doubt_about }
 import ../rules/evening { Refusal }
 import ../rules/namesakes { Namesake }
 import ../rules/night
 import ../rules/notes { longest_note }
 import ../rules/sponsors { Gift, Sponsor, SponsorId }
+import ../rules/withholding
 import ../rules/words { Words }
 import ../state
 import ./gift_fields { GiftFields }
@@ -60,6 +60,8 @@ table explain(refusal: Refusal) -> Say {
 // What the host says of a name that she has typed over a thanked one.
 type Renaming = correction | someone_else
 
+type Doubt = namesakes(List<Namesake>) | gives_name_away(List<Text>)
+
 const blank_gift = Gift { what: Words {} }
 
 // `id` is none for a new sponsor.
@@ -105,10 +107,15 @@ pub view SponsorForm(id: SponsorId?, on.close) {
     and @opened is some(seen)
     and state.dance.still_has(seen)
     and state.dance.renames_thanked(seen.id, @entered)
-  live doubt = if @is_submitted {
-    doubt_about(state.dance, @editing?.id, @entered, @name, typed_note: @note_line)
-  } else {
+  live doubt: Doubt? = if not @is_submitted {
     none
+  } else if @is_anonymous {
+    texts =
+      withholding.giveaways(state.dance, @editing?.id, @entered, @name, typed_note: @note_line)
+    if texts.is_empty() { none } else { :gives_name_away(texts) }
+  } else {
+    found = namesakes.to_ask_about(state.dance, @editing?.id, @name)
+    if found.is_empty() { none } else { :namesakes(found) }
   }
 
   // Another gift's bin takes this one's place, so the second tap of a double tap mustn't count.

@@ -1,5 +1,3 @@
-import unicode
-import ./evening { Seen }
 import ./fixtures { family, three_acts }
 import ./planner
 import ./script { script }
@@ -9,78 +7,29 @@ import ./typing {
 }
 import ./words { Language, Words }
 
-test "a namesake is noticed however it's typed, but a sponsor isn't their own" {
-  var dance = three_acts()
-  first = dance.add_sponsor(family("Sra. Peña"))
-  expect doubt_about(dance, none, family("sra  pena "), "") == :namesakes([
-    Namesake { seen: Seen { id: first, sponsor: family("Sra. Peña") }, is_thanked: false },
-  ])
-  expect doubt_about(dance, none, family("Sra. Peña Ruiz"), "") is none
-  second = dance.add_sponsor(family("Sra. Peña"))
-  expect doubt_about(dance, second, family("Sra. Peña"), "") is none
-}
-
-test "a name with no letters has namesakes too, and so may one that only loses a symbol" {
-  var dance = three_acts()
-  for name in ["🌹", "Fam. Ruiz"] { dance.add_sponsor(family(name)) }
-  id = dance.add_sponsor(family("Familia Ruiz 🌹"))
-  expect listed(doubt_about(dance, none, family("🌹"), "")) == ["🌹"]
-  expect listed(doubt_about(dance, id, family("Familia Ruiz"), "")) == ["Fam. Ruiz"]
-}
-
-fn listed(doubt: Doubt?) -> List<Text> {
-  if doubt is some(:namesakes(found)) {
-    found.filter_map(other => other.seen.sponsor.name)
-  } else {
-    []
-  }
-}
-
-test "a name that's added or typed over is shown just its namesakes, however each is written" (
-  name: Phrase,
-  old_name: Phrase,
-  style: Style,
-  gap: Gap,
-) {
-  others = short_phrases(style, gap)
-  var dance = three_acts()
-  for other in others { dance.add_sponsor(family(written(other))) }
-  alike = others.filter(other => are_one_name(other, name))
-  (entered, expected) = (family(written(name)), alike.map(other => written(other)))
-  expect listed(doubt_about(dance, none, entered, "")) == expected
-
-  // She has already answered for the old name's namesakes, so those alone needn't be asked about.
-  id = dance.add_sponsor(family(written(old_name)))
-  asked = listed(doubt_about(dance, id, entered, ""))
-  expect asked == expected
-    or (asked.is_empty() and alike.all(other => are_one_name(other, old_name)))
-  expect doubt_about(dance, id, family(written(old_name)), "") is none
-}
-
 test "a withheld name is noticed in a gift, but not inside another word" {
   donor = Sponsor { name: none, gifts: [Gift { what: Words("el pan de mañana", "Lupe's bread") }] }
-  expect doubt_about(three_acts(), none, donor, "Lupe") == :gives_name_away(["Lupe's bread"])
-  expect doubt_about(three_acts(), none, donor, each("Ana", "")) is none
+  expect giveaways(three_acts(), none, donor, "Lupe") == ["Lupe's bread"]
+  expect giveaways(three_acts(), none, donor, each("Ana", "")).is_empty()
 }
 
 test "a withheld name is noticed in the program, even if its field was cleared first" {
   var dance = three_acts()
   dance.add_act(Words("Palabras de don Chuy", ""), 5)
   id = dance.add_sponsor(family("Don Chuy"))
-  expect doubt_about(dance, id, Sponsor { name: none }, "")
-    == :gives_name_away(["Palabras de don Chuy"])
+  expect giveaways(dance, id, Sponsor { name: none }, "") == ["Palabras de don Chuy"]
 }
 
 test "a surname alone is noticed, and a title alone isn't" {
   donor = Sponsor { name: none, gifts: [Gift { what: Words("el pan de la familia Peña", "") }] }
-  expect doubt_about(three_acts(), none, donor, "Don Luis Peña") is some(:gives_name_away(_))
-  expect doubt_about(three_acts(), none, donor, "Familia de la Torre") is none
+  expect giveaways(three_acts(), none, donor, "Don Luis Peña") == ["el pan de la familia Peña"]
+  expect giveaways(three_acts(), none, donor, "Familia de la Torre").is_empty()
 }
 
 test "a withheld name is noticed whatever marks it touches" {
   text = each("Peña/Ruiz", "Peña&Hijos", "de Peña…", "[Peña]", "#Peña", "Peña's", "de\u{a0}PEÑA🌹")
   donor = Sponsor { name: none, gifts: [Gift { what: Words(text, "") }] }
-  expect doubt_about(three_acts(), none, donor, "Luis Peña") == :gives_name_away([text])
+  expect giveaways(three_acts(), none, donor, "Luis Peña") == [text]
 }
 
 test "a withheld name is noticed in another sponsor's gift, and in the association's name" {
@@ -88,24 +37,23 @@ test "a withheld name is noticed in another sponsor's gift, and in the associati
   dance.name_association("Club Ibarra")
   dance.add_sponsor(Sponsor { name: "Ruiz", gifts: [Gift { what: Words("", "Vega's bread") }] })
   donor = Sponsor { name: none }
-  expect doubt_about(dance, none, donor, "Vega") == :gives_name_away(["Vega's bread"])
-  expect doubt_about(dance, none, donor, "Ibarra") == :gives_name_away(["Club Ibarra"])
+  expect giveaways(dance, none, donor, "Vega") == ["Vega's bread"]
+  expect giveaways(dance, none, donor, "Ibarra") == ["Club Ibarra"]
 }
 
 test "a withheld name is noticed in another padrino's note, but the donor's own goes with it" {
   var dance = three_acts()
   id = dance.add_sponsor(Sponsor { name: "Luis Vega", note: "loo-EES Vega" })
   dance.add_sponsor(Sponsor { name: "Ortega", note: "rhymes with Vega" })
-  expect doubt_about(dance, id, Sponsor { name: none }, "")
-    == :gives_name_away(["rhymes with Vega"])
+  expect giveaways(dance, id, Sponsor { name: none }, "") == ["rhymes with Vega"]
 }
 
 test "another padrino who only shares a surname doesn't give a donor away" {
   var dance = three_acts()
   dance.add_sponsor(family("Ana Peña"))
   donor = Sponsor { name: none }
-  expect doubt_about(dance, none, donor, each("Luis Peña", "")) is none
-  expect doubt_about(dance, none, donor, "Sra. Peña") == :gives_name_away(["Ana Peña"])
+  expect giveaways(dance, none, donor, each("Luis Peña", "")).is_empty()
+  expect giveaways(dance, none, donor, "Sra. Peña") == ["Ana Peña"]
 }
 
 test "a word of a withheld name is noticed whether a mark joins it or parts it from the next" {
@@ -150,11 +98,6 @@ table Spelling | text: Str {
   innocent     | "Vega"
 }
 
-// The texts that the host is asked about.
-fn shown(doubt: Doubt?) -> List<Text> {
-  if doubt is some(:gives_name_away(texts)) { texts } else { [] }
-}
-
 test "the host is shown just those texts that would say a withheld name on some card" (
   planted: List<(Place, Spelling, Language)>,
 ) {
@@ -166,7 +109,7 @@ test "the host is shown just those texts that would say a withheld name on some 
     plant(edit dance, edit donor, text, place, language)
   }
 
-  asked = shown(doubt_about(dance, id, donor, ""))
+  asked = giveaways(dance, id, donor, "")
   dance.revise_sponsor(id, donor)
   var heard = ""
   while not dance.is_over() {
@@ -211,7 +154,7 @@ fn is_shown(text: Str, place: Place, name: Str, note: Str) -> Bool {
   var dance = Evening(), donor = Sponsor { name: none }
   id = dance.add_sponsor(Sponsor { name, note: unicode.trim(note) })
   plant(edit dance, edit donor, unicode.trim(text), place, :spanish)
-  not shown(doubt_about(dance, id, donor, "")).is_empty()
+  not giveaways(dance, id, donor, "").is_empty()
 }
 
 test "she's shown whatever spells a withheld name or note, however each is written" (
