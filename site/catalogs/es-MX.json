@@ -130,22 +130,22 @@
   "site/src/views/reader.Say.in_break: {act} · break {number} of {breaks}": "{act} · descanso {number} de {breaks}",
   "site/src/views/reader.Say.pause: A pause": "Una pausa",
   "site/src/views/reader.Say.removed_act: An act that was removed": "Un número que se quitó",
+  "site/src/views/sponsor_fields.Say.anonymous: Keep this donor anonymous": "Mantener su anonimato",
+  "site/src/views/sponsor_fields.Say.anonymous_hint: No name is kept. Keep it out of the gifts and the acts too, since those are read aloud.": "No se guarda ningún nombre. Tampoco lo escribas en los donativos ni en los números del programa, porque se leen en voz alta.",
+  "site/src/views/sponsor_fields.Say.another_gift: Add another gift": "Agregar otro donativo",
+  "site/src/views/sponsor_fields.Say.leaves_at: Leaving early? At what time": "¿Se va temprano? A qué hora",
+  "site/src/views/sponsor_fields.Say.long_note: “How to say it” can have {most} characters at most. Shorten it, and save again.": "En “Cómo se pronuncia” caben {most} caracteres como máximo. Acórtalo y vuelve a guardar.",
+  "site/src/views/sponsor_fields.Say.name: Name, as you'll say it": "Nombre, tal como lo dirás",
+  "site/src/views/sponsor_fields.Say.note: How to say it": "Cómo se pronuncia",
   "site/src/views/sponsor_form.Say.already_thanked: This donor has already been thanked anonymously.": "A este donante ya se le agradeció de forma anónima.",
-  "site/src/views/sponsor_form.Say.anonymous: Keep this donor anonymous": "Mantener su anonimato",
-  "site/src/views/sponsor_form.Say.anonymous_hint: No name is kept. Keep it out of the gifts and the acts too, since those are read aloud.": "No se guarda ningún nombre. Tampoco lo escribas en los donativos ni en los números del programa, porque se leen en voz alta.",
-  "site/src/views/sponsor_form.Say.another_gift: Add another gift": "Agregar otro donativo",
   "site/src/views/sponsor_form.Say.changed_elsewhere: Nothing was saved, because another tab has changed this padrino. Cancel, and look again.": "No se guardó nada, porque este padrino cambió en otra pestaña. Cancela y vuelve a revisarlo.",
   "site/src/views/sponsor_form.Say.correction: It's a correction": "Es una corrección",
   "site/src/views/sponsor_form.Say.edit_heading: Edit padrino": "Editar padrino",
   "site/src/views/sponsor_form.Say.evening_over: The last card has been read. Take it back to add someone.": "Ya se leyó la última tarjeta. Márcala como no leída para agregar a alguien.",
   "site/src/views/sponsor_form.Say.gives_away: “{text}” would be read aloud, and has this donor's name in it.": "“{text}” se leería en voz alta, y lleva el nombre de este donante.",
-  "site/src/views/sponsor_form.Say.leaves_at: Leaving early? At what time": "¿Se va temprano? A qué hora",
   "site/src/views/sponsor_form.Say.list_full: This dance has no room for another padrino.": "En este baile ya no cabe otro padrino.",
-  "site/src/views/sponsor_form.Say.long_note: “How to say it” can have {most} characters at most. Shorten it, and save again.": "En “Cómo se pronuncia” caben {most} caracteres como máximo. Acórtalo y vuelve a guardar.",
-  "site/src/views/sponsor_form.Say.name: Name, as you'll say it": "Nombre, tal como lo dirás",
   "site/src/views/sponsor_form.Say.namesake: {name} is already on the list, and should only be thanked once.": "{name} ya está en la lista, y hay que agradecerle una sola vez.",
   "site/src/views/sponsor_form.Say.new_heading: New padrino": "Nuevo padrino",
-  "site/src/views/sponsor_form.Say.note: How to say it": "Cómo se pronuncia",
   "site/src/views/sponsor_form.Say.other_family: It's someone else": "Es alguien más",
   "site/src/views/sponsor_form.Say.renamed: {name} has already been thanked. Is the new name a correction, or someone else who's still to be thanked?": "A {name} ya se le dieron las gracias. ¿El nombre nuevo es una corrección, o es alguien más a quien falta agradecer?",
   "site/src/views/sponsor_form.Say.same_family: Add the gift to them": "Sumarle este donativo",
