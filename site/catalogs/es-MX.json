@@ -139,24 +139,24 @@
   "site/src/views/sponsor_fields.Say.note: How to say it": "Cómo se pronuncia",
   "site/src/views/sponsor_form.Say.already_thanked: This donor has already been thanked anonymously.": "A este donante ya se le agradeció de forma anónima.",
   "site/src/views/sponsor_form.Say.changed_elsewhere: Nothing was saved, because another tab has changed this padrino. Cancel, and look again.": "No se guardó nada, porque este padrino cambió en otra pestaña. Cancela y vuelve a revisarlo.",
-  "site/src/views/sponsor_form.Say.correction: It's a correction": "Es una corrección",
   "site/src/views/sponsor_form.Say.edit_heading: Edit padrino": "Editar padrino",
   "site/src/views/sponsor_form.Say.evening_over: The last card has been read. Take it back to add someone.": "Ya se leyó la última tarjeta. Márcala como no leída para agregar a alguien.",
-  "site/src/views/sponsor_form.Say.gives_away: “{text}” would be read aloud, and has this donor's name in it.": "“{text}” se leería en voz alta, y lleva el nombre de este donante.",
   "site/src/views/sponsor_form.Say.list_full: This dance has no room for another padrino.": "En este baile ya no cabe otro padrino.",
-  "site/src/views/sponsor_form.Say.namesake: {name} is already on the list, and should only be thanked once.": "{name} ya está en la lista, y hay que agradecerle una sola vez.",
   "site/src/views/sponsor_form.Say.new_heading: New padrino": "Nuevo padrino",
-  "site/src/views/sponsor_form.Say.other_family: It's someone else": "Es alguien más",
-  "site/src/views/sponsor_form.Say.renamed: {name} has already been thanked. Is the new name a correction, or someone else who's still to be thanked?": "A {name} ya se le dieron las gracias. ¿El nombre nuevo es una corrección, o es alguien más a quien falta agradecer?",
-  "site/src/views/sponsor_form.Say.same_family: Add the gift to them": "Sumarle este donativo",
   "site/src/views/sponsor_form.Say.save: Save padrino": "Guardar padrino",
-  "site/src/views/sponsor_form.Say.save_anyway: That isn't about them. Save": "No se refiere al donante. Guardar",
-  "site/src/views/sponsor_form.Say.thanked: Already thanked.": "Ya se le dieron las gracias.",
   "site/src/views/sponsor_form.Say.thanked_meanwhile: Nothing was saved, because another tab has just thanked this padrino.": "No se guardó nada, porque a este padrino se le acaba de agradecer en otra pestaña.",
-  "site/src/views/sponsor_form.Say.unannounced: Already thanked, so the new gift won't be announced.": "Ya se le dieron las gracias, así que el nuevo donativo no se anunciará.",
   "site/src/views/sponsor_form.Say.unknown_sponsor: This padrino is no longer on the list.": "Este padrino ya no está en la lista.",
-  "site/src/views/sponsor_form.Say.waiting: Not thanked yet.": "Falta agradecerle.",
   "site/src/views/sponsor_form.Say.was_thanked: They've already been thanked, and won't be on another card.": "Ya se le dieron las gracias, y no saldrá en otra tarjeta.",
+  "site/src/views/sponsor_questions.Say.correction: It's a correction": "Es una corrección",
+  "site/src/views/sponsor_questions.Say.gives_away: “{text}” would be read aloud, and has this donor's name in it.": "“{text}” se leería en voz alta, y lleva el nombre de este donante.",
+  "site/src/views/sponsor_questions.Say.namesake: {name} is already on the list, and should only be thanked once.": "{name} ya está en la lista, y hay que agradecerle una sola vez.",
+  "site/src/views/sponsor_questions.Say.other_family: It's someone else": "Es alguien más",
+  "site/src/views/sponsor_questions.Say.renamed: {name} has already been thanked. Is the new name a correction, or someone else who's still to be thanked?": "A {name} ya se le dieron las gracias. ¿El nombre nuevo es una corrección, o es alguien más a quien falta agradecer?",
+  "site/src/views/sponsor_questions.Say.same_family: Add the gift to them": "Sumarle este donativo",
+  "site/src/views/sponsor_questions.Say.save_anyway: That isn't about them. Save": "No se refiere al donante. Guardar",
+  "site/src/views/sponsor_questions.Say.thanked: Already thanked.": "Ya se le dieron las gracias.",
+  "site/src/views/sponsor_questions.Say.unannounced: Already thanked, so the new gift won't be announced.": "Ya se le dieron las gracias, así que el nuevo donativo no se anunciará.",
+  "site/src/views/sponsor_questions.Say.waiting: Not thanked yet.": "Falta agradecerle.",
   "site/src/views/sponsors_screen.Say.actions: Actions": "Acciones",
   "site/src/views/sponsors_screen.Say.add: Add padrino": "Agregar padrino",
   "site/src/views/sponsors_screen.Say.ask_to_remove: Remove this padrino?": "¿Quitar a este padrino?",

@@ -10,6 +10,7 @@ import ./rules/program { Act, ActId, Break, BreakCount, Minutes }
 import ./rules/sample
 import ./rules/sponsors { Presence, Sponsor, SponsorId }
 import ./rules/stakes { Stakes }
+import ./rules/submission { Submission }
 import ./rules/words { Words }
 import ./store
 import ./wall_clock
@@ -70,12 +71,12 @@ pub fn move_act(move: sortable.Move<ActId>) {
   })
 }
 
-// `editing` is none for a new sponsor.
-pub fn save_sponsor(editing: Seen?, sponsor: Sponsor, is_correction: Bool) {
+pub fn save_sponsor(ready: Submission) {
+  sponsor = ready.sponsor()
   store.change(it => {
-    if editing is some(seen) {
+    if ready.replaces() is some(seen) {
       if not it.dance.still_has(seen) { fail Refusal.changed_elsewhere }
-      it.dance.revise_sponsor(seen.id, sponsor, is_correction: is_correction)
+      it.dance.revise_sponsor(seen.id, sponsor, is_correction: ready.renaming == :correction)
     } else {
       _ = it.dance.add_sponsor(sponsor)
     }

@@ -4,35 +4,25 @@ import widgets/dialog
 import ../rules/evening { Refusal }
 import ../rules/namesakes { Namesake }
 import ../rules/sponsor_draft { SponsorDraft }
-import ../rules/sponsors { Sponsor, SponsorId }
-import ../rules/withholding
+import ../rules/sponsors { SponsorId }
+import ../rules/submission { Renaming, Submission }
 import ../state
-import ./reader
 import ./sponsor_fields { SponsorFields, focus_note }
+import ./sponsor_questions { AskAboutGiveaways, AskAboutNamesakes, AskAboutRenaming }
 import ./unsaved
 
-table Say                | text: Literal? {
-  new_heading            | `New padrino`
-  edit_heading           | `Edit padrino`
-  was_thanked            | `They've already been thanked, and won't be on another card.`
-  cancel                 | `Cancel`
-  save                   | `Save padrino`
-  evening_over           | `The last card has been read. Take it back to add someone.`
-  list_full              | `This dance has no room for another padrino.`
-  already_thanked        | `This donor has already been thanked anonymously.`
-  unknown_sponsor        | `This padrino is no longer on the list.`
-  changed_elsewhere      | `Nothing was saved, because another tab has changed this padrino. Cancel, and look again.`
-  thanked_meanwhile      | `Nothing was saved, because another tab has just thanked this padrino.`
-  renamed(name: Text)    | `{name} has already been thanked. Is the new name a correction, or someone else who's still to be thanked?`
-  correction             | `It's a correction`
-  namesake(name: Text)   | `{name} is already on the list, and should only be thanked once.`
-  waiting                | `Not thanked yet.`
-  thanked                | `Already thanked.`
-  unannounced            | `Already thanked, so the new gift won't be announced.`
-  same_family            | `Add the gift to them`
-  other_family           | `It's someone else`
-  gives_away(text: Text) | `“{text}” would be read aloud, and has this donor's name in it.`
-  save_anyway            | `That isn't about them. Save`
+table Say           | text: Literal? {
+  new_heading       | `New padrino`
+  edit_heading      | `Edit padrino`
+  was_thanked       | `They've already been thanked, and won't be on another card.`
+  cancel            | `Cancel`
+  save              | `Save padrino`
+  evening_over      | `The last card has been read. Take it back to add someone.`
+  list_full         | `This dance has no room for another padrino.`
+  already_thanked   | `This donor has already been thanked anonymously.`
+  unknown_sponsor   | `This padrino is no longer on the list.`
+  changed_elsewhere | `Nothing was saved, because another tab has changed this padrino. Cancel, and look again.`
+  thanked_meanwhile | `Nothing was saved, because another tab has just thanked this padrino.`
 }
 
 Say is translated
@@ -46,17 +36,14 @@ table explain(refusal: Refusal) -> Say {
   :thanked_meanwhile => :thanked_meanwhile
 }
 
-// What the host says of a name that she has typed over a thanked one.
-type Renaming = correction | someone_else
-
-type Doubt = namesakes(List<Namesake>) | gives_name_away(List<Text>)
-
 // `id` is none for a new sponsor.
 pub view SponsorForm(id: SponsorId?, on.close) {
   var opened = id.map(known => state.as_shown(known))
   var draft = SponsorDraft(@opened?.sponsor)
+  var submitted: Submission? = none
   var refusal: Refusal? = none
 
+  live question = @submitted?.question(state.dance, @draft)
   live is_thanked = id is some(known) and state.dance.is_thanked(known)
   live heading = say(if id is none { :new_heading } else { :edit_heading })
 
@@ -66,54 +53,19 @@ pub view SponsorForm(id: SponsorId?, on.close) {
     await unsaved.ask_before_leaving()
   }
 
-  // A doubt is raised when she saves, and goes as soon as she changes the form.
-  var submitted: Sponsor? = none
-  var renaming: Renaming? = none
-  live entered = if @submitted == @draft.sponsor() { @submitted } else { none }
-  live editing = if @renaming == :someone_else { none } else { @opened }
-
-  // This is asked first, since the answer decides whether the form holds a new padrino.
-  live asks_about_renaming = @entered is some(entered)
-    and @renaming is none
-    and @opened is some(seen)
-    and state.dance.still_has(seen)
-    and state.dance.renames_thanked(seen.id, entered)
-  live doubt: Doubt? = match @entered {
-    none => none
-    some(donor) if @draft.is_anonymous => {
-      texts = withholding.giveaways(
-        state.dance,
-        @editing?.id,
-        donor,
-        @draft.name,
-        typed_note: @draft.note_line,
-      )
-      if texts.is_empty() { none } else { :gives_name_away(texts) }
-    }
-    some(_) => {
-      found = namesakes.to_ask_about(state.dance, @editing?.id, @draft.name)
-      if found.is_empty() { none } else { :namesakes(found) }
-    }
+  fn submit(renaming: Renaming? = none) {
+    entered = @draft.sponsor() else return focus_note()
+    ready = Submission { opened: @opened, entered, renaming }
+    @submitted = ready
+    if @question is none { save(ready) }
   }
 
-  fn submit(answer: Renaming? = none) {
-    if @draft.is_note_too_long() { return focus_note() }
-    @submitted = @draft.sponsor()
-    @renaming = answer
-    if not @asks_about_renaming and @doubt is none { save() }
-  }
-
-  fn save(same_as: Namesake? = none) {
-    typed = @entered else return
-
-    // The note that the form opened with says the thanked padrino's name, and not someone else's.
-    is_note_left_over = @renaming == :someone_else and typed.note == @opened?.sponsor.note
-    sponsor = if is_note_left_over { Sponsor { ..typed, note: none } } else { typed }
+  fn save(ready: Submission, same_as: Namesake? = none) {
     {
       if same_as is some(other) {
-        state.add_gifts(other, sponsor)
+        state.add_gifts(other, ready.sponsor())
       } else {
-        state.save_sponsor(@editing, sponsor, @renaming == :correction)
+        state.save_sponsor(ready)
       }
     } catch reason {
       @refusal = reason
@@ -131,15 +83,20 @@ pub view SponsorForm(id: SponsorId?, on.close) {
         draft={edit @draft}
         must_stay_anonymous={@is_thanked and @opened?.sponsor.name is none}
       />
-      if @asks_about_renaming and @opened is some(seen) {
-        <RenamingQuestion name={reader.name(seen.sponsor)} on.answer={submit(answer: value)}/>
-      } else if @doubt is some(doubt) {
-        <Question
-          doubt={doubt}
-          is_new={@editing is none}
-          on.join={save(same_as: value)}
-          on.insist={save()}
-        />
+      if @submitted is some(ready) and @question is some(question) {
+        match question {
+          :renaming(thanked) => <AskAboutRenaming
+            thanked={thanked}
+            on.answer={submit(renaming: value)}
+          />
+          :namesakes(found) => <AskAboutNamesakes
+            found={found}
+            can_join={ready.replaces() is none}
+            on.join={save(ready, same_as: value)}
+            on.insist={save(ready)}
+          />
+          :giveaways(texts) => <AskAboutGiveaways texts={texts} on.insist={save(ready)}/>
+        }
       }
       if @refusal is some(refusal) {
         <p class="alert danger" role="alert">{say(explain(refusal))}</p>
@@ -150,56 +107,4 @@ pub view SponsorForm(id: SponsorId?, on.close) {
       </footer>
     </form>
   </dialog.AlertDialog>
-}
-
-view Asking(children: view()) {
-  // On a phone, she might otherwise see only the first of the answers.
-  task bring_into_view { Window.scroll_to("question") }
-
-  <div id="question" class="alert warning question" role="alert">children()</div>
-}
-
-view RenamingQuestion(name: Text, on.answer: Renaming) {
-  <Asking>
-    <p>{say(:renamed(name))}</p>
-    <button type="button" on.click={on.answer(:correction)}>{say(:correction)}</button>
-    <button type="button" on.click={on.answer(:someone_else)}>{say(:other_family)}</button>
-  </Asking>
-}
-
-view Question(doubt: Doubt, is_new: Bool, on.join: Namesake, on.insist) {
-  <Asking>
-    match doubt {
-      :namesakes(found) => {
-        <p>{say(:namesake(reader.name(found[0].seen.sponsor)))}</p>
-        <ul class="namesakes">
-          for other in found key other.seen.id {
-            <NamesakeRow other={other} can_join={is_new} on.join={on.join(other)}/>
-          }
-        </ul>
-        <button type="button" on.click={on.insist()}>{say(:other_family)}</button>
-      }
-      :gives_name_away(texts) => {
-        for text in texts { <p>{say(:gives_away(text))}</p> }
-        <button type="button" on.click={on.insist()}>{say(:save_anyway)}</button>
-      }
-    }
-  </Asking>
-}
-
-view NamesakeRow(other: Namesake, can_join: Bool, on.join) {
-  <li>
-    <div>
-      <strong class="name" translate="no">{reader.name(other.seen.sponsor)}</strong>
-      <span>{reader.gifts(other.seen.sponsor)}</span>
-      <small>
-        {say(
-          if not other.is_thanked { :waiting } else if can_join { :unannounced } else { :thanked }
-        )}
-      </small>
-    </div>
-    if can_join {
-      <button type="button" on.click={on.join()}>{say(:same_family)}</button>
-    }
-  </li>
 }
