@@ -1,6 +1,5 @@
-import json
-import test_tabs { css, open_tab }
-import ./host { go_to, open_sample, read_next_card }
+import test_tabs { css }
+import ./host { go_to, open_dance, open_sample, read_next_card }
 import ./rules/fixtures { family, three_acts }
 import ./rules/program { ActId }
 
@@ -22,8 +21,7 @@ test "a dance of 200 padrinos reads each name exactly once" {
     )
   }
 
-  tab = open_tab("/")
-  tab.store(:unsent, "dance", json.encode(state.Saved { dance }))
+  tab = open_dance(dance)
   var heard = List<Text>()
   for _ in 0..3 { heard += read_next_card(tab) }
   last_card = read_next_card(tab)

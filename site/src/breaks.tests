@@ -1,16 +1,14 @@
 // A night with breaks, as the host sees it.
-import json
 import test_tabs { BrowserTab, css, open_blank_tab, open_tab, wait }
 import ./host {
   expect_below_notices, finish_card, go_to, names_on, open_sample, read_next_card, read_to_the_end,
-  saved_dance, set_breaks, warnings,
+  saved_dance, set_breaks, store_dance, warnings,
 }
 import ./other_tab { read_card_elsewhere }
 import ./rules/evening { Evening }
 import ./rules/fixtures { bands_night }
 import ./rules/night { at }
 import ./rules/sponsors { Sponsor, SponsorId }
-import ./state { Saved }
 
 with test_tabs
 
@@ -58,7 +56,7 @@ fn open_at_seven(dance: Evening) -> BrowserTab {
   tab = open_blank_tab()
   tab.set_time_zone("Australia/Brisbane")
   tab.visit("/")
-  tab.store(:unsent, "dance", json.encode(Saved { dance }))
+  store_dance(tab, dance)
   tab
 }
 

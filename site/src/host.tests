@@ -89,9 +89,32 @@ pub fn open_program() -> BrowserTab {
   tab
 }
 
+pub fn open_dance(dance: Evening, is_sample: Bool = false) -> BrowserTab {
+  tab = open_tab("/")
+  store_dance(tab, dance, is_sample: is_sample)
+  tab
+}
+
+// Saves a dance as another tab would. A tab that's frozen doesn't hear of it.
+pub fn store_dance(
+  tab: BrowserTab,
+  dance: Evening,
+  is_sample: Bool = false,
+  is_heard: Bool = true,
+) {
+  store_text(tab, json.encode(Saved { dance, is_sample }), is_heard: is_heard)
+}
+
+// For a dance that's damaged, or from an older page.
+pub fn store_text(tab: BrowserTab, text: Str, is_heard: Bool = true) {
+  tab.store(:unsent, "dance", text, is_heard: is_heard)
+}
+
+pub fn saved_text(tab: BrowserTab) -> Text? { tab.stored(:unsent, "dance") }
+
 // Unlike what a test reads from the screen, this has every space of a name.
 pub fn saved_dance(tab: BrowserTab) -> Evening {
-  text = tab.stored(:unsent, "dance") else panic("nothing is saved")
+  text = saved_text(tab) else panic("nothing is saved")
   (json.try_decode<Saved>(text) else panic("what's saved can't be read")).dance
 }
 

@@ -1,13 +1,11 @@
-import json
 import test_tabs { BrowserTab, css, open_tab, wait }
 import ./host {
   add_sponsor, expect_below_notices, give_note, go_to, mark_again, open_sample, read_next_card,
-  set_breaks, type_over,
+  set_breaks, store_dance, type_over,
 }
 import ./rules/fixtures { bands_night }
 import ./rules/planner
 import ./rules/sponsors { SponsorId }
-import ./state { Saved }
 
 test "every screen fits a small phone, even with a long name" with test_tabs {
   set_time_limit(120s)
@@ -114,7 +112,7 @@ fn open_with_notices(width: Int, height: Int) -> BrowserTab {
   tab = open_tab("/")
   tab.resize(width, height)
   tab.set_frame_rate(10)
-  tab.store(:unsent, "dance", json.encode(Saved { dance, is_sample: true }))
+  store_dance(tab, dance, is_sample: true)
   tab
 }
 

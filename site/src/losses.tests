@@ -1,16 +1,14 @@
 // Each way to change the dance, at each stage of the night, drops just what the host agreed to.
-import json
-import test_tabs { BrowserTab, css, open_tab }
+import test_tabs { BrowserTab, css }
 import ./host {
-  add_act, add_sponsor, go_to, open_sample, read_next_card, read_to_the_end, saved_dance,
-  set_breaks, type_over,
+  add_act, add_sponsor, go_to, open_dance, open_sample, read_next_card, read_to_the_end,
+  saved_dance, set_breaks, type_over,
 }
 import ./rules/evening { Evening }
 import ./rules/planner
 import ./rules/program { Act, ActId }
 import ./rules/sample
 import ./rules/sponsors { SponsorId }
-import ./state { Saved }
 
 with test_tabs
 
@@ -101,8 +99,7 @@ test "no change drops a padrino, an act or a card, but for those that she was as
   if stage is :after and not change.is_offered_after { return }
   if stage is :before and change is :skip_break | :take_back | :restart { return }
   was = dance_at(stage, change)
-  tab = open_tab("/")
-  tab.store(:unsent, "dance", json.encode(Saved { dance: was }))
+  tab = open_dance(was)
   make(tab, change)
 
   now = saved_dance(tab)

@@ -1,13 +1,11 @@
 // What another tab may do to the dance while this one is in the middle of something.
-import json
 import test_tabs { BrowserTab }
-import ./host { saved_dance }
+import ./host { saved_dance, store_dance }
 import ./rules/evening { Evening }
 import ./rules/fixtures { family, three_acts }
 import ./rules/planner
 import ./rules/sponsors { Gift, Sponsor, SponsorId }
 import ./rules/words { Words }
-import ./state { Saved }
 
 pub type Meddling =
   | arrival
@@ -36,19 +34,15 @@ pub fn meddle(tab: BrowserTab, meddling: Meddling, id: SponsorId, is_heard: Bool
     :other_dance => dance = with_same_ids()
   }
 
-  save(tab, dance, is_heard)
+  store_dance(tab, dance, is_sample: true, is_heard: is_heard)
   dance
 }
 
 pub fn read_card_elsewhere(tab: BrowserTab, is_heard: Bool) -> Evening {
   var dance = saved_dance(tab)
   expect dance.record(planner.next_card(dance, 0), 0)
-  save(tab, dance, is_heard)
+  store_dance(tab, dance, is_sample: true, is_heard: is_heard)
   dance
-}
-
-fn save(tab: BrowserTab, dance: Evening, is_heard: Bool) {
-  tab.store(:unsent, "dance", json.encode(Saved { dance, is_sample: true }), is_heard: is_heard)
 }
 
 // Each dance counts its ids from zero, so this one has the sample's, for other people.

@@ -1,10 +1,10 @@
 import json
 import test_tabs { BrowserTab, css, open_tab, wait }
 import ../host {
-  add_act, add_sponsor, give_note, go_to, names_on, open_sample, read_next_card, read_to_the_end,
-  saved_dance, saved_notes,
+  add_act, add_sponsor, give_note, go_to, names_on, open_dance, open_sample, read_next_card,
+  read_to_the_end, saved_dance, saved_notes, saved_text, store_dance, store_text,
 }
-import ../rules/evening { Card }
+import ../rules/evening { Card, Evening }
 import ../rules/fixtures { bands_night, dinner, family, three_acts }
 import ../rules/night
 import ../rules/program { id_limit }
@@ -102,7 +102,7 @@ test "a copy from before there were breaks opens with none, and has the same car
     open_copy(tab, copy_from_before_breaks)
     tab.click("Replace it")
   } else {
-    tab.store(:unsent, "dance", copy_from_before_breaks.utf8_lossy())
+    store_text(tab, copy_from_before_breaks.utf8_lossy())
   }
 
   expect saved_dance(tab).program.acts.map(act => act.breaks) == [0, 0, 0, 0, 0, 0]
@@ -121,7 +121,7 @@ test "a copy from before there were notes opens with none, and has the same card
     open_copy(tab, copy_from_before_notes)
     tab.click("Replace it")
   } else {
-    tab.store(:unsent, "dance", copy_from_before_notes.utf8_lossy())
+    store_text(tab, copy_from_before_notes.utf8_lossy())
   }
 
   sample = open_tab("/", browser: "phone")
@@ -158,8 +158,7 @@ test "a skip goes along with a copy, unless it's repeated or its act has no brea
   var dance = bands_night()
   p20 = SponsorId(19)
   dance.revise_sponsor(p20, Sponsor { ..dance.sponsors[p20], leaves_at: night.at(21, 0) })
-  laptop = open_tab("/")
-  laptop.store(:unsent, "dance", json.encode(Saved { dance, is_sample: true }))
+  laptop = open_dance(dance, is_sample: true)
   _ = read_next_card(laptop)
   laptop.click("Skip this break")
   wait(1s)
@@ -175,7 +174,7 @@ test "a skip goes along with a copy, unless it's repeated or its act has no brea
   ] {
     open_copy(phone, file.replace(sound, broken).bytes)
     expect phone.is_visible("That file isn't a dance from this page. Nothing was changed.")
-    expect phone.stored(:unsent, "dance") is none
+    expect saved_text(phone) is none
     phone.click("Close")
   }
 
@@ -209,7 +208,7 @@ test "a copy holds the whole dance, and replaces nothing until the host agrees" 
   laptop.click("Download a copy")
   phone = open_tab("/", browser: "phone")
   open_copy(phone, laptop.downloads()[0].body)
-  expect phone.stored(:unsent, "dance") is none
+  expect saved_text(phone) is none
   phone.click("Replace it")
   expect saved_dance(phone) == saved_dance(laptop)
 }
@@ -247,7 +246,7 @@ test "the question says what an older copy would undo" {
   expect warnings(phone) == (false, false)
 }
 
-fn dance_with(has_anonymous_donor: Bool, has_read_card: Bool) -> Text {
+fn dance_with(has_anonymous_donor: Bool, has_read_card: Bool) -> Evening {
   var dance = three_acts()
   dance.add_sponsor(family("Ruiz"))
   dance.add_sponsor(Sponsor { name: if has_anonymous_donor { none } else { "Vega" } })
@@ -255,21 +254,21 @@ fn dance_with(has_anonymous_donor: Bool, has_read_card: Bool) -> Text {
     expect dance.record(Card { occasion: :before_act(dinner), sponsors: [] }, 0)
   }
 
-  json.encode(Saved { dance })
+  dance
 }
 
 test "a copy only replaces a dance once she's had each warning that's due, however late it arose" {
   set_time_limit(240s)
   at_first = (each(true, false), each(true, false))
   by_then = (each(true, false), each(true, false))
-  tab = open_tab("/")
-  tab.store(:unsent, "dance", dance_with(at_first.0, at_first.1))
+  tab = open_dance(dance_with(at_first.0, at_first.1))
   open_copy(tab, sound_backup.bytes)
   expect warnings(tab) == at_first
-  tab.store(:unsent, "dance", dance_with(by_then.0, by_then.1), is_heard: false)
+  changed = dance_with(by_then.0, by_then.1)
+  store_dance(tab, changed, is_heard: false)
   tab.click("Replace it")
   if (by_then.0 and not at_first.0) or (by_then.1 and not at_first.1) {
-    expect tab.stored(:unsent, "dance") == dance_with(by_then.0, by_then.1)
+    expect saved_text(tab) == json.encode(Saved { dance: changed })
     expect warnings(tab) == by_then
     tab.click("Replace it")
   }
@@ -289,7 +288,7 @@ test "starting over keeps the padrinos, and erasing doesn't" {
 
 test "the host is told if what was saved can't be read" {
   tab = open_sample()
-  tab.store(:unsent, "dance", `{"dance": 5}`)
+  store_text(tab, `{"dance": 5}`)
   expect tab.is_visible(
     "The dance that was saved here can't be read. If you have a copy, open it from the menu."
   )
@@ -297,7 +296,7 @@ test "the host is told if what was saved can't be read" {
 
 test "a dance that can't be read can still be erased, or replaced by a copy" {
   tab = open_sample()
-  tab.store(:unsent, "dance", `{"dance": 5}`)
+  store_text(tab, `{"dance": 5}`)
   expect tab.count(css("main > .alert.danger")) == 1
   if each(true, false) {
     choose(tab, "Erase this dance")

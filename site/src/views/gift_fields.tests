@@ -1,10 +1,8 @@
-import json
 import test_tabs { BrowserTab, css, open_tab, wait }
-import ../host { go_to, open_sample, saved_dance }
+import ../host { go_to, open_sample, saved_dance, store_dance }
 import ../rules/sample
 import ../rules/sponsors { Gift, Sponsor, SponsorId }
 import ../rules/words { Words }
-import ../state { Saved }
 
 with test_tabs
 
@@ -83,7 +81,7 @@ test "two quick presses on any bin remove just its gift, even beside one that's 
       var dance = sample.dance()
       given = gifts.map(gift => Gift { what: Words("", gift) })
       dance.revise_sponsor(garage, Sponsor { ..dance.sponsors[garage], gifts: given })
-      tab.store(:unsent, "dance", json.encode(Saved { dance }))
+      store_dance(tab, dance)
       tab.click("Edit Taller Argüelles")
       press_twice(tab, "Remove gift {position + 1}", press)
       _ = gifts.remove(position)

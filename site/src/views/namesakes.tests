@@ -1,13 +1,11 @@
 // Entering a name that's already on the list.
-import json
-import test_tabs { BrowserTab, css, open_tab }
-import ../host { add_sponsor, open_sample, read_next_card, saved_dance, type_over }
+import test_tabs { BrowserTab, css }
+import ../host { add_sponsor, open_dance, open_sample, read_next_card, saved_dance, type_over }
 import ../other_tab { read_card_elsewhere }
 import ../rules/evening { Card }
 import ../rules/fixtures { family, three_acts }
 import ../rules/sponsors { Gift, Sponsor, SponsorId }
 import ../rules/words { Words }
-import ../state { Saved }
 
 with test_tabs
 
@@ -55,8 +53,7 @@ test "every namesake is listed, and only the chosen one gets the gift" {
     notes += [name, "gift {i}", if is_thanked { unannounced } else { waiting }]
   }
 
-  tab = open_tab("/")
-  tab.store(:unsent, "dance", json.encode(Saved { dance }))
+  tab = open_dance(dance)
   add_sponsor(tab, "Sra Pena", "el pastel", "the cake", "All evening")
   expect listed(tab) == notes
 

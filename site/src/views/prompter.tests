@@ -1,7 +1,6 @@
-import json
 import test_tabs { css, open_tab, wait }
 import ../host {
-  finish_card, go_to, mark_again, names_on, open_sample, read_next_card, saved_dance,
+  finish_card, go_to, mark_again, names_on, open_sample, read_next_card, saved_dance, store_dance,
 }
 import ../other_tab { Meddling, meddle }
 import ../rules/sponsors { SponsorId }
@@ -44,8 +43,7 @@ test "a tab that missed another's card can't thank its family again" {
   var elsewhere = saved_dance(tab)
   expect planner.pause_card(elsewhere, 0) is some(card) and elsewhere.record(card, 0)
   tab.click("Read this card")
-  saved = state.Saved { dance: elsewhere, is_sample: true }
-  tab.store(:unsent, "dance", json.encode(saved), is_heard: false)
+  store_dance(tab, elsewhere, is_sample: true, is_heard: false)
   wait(1s)
   tab.click("I've read it")
   expect saved_dance(tab) == elsewhere

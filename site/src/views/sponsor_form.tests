@@ -1,7 +1,7 @@
 import test_tabs { BrowserTab, TabStorageArea, css }
 import ../host {
   add_act, add_sponsor, give_note, go_to, mark_again, names_on, open_program, open_sample,
-  read_next_card, saved_dance, type_over, warnings,
+  read_next_card, saved_dance, saved_text, store_text, type_over, warnings,
 }
 
 with test_tabs
@@ -183,9 +183,9 @@ test "the card in hand is stored without its names, which may yet be withheld" {
 
 test "a name that's withheld also goes from the copy of a dance that couldn't be read in full" {
   tab = open_sample()
-  text = tab.stored(:unsent, "dance") else panic("the sample is saved")
+  text = saved_text(tab) else panic("the sample is saved")
   damaged = each(text[..text.size - 1], `{"from_a_later_version":1,` + text[1..])
-  tab.store(:unsent, "dance", damaged)
+  store_text(tab, damaged)
 
   // The copy is made by the next save, which may be the one that withholds the name.
   if each(true, false) {

@@ -1,5 +1,5 @@
 import test_tabs { BrowserTab, css, open_tab }
-import ../host { add_act, add_sponsor, go_to, open_program, open_sample, saved_dance }
+import ../host { add_act, add_sponsor, go_to, open_program, open_sample, saved_dance, saved_text }
 import ../other_tab { meddle }
 
 with test_tabs
@@ -41,7 +41,7 @@ test "a name that's withheld goes from the page, from storage and from another t
   other = open_tab("/")
   go_to(other, "Padrinos")
   other.click("Edit Familia Peña")
-  expect tab.stored(:unsent, "dance")?.contains("Peña") == true
+  expect saved_text(tab)?.contains("Peña") == true
   tab.click("Edit Familia Peña")
   tab.click("Keep this donor anonymous")
   tab.click("Save padrino")

@@ -1,8 +1,7 @@
-import json
 import test_tabs { css, open_tab }
 import ../host {
   add_act, add_sponsor, finish_card, go_to, names_on, open_program, open_sample, read_next_card,
-  saved_dance,
+  saved_dance, store_dance,
 }
 import ../rules/fixtures { three_acts }
 
@@ -52,7 +51,7 @@ test "leaving the sample spares a dance that another tab has begun meanwhile" {
 
 test "a tab that has slept through the planning doesn't put the sample in its place" {
   tab = open_tab("/")
-  tab.store(:unsent, "dance", json.encode(state.Saved { dance: three_acts() }), is_heard: false)
+  store_dance(tab, three_acts(), is_heard: false)
   tab.click("Try a sample dance")
   expect saved_dance(tab) == three_acts()
   expect tab.texts(css(".next-card h2")) == ["dinner"]
