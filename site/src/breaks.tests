@@ -2,13 +2,11 @@
 import test_tabs { BrowserTab, css, open_blank_tab, open_tab, wait }
 import ./host {
   expect_below_notices, finish_card, go_to, names_on, open_sample, read_next_card, read_to_the_end,
-  saved_dance, set_breaks, store_dance, warnings,
+  saved_dance, set_breaks, store_dance, warned_as_leaving,
 }
 import ./other_tab { read_card_elsewhere }
 import ./rules/evening { Evening }
-import ./rules/fixtures { bands_night }
-import ./rules/night { at }
-import ./rules/sponsors { Sponsor, SponsorId }
+import ./rules/fixtures { bands_night, bands_night_with_leaver }
 
 with test_tabs
 
@@ -66,7 +64,7 @@ fn padrinos(first: Int, last: Int) -> List<Text> {
 
 // The next card's title and names, and who the warning lists.
 fn up_next(tab: BrowserTab) -> (Text, List<Text>, List<Text>) {
-  (tab.texts(css(".next-card h2"))[0], names_on(tab, ".next-card"), warnings(tab))
+  (tab.texts(css(".next-card h2"))[0], names_on(tab, ".next-card"), warned_as_leaving(tab))
 }
 
 fn skip(tab: BrowserTab) {
@@ -130,10 +128,7 @@ test "the notice goes on to the next late break, and goes with the last, or with
 
 test "a skip moves on and thanks nobody, and can be taken back" {
   set_time_limit(120s)
-  var dance = bands_night()
-  p20 = SponsorId(19)
-  dance.revise_sponsor(p20, Sponsor { ..dance.sponsors[p20], leaves_at: at(21, 0) })
-  tab = open_at_seven(dance)
+  tab = open_at_seven(bands_night_with_leaver())
   expect not tab.is_visible("Skip this break")
   expect read_next_card(tab) == padrinos(1, 8)
   wait(45m)
@@ -199,16 +194,14 @@ test "a double tap skips just one break" {
 
 test "on a laptop, both notices are in view from the end of the door's list" {
   set_time_limit(120s)
-  var dance = bands_night(padrinos: 30)
-  p30 = SponsorId(29)
-  dance.revise_sponsor(p30, Sponsor { ..dance.sponsors[p30], leaves_at: at(21, 0) })
-  tab = open_at_seven(dance)
+  tab = open_at_seven(bands_night_with_leaver(padrinos: 30))
   tab.resize(1280, 800)
   expect read_next_card(tab) == padrinos(1, 8)
   wait(110m)
   tab.scroll_by(css(".door"), 0.0, 5000.0)
   wait(1s)
-  expect notice(tab) == ["The band · break 1 of 3"] and warnings(tab) == ["P30 · leaves at 9:00 PM"]
+  expect notice(tab) == ["The band · break 1 of 3"]
+    and warned_as_leaving(tab) == ["P30 · leaves at 9:00 PM"]
   expect_below_notices(tab, css(".door li:last-child"), 800)
   tab.click("Read it now")
   expect finish_card(tab) == padrinos(9, 15) + ["P30"]

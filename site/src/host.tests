@@ -62,7 +62,7 @@ pub fn drag_down(tab: BrowserTab, target: Str, x: F64, y: F64, distance: F64) {
   wait(1s)
 }
 
-pub fn warnings(tab: BrowserTab) -> List<Text> { tab.texts(css(".leaving-warning li")) }
+pub fn warned_as_leaving(tab: BrowserTab) -> List<Text> { tab.texts(css(".leaving-warning li")) }
 
 // Both notices, and then the target, are wholly in a window of this height, and none covers
 // another.

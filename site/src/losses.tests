@@ -6,9 +6,9 @@ import ./host {
 }
 import ./rules/evening { Evening }
 import ./rules/planner
-import ./rules/program { Act, ActId }
+import ./rules/program { Act }
 import ./rules/sample
-import ./rules/sponsors { SponsorId }
+import ./sample_ids { garage, raffle }
 
 with test_tabs
 
@@ -107,8 +107,8 @@ test "no change drops a padrino, an act or a card, but for those that she was as
   lost_sponsors = was.sponsors.keys().filter(id => not now.sponsors.has(id))
   lost_acts = was.program.acts.map(act => act.id).filter(id => now.program.act(id) is none)
   lost_cards = was.readings.filter(reading => not now.readings.has(reading))
-  expect lost_sponsors == if change is :remove_sponsor { [SponsorId(10)] } else { [] }
-  expect lost_acts == if change is :remove_act { [ActId(4)] } else { [] }
+  expect lost_sponsors == if change is :remove_sponsor { [garage] } else { [] }
+  expect lost_acts == if change is :remove_act { [raffle] } else { [] }
   expect lost_cards == match change {
     :take_back => was.readings[was.readings.size - 1..]
     :restart => was.readings

@@ -1,7 +1,8 @@
 // Notes on how to say a name.
 import test_tabs { BrowserTab, css, open_tab }
 import ./host {
-  finish_card, give_note, go_to, open_sample, read_next_card, saved_dance, saved_notes, warnings,
+  finish_card, give_note, go_to, open_sample, read_next_card, saved_dance, saved_notes,
+  warned_as_leaving,
 }
 
 with test_tabs
@@ -29,7 +30,7 @@ test "a note is under its name on the next card and in hand, and nowhere else on
   give_note(tab, cuca, "KOO-kah sahl-DEE-var")
   go_to(tab, "Tonight")
   expect lines_on(tab, ".next-card") == expected and tab.count(css(".note")) == 2
-  expect warnings(tab) == ["{cuca} · leaves at 7:45 PM"]
+  expect warned_as_leaving(tab) == ["{cuca} · leaves at 7:45 PM"]
   expect tab.texts(css(".timeline")) == evening
   tab.click("Read this card")
   expect lines_on(tab, "dialog") == expected

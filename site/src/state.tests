@@ -1,10 +1,9 @@
 import test_tabs { BrowserTab, css, role }
 import ./host { go_to, open_sample, saved_dance }
 import ./other_tab { Meddling, meddle }
+import ./sample_ids { butcher }
 
 with test_tabs
-
-const butcher = SponsorId(3)
 
 // Each of these is about the butcher or an act, and ends with a press of its button.
 table Decision | button: Str {

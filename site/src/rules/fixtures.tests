@@ -1,5 +1,6 @@
 // A small dance that the tests of the rules share.
 import ./evening { Evening }
+import ./night
 import ./program { ActId }
 import ./sponsors { Gift, Presence, Sponsor }
 import ./words { Words }
@@ -27,5 +28,13 @@ pub fn bands_night(padrinos: Int = 20) -> Evening {
   var dance = Evening()
   act = dance.add_act(Words("La banda", "The band"), 180, breaks: 3)
   for n in 1..=padrinos { dance.add_sponsor(family("P{n}", act: act)) }
+  dance
+}
+
+// The same, but the last of its padrinos leaves at 9:00, between the second break and the third.
+pub fn bands_night_with_leaver(padrinos: Int = 20) -> Evening {
+  var dance = bands_night(padrinos: padrinos - 1)
+  leaver = family("P{padrinos}", act: dance.program.acts[0].id)
+  dance.add_sponsor(Sponsor { ..leaver, leaves_at: night.at(21, 0) })
   dance
 }

@@ -5,10 +5,11 @@ import ../host {
   read_to_the_end, saved_dance, saved_notes, saved_text, store_dance, store_text,
 }
 import ../rules/evening { Card, Evening }
-import ../rules/fixtures { bands_night, dinner, family, three_acts }
+import ../rules/fixtures { bands_night_with_leaver, dinner, family, three_acts }
 import ../rules/night
 import ../rules/program { id_limit }
-import ../rules/sponsors { Sponsor, SponsorId }
+import ../rules/sponsors { Sponsor }
+import ../sample_ids { dona_cuca }
 import ../state { Saved }
 
 with test_tabs
@@ -140,7 +141,7 @@ test "a note outlasts a reload, a new leaving time and starting over, and goes a
   laptop.click("Edit Doña Cuca Saldívar")
   laptop.type("Leaving early? At what time", "21:00")
   laptop.click("Save padrino")
-  expect saved_dance(laptop).sponsors[SponsorId(15)].leaves_at == night.at(21, 0)
+  expect saved_dance(laptop).sponsors[dona_cuca].leaves_at == night.at(21, 0)
   choose(laptop, "Start the night over")
   laptop.click("Start over")
   expect laptop.is_visible("Padrinos thanked: 0 of 16")
@@ -155,10 +156,7 @@ test "a note outlasts a reload, a new leaving time and starting over, and goes a
 
 test "a skip goes along with a copy, unless it's repeated or its act has no breaks" {
   set_time_limit(120s)
-  var dance = bands_night()
-  p20 = SponsorId(19)
-  dance.revise_sponsor(p20, Sponsor { ..dance.sponsors[p20], leaves_at: night.at(21, 0) })
-  laptop = open_dance(dance, is_sample: true)
+  laptop = open_dance(bands_night_with_leaver(), is_sample: true)
   _ = read_next_card(laptop)
   laptop.click("Skip this break")
   wait(1s)
@@ -217,7 +215,7 @@ const names_warning = "An older copy may still have the name of a donor who's no
 const thanks_warning = "Families thanked since the copy was made will come up again."
 
 // Whether the question warns of names, and whether of thanks.
-fn warnings(tab: BrowserTab) -> (Bool, Bool) {
+fn stakes_warned_of(tab: BrowserTab) -> (Bool, Bool) {
   expect tab.is_visible("Replace the dance on this device with the one in the file?")
   (tab.screen().contains(names_warning), tab.screen().contains(thanks_warning))
 }
@@ -231,7 +229,7 @@ test "the question says what an older copy would undo" {
   tab.click("Close")
   file = tab.downloads()[0].body
   open_copy(tab, file)
-  expect warnings(tab) == (true, true)
+  expect stakes_warned_of(tab) == (true, true)
   tab.click("Cancel")
   expect saved_dance(tab) == before
   tab.click("Close")
@@ -239,11 +237,11 @@ test "the question says what an older copy would undo" {
   choose(tab, "Start the night over")
   tab.click("Start over")
   open_copy(tab, file)
-  expect warnings(tab) == (true, false)
+  expect stakes_warned_of(tab) == (true, false)
 
   phone = open_tab("/", browser: "phone")
   open_copy(phone, file)
-  expect warnings(phone) == (false, false)
+  expect stakes_warned_of(phone) == (false, false)
 }
 
 fn dance_with(has_anonymous_donor: Bool, has_read_card: Bool) -> Evening {
@@ -263,13 +261,13 @@ test "a copy only replaces a dance once she's had each warning that's due, howev
   by_then = (each(true, false), each(true, false))
   tab = open_dance(dance_with(at_first.0, at_first.1))
   open_copy(tab, sound_backup.bytes)
-  expect warnings(tab) == at_first
+  expect stakes_warned_of(tab) == at_first
   changed = dance_with(by_then.0, by_then.1)
   store_dance(tab, changed, is_heard: false)
   tab.click("Replace it")
   if (by_then.0 and not at_first.0) or (by_then.1 and not at_first.1) {
     expect saved_text(tab) == json.encode(Saved { dance: changed })
-    expect warnings(tab) == by_then
+    expect stakes_warned_of(tab) == by_then
     tab.click("Replace it")
   }
 

@@ -1,7 +1,7 @@
 import test_tabs { css, open_blank_tab, open_tab, wait }
 import ../host {
   add_act, add_sponsor, finish_card, give_note, go_to, mark_again, names_on, open_sample,
-  read_next_card, warnings,
+  read_next_card, warned_as_leaving,
 }
 
 with test_tabs
@@ -62,11 +62,11 @@ test "the warning names those who are leaving, until they've been thanked" {
   tab = open_sample()
   mark_again(tab, "In the hall: Familia Núñez Peña", "Leaving")
   mark_again(tab, "In the hall: Familia Ortega Luna", "Leaving")
-  expect warnings(tab)
+  expect warned_as_leaving(tab)
     == ["Familia Núñez Peña · leaving now", "Doña Cuca Saldívar · leaves at 7:45 PM"]
   tab.click("Thank them now")
   expect finish_card(tab) == ["Familia Núñez Peña", "Doña Cuca Saldívar"]
-  expect warnings(tab).is_empty()
+  expect warned_as_leaving(tab).is_empty()
   expect tab.texts(css(".door li:has(.success) .name")) == [
     "Doña Cuca Saldívar",
     "Familia Núñez Peña",
@@ -101,9 +101,9 @@ test "the clock alone brings the warning on" {
   expect read_next_card(tab).is_empty()
   tab.click("Check in <b>tía</b> CHELO")
   wait(24m)
-  expect warnings(tab).is_empty()
+  expect warned_as_leaving(tab).is_empty()
   wait(90s)
-  expect warnings(tab) == ["<b>tía</b> CHELO · leaves at 12:40 AM"]
+  expect warned_as_leaving(tab) == ["<b>tía</b> CHELO · leaves at 12:40 AM"]
   expect read_next_card(tab) == ["<b>tía</b> CHELO"]
 }
 

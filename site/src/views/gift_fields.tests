@@ -1,12 +1,11 @@
 import test_tabs { BrowserTab, css, open_tab, wait }
 import ../host { go_to, open_sample, saved_dance, store_dance }
 import ../rules/sample
-import ../rules/sponsors { Gift, Sponsor, SponsorId }
+import ../rules/sponsors { Gift, Sponsor }
 import ../rules/words { Words }
+import ../sample_ids { garage }
 
 with test_tabs
-
-const garage = SponsorId(10)
 
 fn saved_gifts(tab: BrowserTab) -> List<Text> {
   saved_dance(tab).sponsors[garage].gifts.map(gift => gift.what.english)

@@ -6,6 +6,7 @@ import ../rules/evening { Card }
 import ../rules/fixtures { family, three_acts }
 import ../rules/sponsors { Gift, Sponsor, SponsorId }
 import ../rules/words { Words }
+import ../sample_ids { butcher, ortega_luna }
 
 with test_tabs
 
@@ -26,8 +27,7 @@ test "a gift goes to the second of two namesakes, if that's the one she chooses"
   expect listed(tab) == hall + ["Familia Ortega Luna", "the ice", waiting]
   tab.click(css(".namesakes li:nth-child(2) button"))
   expect tab.is_visible("Padrinos thanked: 4 of 17")
-  expect saved_dance(tab).sponsors[SponsorId(0)].gifts.map(gift => gift.what.english)
-    == ["the hall"]
+  expect saved_dance(tab).sponsors[ortega_luna].gifts.map(gift => gift.what.english) == ["the hall"]
 
   for _ in 0..4 { _ = read_next_card(tab) }
   tab.click("Read this card")
@@ -74,7 +74,7 @@ test "a gift waits for the warning if another tab has just thanked its family" {
   expect tab.is_visible("Nothing was saved, because another tab has just thanked this padrino.")
   expect listed(tab) == ["Carnicería El Torito", "the birria", unannounced]
   tab.click("Add the gift to them")
-  expect saved_dance(tab).sponsors[SponsorId(3)].gifts.size == 2
+  expect saved_dance(tab).sponsors[butcher].gifts.size == 2
 }
 
 test "a padrino who's being edited is shown their namesakes, but can't be joined to one" {
@@ -131,7 +131,7 @@ test "namesakes that she keeps apart are saved as typed, and nobody is their own
   type_over(tab, "Familia Ortega Luna", "Fam. Ortega Luna")
   tab.click("It's a correction")
   expect tab.count(css("dialog")) == 0 and tab.is_visible("Padrinos thanked: 4 of 18")
-  expect saved_dance(tab).sponsors[SponsorId(0)].name == "Fam. Ortega Luna"
+  expect saved_dance(tab).sponsors[ortega_luna].name == "Fam. Ortega Luna"
 }
 
 test "a name with an emoji after it is a namesake of the same name without" {

@@ -3,7 +3,7 @@ import ../host {
   finish_card, go_to, mark_again, names_on, open_sample, read_next_card, saved_dance, store_dance,
 }
 import ../other_tab { Meddling, meddle }
-import ../rules/sponsors { SponsorId }
+import ../sample_ids { butcher, de_la_torre, dona_cuca }
 
 with test_tabs
 
@@ -107,10 +107,10 @@ test "a donor who's given a name while their card is in hand is thanked by that 
 test "whatever another tab does, a card keeps its words, or else it can't be recorded" {
   set_time_limit(240s)
   (button, id) = each(
-    ("Read this card", SponsorId(3)),
-    ("Fill a pause", SponsorId(15)),
-    ("Skip to the last card", SponsorId(3)),
-    ("Skip to the last card", SponsorId(6)),
+    ("Read this card", butcher),
+    ("Fill a pause", dona_cuca),
+    ("Skip to the last card", butcher),
+    ("Skip to the last card", de_la_torre),
   )
   meddling = each(Meddling.all)
   tab = open_sample()

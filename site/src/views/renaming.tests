@@ -4,12 +4,10 @@ import ../host {
   give_note, go_to, open_sample, read_to_the_end, saved_dance, saved_notes, type_over,
 }
 import ../other_tab { meddle, read_card_elsewhere }
-import ../rules/sponsors { Sponsor, SponsorId }
+import ../rules/sponsors { Sponsor }
+import ../sample_ids { butcher, garage, ortega_luna, teacher }
 
 with test_tabs
-
-const ortega_luna = SponsorId(0)
-const butcher = SponsorId(3)
 
 test "a family that's typed over a thanked one doesn't count as thanked" {
   tab = open_sample()
@@ -61,8 +59,10 @@ test "nothing is asked about spaces alone, an unthanked family, or a name that's
   tab.type("Name, as you'll say it", "Reyes")
   tab.click("Keep this donor anonymous")
   tab.click("Save padrino")
-  names = saved_dance(tab).sponsors.values().map(sponsor => sponsor.name)
-  expect names[0] == "Familia OrtegaLuna" and names[1] is none and names[10] == "Taller Soto"
+  sponsors = saved_dance(tab).sponsors
+  expect sponsors[ortega_luna].name == "Familia OrtegaLuna"
+    and sponsors[garage].name == "Taller Soto"
+  expect sponsors[teacher].name is none
 }
 
 test "after the last card, someone else is refused, and a correction isn't" {
@@ -92,9 +92,9 @@ test "a new name that's already on the list is asked about next, whatever the fi
   expect tab.has_text(css("dialog [role=alert]"), "Taller Argüelles is already on the list")
   expect saved_dance(tab) == before
   tab.click(second)
-  sponsors = saved_dance(tab).sponsors.values()
-  expect sponsors[0].name == thanked_name and sponsors[10].gifts.size == garage_gifts
-  expect sponsors.count(sponsor => sponsor.name == "Taller Argüelles") == garages
+  sponsors = saved_dance(tab).sponsors
+  expect sponsors[ortega_luna].name == thanked_name and sponsors[garage].gifts.size == garage_gifts
+  expect sponsors.count((_, sponsor) => sponsor.name == "Taller Argüelles") == garages
 }
 
 // Types over Familia Ortega Luna, who has a note, as does Taller Argüelles.

@@ -1,8 +1,9 @@
 import test_tabs { BrowserTab, TabStorageArea, css }
 import ../host {
   add_act, add_sponsor, give_note, go_to, mark_again, names_on, open_program, open_sample,
-  read_next_card, saved_dance, saved_text, store_text, type_over, warnings,
+  read_next_card, saved_dance, saved_text, store_text, type_over, warned_as_leaving,
 }
+import ../sample_ids { ortega_luna }
 
 with test_tabs
 
@@ -49,7 +50,7 @@ test "a corrected name is saved exactly as it's typed, and so is one that's left
   tab = open_sample()
   type_over(tab, "Familia Ortega Luna", name)
   tab.click("It's a correction")
-  expect saved_names(tab)[0] == name
+  expect saved_dance(tab).sponsors[ortega_luna].name == name
   corrected = saved_dance(tab)
   tab.click(css("tbody tr:first-child .row-buttons button:first-child"))
   expect tab.value("Name, as you'll say it") == name
@@ -75,7 +76,7 @@ test "correcting the name of a family that's leaving keeps its warning" {
   tab = open_sample()
   mark_again(tab, "In the hall: Familia Núñez Peña", "Leaving")
   rename(tab, "Familia Núñez Peña", "Familia Nuñes Peña")
-  expect warnings(tab)
+  expect warned_as_leaving(tab)
     == ["Familia Nuñes Peña · leaving now", "Doña Cuca Saldívar · leaves at 7:45 PM"]
 }
 
@@ -96,7 +97,7 @@ test "adding a gift to a family keeps its warning, unless she gives a new time" 
   tab.type("Leaving early? At what time", typed)
   tab.click("Save padrino")
   tab.click("Add the gift to them")
-  expect warnings(tab) == ["Doña Cuca Saldívar · leaves at {shown}"]
+  expect warned_as_leaving(tab) == ["Doña Cuca Saldívar · leaves at {shown}"]
   expect tab.is_visible("Por la banda y el pastel, gracias a")
 }
 

@@ -1,8 +1,13 @@
 import test_tabs { BrowserTab, css, open_tab }
-import ../host { add_act, add_sponsor, go_to, open_program, open_sample, saved_dance, saved_text }
+import ../host {
+  add_act, add_sponsor, go_to, open_program, open_sample, saved_dance, saved_text,
+  warned_as_leaving,
+}
 import ../other_tab { meddle }
 
 with test_tabs
+
+const only_sponsor = SponsorId(0)
 
 fn one_sponsor() -> BrowserTab {
   tab = open_program()
@@ -93,7 +98,7 @@ test "correcting a name keeps the family in the hall, with its leaving time" {
   tab.click("Edit Doña Cuca Saldívar")
   tab.type("Name, as you'll say it", "Doña Cuca Zaldívar")
   tab.click("Save padrino")
-  expect tab.texts(css(".leaving-warning li")) == ["Doña Cuca Zaldívar · leaves at 7:45 PM"]
+  expect warned_as_leaving(tab) == ["Doña Cuca Zaldívar · leaves at 7:45 PM"]
 }
 
 test "an open form doesn't drop a gift that another tab has added" {
@@ -103,23 +108,23 @@ test "an open form doesn't drop a gift that another tab has added" {
   add_sponsor(other, "Familia Peña", "el pan", "the bread", "All evening")
   other.click("Add the gift to them")
   tab.click("Save padrino")
-  expect saved_dance(tab).sponsors[SponsorId(0)].gifts.size == 2
+  expect saved_dance(tab).sponsors[only_sponsor].gifts.size == 2
   expect tab.has_text(css("dialog [role=alert]"), "Nothing was saved")
 }
 
 test "a form in a tab that has slept doesn't bring a withheld name back" {
   tab = one_sponsor()
   tab.click("Edit Familia Peña")
-  _ = meddle(tab, :withholding, SponsorId(0), false)
+  _ = meddle(tab, :withholding, only_sponsor, false)
   tab.click("Save padrino")
-  expect saved_dance(tab).sponsors[SponsorId(0)].name is none
+  expect saved_dance(tab).sponsors[only_sponsor].name is none
   expect not tab.screen().contains("Peña")
 }
 
 test "agreeing to remove one padrino doesn't remove another dance's" {
   tab = one_sponsor()
   tab.click("Remove Familia Peña")
-  dance = meddle(tab, :other_dance, SponsorId(0), true)
+  dance = meddle(tab, :other_dance, only_sponsor, true)
   tab.click("Remove")
   expect saved_dance(tab) == dance
 }

@@ -1,6 +1,6 @@
 // What the host is shown when she withholds a name.
 import test_tabs { BrowserTab, css }
-import ../host { add_sponsor, give_note, go_to, open_sample, saved_dance, warnings }
+import ../host { add_sponsor, give_note, go_to, open_sample, saved_dance, warned_as_leaving }
 
 with test_tabs
 
@@ -107,5 +107,5 @@ test "unticking the box drops the question, and brings back the name and the lea
   expect tab.value("Name, as you'll say it") == "Doña Cuca Saldívar"
   tab.click("Save padrino")
   expect tab.count(css("dialog")) == 0
-  expect warnings(tab) == ["Doña Cuca Saldívar · leaves at 7:45 PM"]
+  expect warned_as_leaving(tab) == ["Doña Cuca Saldívar · leaves at 7:45 PM"]
 }
