@@ -2,6 +2,7 @@
 import json
 import test_tabs { BrowserTab, css, open_tab, role, wait }
 import ./rules/evening { Evening }
+import ./rules/sponsors { SponsorId }
 import ./state { Saved }
 
 pub fn add_act(tab: BrowserTab, spanish: Str, english: Str, minutes: Str) {
@@ -40,6 +41,18 @@ pub fn give_note(tab: BrowserTab, name: Str, note: Str) {
   go_to(tab, "Padrinos")
   tab.click("Edit {name}")
   tab.type("How to say it", note)
+  tab.click("Save padrino")
+}
+
+pub fn withhold(tab: BrowserTab, name: Str) {
+  go_to(tab, "Padrinos")
+  tab.click("Edit {name}")
+  save_as_anonymous(tab)
+}
+
+// For a form that's already open.
+pub fn save_as_anonymous(tab: BrowserTab) {
+  tab.click("Keep this donor anonymous")
   tab.click("Save padrino")
 }
 
@@ -89,6 +102,16 @@ pub fn open_program() -> BrowserTab {
   tab
 }
 
+pub fn open_with_one_sponsor() -> BrowserTab {
+  tab = open_program()
+  add_act(tab, "La cena", "Dinner", "45")
+  go_to(tab, "Padrinos")
+  add_sponsor(tab, "Familia Peña", "la birria", "the birria", "Dinner")
+  tab
+}
+
+pub const only_sponsor = SponsorId(0)
+
 pub fn open_dance(dance: Evening, is_sample: Bool = false) -> BrowserTab {
   tab = open_tab("/")
   store_dance(tab, dance, is_sample: is_sample)
@@ -121,6 +144,11 @@ pub fn saved_dance(tab: BrowserTab) -> Evening {
 // Each note that's saved, after its padrino's name.
 pub fn saved_notes(tab: BrowserTab) -> List<(Text?, Text)> {
   saved_dance(tab).sponsors.values().filter_map(sponsor => (sponsor.name, try sponsor.note))
+}
+
+// What the list of padrinos says, cell by cell.
+pub fn sponsor_cells(tab: BrowserTab) -> List<Text> {
+  tab.texts(css("tbody td")).filter(cell => cell != "")
 }
 
 // The names on the card that's inside `place`, which have to be the same in both languages.

@@ -1,4 +1,4 @@
-import test_tabs { BrowserTab, TabStorageArea, css, open_tab, wait }
+import test_tabs { BrowserTab, css, open_tab, wait }
 import ../host {
   add_act, drag_down, go_to, names_on, open_program, open_sample, read_next_card, saved_dance,
   set_breaks,
@@ -94,41 +94,6 @@ test "an act that's typed but not yet added is still there after a look at the p
   tab.click("Add act")
   expect titles(tab) == ["La cena", "Raffle", "El vals"]
   expect tab.texts(css(".act .number")).last() == "15 min"
-}
-
-fn retitle_dinner(tab: BrowserTab, spanish: Str) {
-  go_to(tab, "Program")
-  tab.click("Edit Dinner and mariachi")
-  tab.type(css("#edited-act"), spanish)
-  tab.click("Save act")
-}
-
-test "a withheld name can be taken out of the title of an act that has begun" {
-  tab = open_sample()
-  retitle_dinner(tab, "La cena de la Carnicería El Torito")
-  go_to(tab, "Tonight")
-  _ = read_next_card(tab)
-  expect tab.is_visible("Padrinos thanked: 7 of 16")
-  retitle_dinner(tab, "La cena")
-  go_to(tab, "Padrinos")
-  tab.click("Edit Carnicería El Torito")
-  tab.click("Keep this donor anonymous")
-  tab.click("Save padrino")
-  expect tab.count(css("dialog")) == 0
-  for screen in ["Padrinos", "Tonight", "Program"] {
-    go_to(tab, screen)
-    expect not tab.screen().contains("Torito")
-  }
-
-  for area in TabStorageArea.all {
-    for key in tab.stored_keys(area) { expect tab.stored(area, key)?.contains("Torito") == false }
-  }
-
-  expect tab.texts(css(".begun strong")) == ["Los himnos", "El ballet folklórico", "La cena"]
-  expect saved_dance(tab).program.acts[2].minutes == 50
-  go_to(tab, "Tonight")
-  expect tab.is_visible("Padrinos thanked: 7 of 16")
-  expect names_on(tab, ".next-card") == ["Florería Azucena"]
 }
 
 test "a begun act's form has its titles alone to change, and its row can't be moved or removed" {

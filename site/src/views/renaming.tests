@@ -1,7 +1,8 @@
 // Typing a name over that of a padrino who has been thanked.
 import test_tabs { BrowserTab, css }
 import ../host {
-  give_note, go_to, open_sample, read_to_the_end, saved_dance, saved_notes, type_over,
+  give_note, go_to, open_sample, read_to_the_end, save_as_anonymous, saved_dance, saved_notes,
+  type_over,
 }
 import ../other_tab { meddle, read_card_elsewhere }
 import ../rules/sponsors { Sponsor }
@@ -57,8 +58,7 @@ test "nothing is asked about spaces alone, an unthanked family, or a name that's
   type_over(tab, "Taller Argüelles", "Taller Soto")
   tab.click("Edit Maestra Xóchitl Ibarra")
   tab.type("Name, as you'll say it", "Reyes")
-  tab.click("Keep this donor anonymous")
-  tab.click("Save padrino")
+  save_as_anonymous(tab)
   sponsors = saved_dance(tab).sponsors
   expect sponsors[ortega_luna].name == "Familia OrtegaLuna"
     and sponsors[garage].name == "Taller Soto"

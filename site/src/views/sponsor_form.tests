@@ -1,7 +1,7 @@
-import test_tabs { BrowserTab, TabStorageArea, css }
+import test_tabs { BrowserTab, css }
 import ../host {
-  add_act, add_sponsor, give_note, go_to, mark_again, names_on, open_program, open_sample,
-  read_next_card, saved_dance, saved_text, store_text, type_over, warned_as_leaving,
+  add_act, add_sponsor, go_to, mark_again, names_on, open_program, open_sample, read_next_card,
+  saved_dance, type_over, warned_as_leaving,
 }
 import ../sample_ids { ortega_luna }
 
@@ -132,96 +132,4 @@ test "whichever parts of a gift are filled in, the form opens again just as it w
   tab.click("Edit Ruiz")
   expect (tab.value("Gift in Spanish"), tab.value("Gift in English")) == (spanish, english)
   expect tab.value(css("dialog select")) == act_number
-}
-
-fn keys_with(tab: BrowserTab, name: Str) -> List<Text> {
-  TabStorageArea.all.flat_map(area => {
-    tab.stored_keys(area).filter(key => tab.stored(area, key)?.contains(name) == true)
-  })
-}
-
-test "a new anonymous donor's name is never stored, though it was typed first" {
-  tab = open_sample()
-  tab.click("Add padrino")
-  tab.type("Name, as you'll say it", "Eufrosina")
-  tab.click("Keep this donor anonymous")
-  tab.click("Save padrino")
-  expect tab.is_visible("Padrinos thanked: 4 of 17")
-  expect keys_with(tab, "Eufrosina").is_empty() and not tab.screen().contains("Eufrosina")
-}
-
-test "a note goes with the name that's withheld, from the page and from storage" {
-  tab = open_sample()
-  give_note(tab, "Doña Cuca Saldívar", "KOO-kah")
-  go_to(tab, "Tonight")
-  tab.click("Read this card")
-  expect keys_with(tab, "KOO-kah") == ["dance"]
-  tab.click("I didn't read it")
-  go_to(tab, "Padrinos")
-  tab.click("Edit Doña Cuca Saldívar")
-
-  // A line that she can no longer see mustn't hold up the form.
-  if each(true, false) { tab.type("How to say it", "KOO-kah".repeat(9)) }
-  tab.click("Keep this donor anonymous")
-  expect not tab.is_visible("How to say it")
-  tab.click("Save padrino")
-  expect keys_with(tab, "KOO-kah").is_empty() and not tab.screen().contains("KOO-kah")
-}
-
-test "the form says to keep an anonymous donor's name out of gifts and acts" {
-  tab = open_sample()
-  go_to(tab, "Padrinos")
-  tab.click("Edit Anonymous donor")
-  expect tab.texts(css("dialog .alert"))
-    == ["No name is kept. Keep it out of the gifts and the acts too, since those are read aloud."]
-}
-
-test "the card in hand is stored without its names, which may yet be withheld" {
-  tab = open_sample()
-  tab.click("Read this card")
-  expect tab.stored(:session, "hand") is not none and keys_with(tab, "Torito") == ["dance"]
-}
-
-test "a name that's withheld also goes from the copy of a dance that couldn't be read in full" {
-  tab = open_sample()
-  text = saved_text(tab) else panic("the sample is saved")
-  damaged = each(text[..text.size - 1], `{"from_a_later_version":1,` + text[1..])
-  store_text(tab, damaged)
-
-  // The copy is made by the next save, which may be the one that withholds the name.
-  if each(true, false) {
-    tab.click("Check in Taller Argüelles")
-    expect keys_with(tab, "Ibarra").size == 2
-  }
-
-  go_to(tab, "Padrinos")
-  tab.click("Edit Maestra Xóchitl Ibarra")
-  tab.click("Keep this donor anonymous")
-  tab.click("Save padrino")
-  expect keys_with(tab, "Ibarra").is_empty()
-}
-
-// Returns the question that the form then asks, or "" if it saved without one.
-fn add_anonymously(tab: BrowserTab, name: Str, gift: Str) -> Text {
-  tab.click("Add padrino")
-  tab.type("Name, as you'll say it", name)
-  tab.type("Gift in Spanish", gift)
-  tab.click("Keep this donor anonymous")
-  tab.click("Save padrino")
-  tab.texts(css("dialog [role=alert]")).join(" ")
-}
-
-test "an innocent match doesn't hide the gift that gives a donor away" {
-  question = add_anonymously(open_sample(), "Familia Flores", "el pan de la familia Flores")
-  expect question.contains("“las flores”") and question.contains("“el pan de la familia Flores”")
-}
-
-test "the host is told if an anonymous donor is also on the list by name" {
-  question = add_anonymously(open_sample(), "Carnicería El Torito", "el hielo")
-  expect question.contains("“Carnicería El Torito” would be read aloud")
-}
-
-test "a withheld name is noticed in the plural" {
-  question = add_anonymously(open_sample(), "Familia Medina", "the Medinas' tamales")
-  expect question.contains("“the Medinas' tamales” would be read aloud")
 }

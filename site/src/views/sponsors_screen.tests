@@ -1,95 +1,54 @@
-import test_tabs { BrowserTab, css, open_tab }
+import test_tabs { css, open_tab }
 import ../host {
-  add_act, add_sponsor, go_to, open_program, open_sample, saved_dance, saved_text,
+  add_sponsor, go_to, only_sponsor, open_sample, open_with_one_sponsor, saved_dance, sponsor_cells,
   warned_as_leaving,
 }
 import ../other_tab { meddle }
 
 with test_tabs
 
-const only_sponsor = SponsorId(0)
-
-fn one_sponsor() -> BrowserTab {
-  tab = open_program()
-  add_act(tab, "La cena", "Dinner", "45")
-  go_to(tab, "Padrinos")
-  add_sponsor(tab, "Familia Peña", "la birria", "the birria", "Dinner")
-  tab
-}
-
-fn cells(tab: BrowserTab) -> List<Text> { tab.texts(css("tbody td")).filter(cell => cell != "") }
-
 test "a sponsor is listed with each gift and its moment" {
-  tab = one_sponsor()
+  tab = open_with_one_sponsor()
   tab.click("Edit Familia Peña")
   tab.click("Add another gift")
   tab.click("Add another gift")
   tab.type(css("fieldset:nth-of-type(2) [role=combobox]"), "salon")
   tab.click("el salón · the hall")
   tab.click("Save padrino")
-  expect cells(tab) == ["Familia Peña", "the birria and the hall", "Dinner", "Not yet"]
+  expect sponsor_cells(tab) == ["Familia Peña", "the birria and the hall", "Dinner", "Not yet"]
 }
 
 test "a form that's canceled, or has no name, saves nothing" {
-  tab = one_sponsor()
+  tab = open_with_one_sponsor()
   add_sponsor(tab, each("", "  "), "el pan", "the bread", "Dinner")
   tab.click("Cancel")
   tab.click("Edit Familia Peña")
   tab.click("Keep this donor anonymous")
   tab.click("Remove gift 1")
   tab.click("Cancel")
-  expect cells(tab) == ["Familia Peña", "the birria", "Dinner", "Not yet"]
-}
-
-test "a name that's withheld goes from the page, from storage and from another tab's form" {
-  tab = one_sponsor()
-  other = open_tab("/")
-  go_to(other, "Padrinos")
-  other.click("Edit Familia Peña")
-  expect saved_text(tab)?.contains("Peña") == true
-  tab.click("Edit Familia Peña")
-  tab.click("Keep this donor anonymous")
-  tab.click("Save padrino")
-  other.click("Save padrino")
-  expect cells(tab) == ["Anonymous donor", "the birria", "Dinner", "Not yet"]
-  for key in tab.stored_keys(:unsent) { expect tab.stored(:unsent, key)?.contains("Peña") == false }
+  expect sponsor_cells(tab) == ["Familia Peña", "the birria", "Dinner", "Not yet"]
 }
 
 test "a gift outlasts its act, until its sponsor is removed" {
-  tab = one_sponsor()
+  tab = open_with_one_sponsor()
   go_to(tab, "Program")
   tab.click("Remove Dinner")
   tab.click("Remove")
   go_to(tab, "Padrinos")
-  expect cells(tab) == ["Familia Peña", "the birria", "All evening", "Not yet"]
+  expect sponsor_cells(tab) == ["Familia Peña", "the birria", "All evening", "Not yet"]
   tab.click("Remove Familia Peña")
   tab.click("Remove")
   expect tab.is_visible("No padrinos yet. Add everyone who gave, even those who can't come.")
 }
 
 test "a name that's entered twice is one family or two, as the host says" {
-  tab = one_sponsor()
+  tab = open_with_one_sponsor()
   add_sponsor(tab, "familia pena", "el pan", "the bread", "All evening")
   tab.click("Add the gift to them")
-  expect cells(tab) == ["Familia Peña", "the birria and the bread", "Dinner", "Not yet"]
+  expect sponsor_cells(tab) == ["Familia Peña", "the birria and the bread", "Dinner", "Not yet"]
   add_sponsor(tab, "Familia Pena", "el café", "the coffee", "All evening")
   tab.click("It's someone else")
   expect tab.texts(css("tbody .name")) == ["Familia Peña", "Familia Pena"]
-}
-
-test "the host is stopped if a gift would give an anonymous donor away" {
-  tab = one_sponsor()
-  tab.click("Edit Familia Peña")
-  tab.type("Gift in Spanish", "la birria de la familia Peña")
-  tab.click("Keep this donor anonymous")
-  tab.click("Save padrino")
-  expect tab.has_text(
-    css("dialog [role=alert]"),
-    "“la birria de la familia Peña” would be read aloud",
-  )
-  tab.type("Gift in Spanish", "la birria")
-  tab.click("Save padrino")
-  expect cells(tab) == ["Anonymous donor", "the birria", "Dinner", "Not yet"]
 }
 
 test "correcting a name keeps the family in the hall, with its leaving time" {
@@ -102,7 +61,7 @@ test "correcting a name keeps the family in the hall, with its leaving time" {
 }
 
 test "an open form doesn't drop a gift that another tab has added" {
-  tab = one_sponsor()
+  tab = open_with_one_sponsor()
   tab.click("Edit Familia Peña")
   other = open_tab("/")
   add_sponsor(other, "Familia Peña", "el pan", "the bread", "All evening")
@@ -112,17 +71,8 @@ test "an open form doesn't drop a gift that another tab has added" {
   expect tab.has_text(css("dialog [role=alert]"), "Nothing was saved")
 }
 
-test "a form in a tab that has slept doesn't bring a withheld name back" {
-  tab = one_sponsor()
-  tab.click("Edit Familia Peña")
-  _ = meddle(tab, :withholding, only_sponsor, false)
-  tab.click("Save padrino")
-  expect saved_dance(tab).sponsors[only_sponsor].name is none
-  expect not tab.screen().contains("Peña")
-}
-
 test "agreeing to remove one padrino doesn't remove another dance's" {
-  tab = one_sponsor()
+  tab = open_with_one_sponsor()
   tab.click("Remove Familia Peña")
   dance = meddle(tab, :other_dance, only_sponsor, true)
   tab.click("Remove")

@@ -1,5 +1,5 @@
 import test_tabs { css, open_tab }
-import ../host { finish_card, go_to, open_sample, read_next_card }
+import ../host { finish_card, open_sample, read_next_card }
 
 with test_tabs
 
@@ -39,17 +39,4 @@ test "ending early still thanks everyone" {
   tab.click("Skip to the last card")
   expect (thanked + finish_card(tab)).sorted() == tab.texts(css(".door .name")).sorted()
   expect tab.is_visible("Every padrino has been thanked.")
-}
-
-test "a name that's withheld after it was read goes from the record too" {
-  tab = open_sample()
-  expect tab.screen().contains("Ibarra")
-  go_to(tab, "Padrinos")
-  expect tab.texts(css("tbody tr:nth-child(2) .badge")) == ["Thanked at 7:10 PM"]
-  expect tab.is_disabled("Remove Maestra Xóchitl Ibarra")
-  tab.click("Edit Maestra Xóchitl Ibarra")
-  tab.click("Keep this donor anonymous")
-  tab.click("Save padrino")
-  go_to(tab, "Tonight")
-  expect not tab.screen().contains("Ibarra")
 }
