@@ -62,6 +62,25 @@ pub fn mark_again(tab: BrowserTab, marked: Str, choice: Str) {
   tab.click(role(:menuitemradio, choice))
 }
 
+pub fn choose_from_menu(tab: BrowserTab, item: Str) {
+  tab.click("More")
+  tab.click(item)
+}
+
+// This leaves the dialog open.
+pub fn download_copy(tab: BrowserTab) -> List<u8> {
+  choose_from_menu(tab, "Back up, or move to another device")
+  tab.click("Download a copy")
+  tab.downloads()[0].body
+}
+
+// This stops before she agrees to replace the dance.
+pub fn open_copy(tab: BrowserTab, contents: [u8]) {
+  choose_from_menu(tab, "Back up, or move to another device")
+  tab.add_file("padrinos.json", "application/json", contents)
+  tab.type(css("input[type=file]"), "padrinos.json")
+}
+
 // Drags with a mouse, from a point of the target.
 pub fn drag_down(tab: BrowserTab, target: Str, x: F64, y: F64, distance: F64) {
   tab.point_at(target, x, y)

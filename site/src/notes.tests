@@ -1,9 +1,11 @@
 // Notes on how to say a name.
 import test_tabs { BrowserTab, css, open_tab }
 import ./host {
-  finish_card, give_note, go_to, open_sample, read_next_card, saved_dance, saved_notes,
-  warned_as_leaving,
+  choose_from_menu, download_copy, finish_card, give_note, go_to, open_copy, open_sample,
+  read_next_card, saved_dance, saved_notes, warned_as_leaving,
 }
+import ./rules/night
+import ./sample_ids { dona_cuca }
 
 with test_tabs
 
@@ -154,4 +156,25 @@ test "a reload asks first if a note has been typed, even one that's too long" {
   tab.type("How to say it", each("KOO-kah", "ñ".repeat(61)))
   tab.reload()
   expect tab.browser_messages() == ["Leave site?"]
+}
+
+test "a note outlasts a reload, a new leaving time and starting over, and goes along with a copy" {
+  set_time_limit(120s)
+  laptop = open_sample()
+  give_note(laptop, cuca, "KOO-kah")
+  laptop.reload()
+  expect laptop.texts(css(".note")) == ["[KOO-kah]"]
+  laptop.click("Edit {cuca}")
+  laptop.type("Leaving early? At what time", "21:00")
+  laptop.click("Save padrino")
+  expect saved_dance(laptop).sponsors[dona_cuca].leaves_at == night.at(21, 0)
+  choose_from_menu(laptop, "Start the night over")
+  laptop.click("Start over")
+  expect laptop.is_visible("Padrinos thanked: 0 of 16")
+
+  file = download_copy(laptop)
+  phone = open_tab("/", browser: "phone")
+  open_copy(phone, file)
+  phone.click("Replace it")
+  expect saved_notes(phone) == [(cuca, "KOO-kah")]
 }

@@ -38,3 +38,19 @@ pub fn bands_night_with_leaver(padrinos: Int = 20) -> Evening {
   dance.add_sponsor(Sponsor { ..leaver, leaves_at: night.at(21, 0) })
   dance
 }
+
+// A file for a night that has closed, with Ruiz on the first card, and Vega and Luna on the last.
+pub const sound_backup = """
+  \{"dance": \{
+    "program": \{"next_id": 2, "acts": [
+      \{"id": 0, "title": \{"spanish": "la cena"}, "minutes": 60},
+      \{"id": 1, "title": \{"spanish": "el vals"}, "minutes": 30}
+    ]},
+    "next_id": 3,
+    "sponsors": [[0, \{"name": "Ruiz"}], [1, \{"name": "Vega"}], [2, \{"name": "Luna"}]],
+    "readings": [
+      \{"card": \{"occasion": \{"before_act": 0}, "sponsors": [0]}, "at": 780},
+      \{"card": \{"occasion": "closing", "sponsors": [1, 2]}, "at": 840}
+    ]
+  }}
+  """

@@ -1,6 +1,9 @@
 // Entering a name that's already on the list.
 import test_tabs { BrowserTab, css }
-import ../host { add_sponsor, open_dance, open_sample, read_next_card, saved_dance, type_over }
+import ../host {
+  add_sponsor, open_dance, open_sample, open_with_one_sponsor, read_next_card, saved_dance,
+  sponsor_cells, type_over, warned_as_leaving,
+}
 import ../other_tab { read_card_elsewhere }
 import ../rules/evening { Card }
 import ../rules/fixtures { family, three_acts }
@@ -151,4 +154,38 @@ test "namesakes that she has kept apart are only asked about again if the name's
   expect not tab.is_visible("Add the gift to them")
   tab.click("It's someone else")
   expect tab.is_visible("Padrinos thanked: 4 of 17") and added_names(tab) == ["El Taller Arguelles"]
+}
+
+test "a name that's entered twice is one family or two, as the host says" {
+  tab = open_with_one_sponsor()
+  add_sponsor(tab, "familia pena", "el pan", "the bread", "All evening")
+  tab.click("Add the gift to them")
+  expect sponsor_cells(tab) == ["Familia Peña", "the birria and the bread", "Dinner", "Not yet"]
+  add_sponsor(tab, "Familia Pena", "el café", "the coffee", "All evening")
+  tab.click("It's someone else")
+  expect tab.texts(css("tbody .name")) == ["Familia Peña", "Familia Pena"]
+}
+
+test "adding a gift to a family keeps its warning, unless she gives a new time" {
+  (typed, shown) = each(("", "7:45 PM"), ("19:40", "7:40 PM"))
+  tab = open_sample()
+  tab.click("Add padrino")
+  tab.type("Name, as you'll say it", "dona cuca saldivar")
+  tab.type("Gift in Spanish", "el pastel")
+  tab.type("Leaving early? At what time", typed)
+  tab.click("Save padrino")
+  tab.click("Add the gift to them")
+  expect warned_as_leaving(tab) == ["Doña Cuca Saldívar · leaves at {shown}"]
+  expect tab.is_visible("Por la banda y el pastel, gracias a")
+}
+
+test "a gift that's entered again is read once, though its moment or its English was left out" {
+  tab = open_sample()
+  tab.click("Add padrino")
+  tab.type("Name, as you'll say it", "Doña Cuca Saldívar")
+  tab.type("Gift in Spanish", "la banda")
+  tab.type("Gift in English", each("the band", ""))
+  tab.click("Save padrino")
+  tab.click("Add the gift to them")
+  expect tab.is_visible("Por la banda, gracias a") and tab.is_visible("For the band, we thank")
 }

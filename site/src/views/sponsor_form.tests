@@ -1,7 +1,7 @@
-import test_tabs { BrowserTab, css }
+import test_tabs { BrowserTab, css, open_tab }
 import ../host {
-  add_act, add_sponsor, go_to, mark_again, names_on, open_program, open_sample, read_next_card,
-  saved_dance, type_over, warned_as_leaving,
+  add_act, add_sponsor, go_to, mark_again, names_on, only_sponsor, open_program, open_sample,
+  open_with_one_sponsor, read_next_card, saved_dance, sponsor_cells, type_over, warned_as_leaving,
 }
 import ../sample_ids { ortega_luna }
 
@@ -88,30 +88,6 @@ test "correcting the name of a family that has left keeps it for the last card" 
   expect tab.texts(css(".entry:last-child .missing .name")).has("Carnicería El Toro")
 }
 
-test "adding a gift to a family keeps its warning, unless she gives a new time" {
-  (typed, shown) = each(("", "7:45 PM"), ("19:40", "7:40 PM"))
-  tab = open_sample()
-  tab.click("Add padrino")
-  tab.type("Name, as you'll say it", "dona cuca saldivar")
-  tab.type("Gift in Spanish", "el pastel")
-  tab.type("Leaving early? At what time", typed)
-  tab.click("Save padrino")
-  tab.click("Add the gift to them")
-  expect warned_as_leaving(tab) == ["Doña Cuca Saldívar · leaves at {shown}"]
-  expect tab.is_visible("Por la banda y el pastel, gracias a")
-}
-
-test "a gift that's entered again is read once, though its moment or its English was left out" {
-  tab = open_sample()
-  tab.click("Add padrino")
-  tab.type("Name, as you'll say it", "Doña Cuca Saldívar")
-  tab.type("Gift in Spanish", "la banda")
-  tab.type("Gift in English", each("the band", ""))
-  tab.click("Save padrino")
-  tab.click("Add the gift to them")
-  expect tab.is_visible("Por la banda, gracias a") and tab.is_visible("For the band, we thank")
-}
-
 test "a padrino with a moment but no words for their gift is thanked at that moment" {
   tab = open_sample()
   add_sponsor(tab, "Tío Beto", "", "", "Dinner and mariachi")
@@ -132,4 +108,35 @@ test "whichever parts of a gift are filled in, the form opens again just as it w
   tab.click("Edit Ruiz")
   expect (tab.value("Gift in Spanish"), tab.value("Gift in English")) == (spanish, english)
   expect tab.value(css("dialog select")) == act_number
+}
+
+test "correcting a name keeps the family in the hall, with its leaving time" {
+  tab = open_sample()
+  go_to(tab, "Padrinos")
+  tab.click("Edit Doña Cuca Saldívar")
+  tab.type("Name, as you'll say it", "Doña Cuca Zaldívar")
+  tab.click("Save padrino")
+  expect warned_as_leaving(tab) == ["Doña Cuca Zaldívar · leaves at 7:45 PM"]
+}
+
+test "a form that's canceled, or has no name, saves nothing" {
+  tab = open_with_one_sponsor()
+  add_sponsor(tab, each("", "  "), "el pan", "the bread", "Dinner")
+  tab.click("Cancel")
+  tab.click("Edit Familia Peña")
+  tab.click("Keep this donor anonymous")
+  tab.click("Remove gift 1")
+  tab.click("Cancel")
+  expect sponsor_cells(tab) == ["Familia Peña", "the birria", "Dinner", "Not yet"]
+}
+
+test "an open form doesn't drop a gift that another tab has added" {
+  tab = open_with_one_sponsor()
+  tab.click("Edit Familia Peña")
+  other = open_tab("/")
+  add_sponsor(other, "Familia Peña", "el pan", "the bread", "All evening")
+  other.click("Add the gift to them")
+  tab.click("Save padrino")
+  expect saved_dance(tab).sponsors[only_sponsor].gifts.size == 2
+  expect tab.has_text(css("dialog [role=alert]"), "Nothing was saved")
 }
