@@ -43,6 +43,16 @@
   "site/src/app.Say.leave_sample: Start my own": "Empezar el mío",
   "site/src/app.Say.sample: This is a made-up dance, and its clock follows the program.": "Este baile es de ejemplo, y su reloj sigue el programa.",
   "site/src/app.Say.unreadable: The dance that was saved here can't be read. If you have a copy, open it from the menu.": "No se puede leer el baile guardado aquí. Si tienes una copia, ábrela desde el menú.",
+  "site/src/views/act_editor.Say.cancel: Cancel": "Cancelar",
+  "site/src/views/act_editor.Say.change: Edit {act}": "Editar {act}",
+  "site/src/views/act_editor.Say.changed_elsewhere: Nothing was saved, because another tab has changed this act. Cancel, and look again.": "No se guardó nada, porque este número cambió en otra pestaña. Cancela y vuelve a revisarlo.",
+  "site/src/views/act_editor.Say.save: Save act": "Guardar número",
+  "site/src/views/act_form.Say.breaks: Breaks": "Descansos",
+  "site/src/views/act_form.Say.english: Act in English": "Número en inglés",
+  "site/src/views/act_form.Say.minutes: Minutes": "Minutos",
+  "site/src/views/act_form.Say.not_a_count: An act has from 0 to {most} breaks.": "Un número tiene de 0 a {most} descansos.",
+  "site/src/views/act_form.Say.spanish: Act in Spanish": "Número en español",
+  "site/src/views/act_form.Say.too_short: Breaks cut an act into equal parts of at least {part} minutes. With {breaks, plural, one {# break} other {# breaks}}, it needs {needed} minutes or more.": "Los descansos dividen un número en partes iguales de al menos {part} minutos. Con {breaks, plural, one {# descanso} other {# descansos}}, debe durar {needed} minutos o más.",
   "site/src/views/backup_dialog.Say.ask_to_replace: Replace the dance on this device with the one in the file?": "¿Reemplazar el baile de este dispositivo por el del archivo?",
   "site/src/views/backup_dialog.Say.close: Close": "Cerrar",
   "site/src/views/backup_dialog.Say.confirm_replace: Replace it": "Reemplazarlo",
@@ -100,26 +110,17 @@
   "site/src/views/program_screen.Say.association: Association": "Club o asociación",
   "site/src/views/program_screen.Say.begun: Introduced": "Presentado",
   "site/src/views/program_screen.Say.break_count: {breaks, plural, one {# break} other {# breaks}}": "{breaks, plural, one {# descanso} other {# descansos}}",
-  "site/src/views/program_screen.Say.breaks: Breaks": "Descansos",
-  "site/src/views/program_screen.Say.cancel: Cancel": "Cancelar",
   "site/src/views/program_screen.Say.change: Edit {act}": "Editar {act}",
-  "site/src/views/program_screen.Say.changed_elsewhere: Nothing was saved, because another tab has changed this act. Cancel, and look again.": "No se guardó nada, porque este número cambió en otra pestaña. Cancela y vuelve a revisarlo.",
   "site/src/views/program_screen.Say.confirm_removal: Remove": "Quitar",
-  "site/src/views/program_screen.Say.english: Act in English": "Número en inglés",
   "site/src/views/program_screen.Say.full: This dance has no room for another act.": "En este baile ya no cabe otro número.",
   "site/src/views/program_screen.Say.heading: The program": "El programa",
   "site/src/views/program_screen.Say.lead: You'll get a card to read before each act and in each of its breaks, and one more to close the night.": "Tendrás una tarjeta para leer antes de cada número y en cada uno de sus descansos, y otra para cerrar la noche.",
   "site/src/views/program_screen.Say.length: {minutes} min": "{minutes} min",
-  "site/src/views/program_screen.Say.minutes: Minutes": "Minutos",
   "site/src/views/program_screen.Say.no_acts: No acts yet. Add them in the order that they'll happen.": "Aún no hay números. Agrégalos en el orden en que se presentarán.",
-  "site/src/views/program_screen.Say.not_a_count: An act has from 0 to {most} breaks.": "Un número tiene de 0 a {most} descansos.",
   "site/src/views/program_screen.Say.onward: On to the padrinos": "Seguir con los padrinos",
   "site/src/views/program_screen.Say.removal: Its padrinos will still be thanked, at another moment.": "A sus padrinos se les darán las gracias en otro momento.",
   "site/src/views/program_screen.Say.remove: Remove {act}": "Quitar {act}",
-  "site/src/views/program_screen.Say.save: Save act": "Guardar número",
-  "site/src/views/program_screen.Say.spanish: Act in Spanish": "Número en español",
   "site/src/views/program_screen.Say.starts_at: First act starts at": "Hora de inicio",
-  "site/src/views/program_screen.Say.too_short: Breaks cut an act into equal parts of at least {part} minutes. With {breaks, plural, one {# break} other {# breaks}}, it needs {needed} minutes or more.": "Los descansos dividen un número en partes iguales de al menos {part} minutos. Con {breaks, plural, one {# descanso} other {# descansos}}, debe durar {needed} minutos o más.",
   "site/src/views/prompter.Say.back: Go back": "Regresar",
   "site/src/views/prompter.Say.done: I've read it": "Ya la leí",
   "site/src/views/prompter.Say.label: Prompter": "Apuntador",

@@ -1,17 +1,17 @@
 // The dance that the page shows, and the only ways to change it.
 import json { Json }
 import extra/sortable
+import ./rules/act_draft { ActPlan }
 import ./rules/departures
 import ./rules/evening { Evening, Reading, Refusal, Seen }
 import ./rules/held_card { HeldCard }
 import ./rules/namesakes { Namesake }
 import ./rules/night { NightTime }
-import ./rules/program { Act, ActId, Break, BreakCount, Minutes }
+import ./rules/program { Act, ActId, Break }
 import ./rules/sample
 import ./rules/sponsors { Presence, Sponsor, SponsorId }
 import ./rules/stakes { Stakes }
 import ./rules/submission { Submission }
-import ./rules/words { Words }
 import ./store
 import ./wall_clock
 
@@ -38,21 +38,19 @@ pub fn name_association(name: Text) { store.change(it => it.dance.name_associati
 pub fn set_start(start: NightTime) { store.change(it => it.dance.set_start(start)) }
 
 // Returns false if the program has run out of ids.
-pub fn add_act(title: Words, minutes: Minutes, breaks: BreakCount) -> Bool {
+pub fn add_act(plan: ActPlan) -> Bool {
   store.change(it => {
     if not it.dance.program.has_room() { return false }
-    it.dance.add_act(title, minutes, breaks: breaks)
+    it.dance.add_act(plan.title, plan.minutes, breaks: plan.breaks)
     true
   })
 }
 
 // Returns false if another tab has changed the act since the host saw it, or has introduced an act
 // whose minutes or breaks she's changing.
-pub fn revise_act(seen: Act, title: Words, minutes: Minutes, breaks: BreakCount) -> Bool {
-  store.change(it => {
-    it.dance.program.acts.has(seen)
-      and it.dance.revise_act(Act { id: seen.id, title, minutes, breaks })
-  })
+pub fn revise_act(seen: Act, plan: ActPlan) -> Bool {
+  revised = Act { id: seen.id, title: plan.title, minutes: plan.minutes, breaks: plan.breaks }
+  store.change(it => it.dance.program.acts.has(seen) and it.dance.revise_act(revised))
 }
 
 pub fn remove_act(seen: Act) {

@@ -5,5 +5,3 @@
 .title { display: grid; flex: 1; padding-block: 0.3rem; line-height: 1.25; overflow-wrap: anywhere }
 .title small { color: var(--muted-foreground) }
 .break-count { color: var(--primary); font-size: 0.8125rem; font-weight: 600 }
-.minutes, .breaks { width: 6rem }
-form .alert { flex-basis: 100%; margin: 0 }

@@ -3,12 +3,12 @@ import icons { Icon }
 import messages
 import extra/sortable { Sortable }
 import widgets/dialog
+import ../rules/act_draft { ActDraft, ActPlan }
 import ../rules/night
-import ../rules/program {
-  Act, ActId, BreakCount, Minutes, minutes_needed, most_breaks, shortest_part,
-}
-import ../rules/words { Words }
+import ../rules/program { Act, ActId }
 import ../state
+import ./act_editor { ActEditor }
+import ./act_form { ActForm }
 import ./reader
 import ./unsaved
 
@@ -20,19 +20,10 @@ table Say                  | text: Literal? {
   acts                     | `Acts`
   no_acts                  | `No acts yet. Add them in the order that they'll happen.`
   begun                    | `Introduced`
-  spanish                  | `Act in Spanish`
-  english                  | `Act in English`
-  minutes                  | `Minutes`
   length(minutes: Int)     | `{minutes} min`
-  breaks                   | `Breaks`
   break_count(breaks: Int) | `{breaks, plural, one {# break} other {# breaks}}`
-  not_a_count(most: Int)   | `An act has from 0 to {most} breaks.`
-  too_short(part: Int, breaks: Int, needed: Int) | `Breaks cut an act into equal parts of at least {part} minutes. With {breaks, plural, one {# break} other {# breaks}}, it needs {needed} minutes or more.`
   add                      | `Add act`
   full                     | `This dance has no room for another act.`
-  save                     | `Save act`
-  changed_elsewhere        | `Nothing was saved, because another tab has changed this act. Cancel, and look again.`
-  cancel                   | `Cancel`
   change(act: Text)        | `Edit {act}`
   remove(act: Text)        | `Remove {act}`
   ask_to_remove(act: Text) | `Remove {act}?`
@@ -43,15 +34,6 @@ table Say                  | text: Literal? {
 
 Say is translated
 
-// The breaks are kept as they're typed, so that the form itself can say what's wrong with them.
-data ActDraft { title: Words = Words {}, minutes: Minutes? = 20, breaks: Text = "0" }
-
-fn ActDraft.break_count(self) -> BreakCount? { BreakCount.of(try @breaks.trim().to_int()) }
-
-fn draft_of(act: Act) -> ActDraft {
-  ActDraft { title: act.title, minutes: act.minutes, breaks: "{act.breaks}" }
-}
-
 // This outlasts the screen, so an act that she has typed waits for her to add it.
 var new_act = ActDraft {}
 
@@ -61,9 +43,9 @@ task guard_new_act {
   await unsaved.ask_before_leaving()
 }
 
-fn add_new_act(title: Words, minutes: Minutes, breaks: BreakCount) {
-  if not state.add_act(title, minutes, breaks) { return }
-  @new_act = ActDraft { minutes }
+fn add_new_act(plan: ActPlan) {
+  if not state.add_act(plan) { return }
+  @new_act = ActDraft { minutes: plan.minutes }
   Window.focus("new-act")
 }
 
@@ -81,7 +63,7 @@ pub view ProgramScreen(on.finish) {
 
   <section class="sheet stack">
     <hgroup><h2>{say(:heading)}</h2><p>{say(:lead)}</p></hgroup>
-    <Occasion/>
+    <AssociationAndStart/>
     if state.dance.program.acts.is_empty() { <p class="empty">{say(:no_acts)}</p> }
     <div class="acts">
       for act in state.dance.begun_acts() {
@@ -100,7 +82,7 @@ pub view ProgramScreen(on.finish) {
       }
     </div>
     if not state.dance.program.has_room() { <p class="alert warning" role="alert">{say(:full)}</p> }
-    <ActForm id="new-act" draft={edit @new_act} on.save={add_new_act(value.0, value.1, value.2)}>
+    <ActForm id="new-act" draft={edit @new_act} on.save={add_new_act(value)}>
       <button class="primary"><Icon name={icons.plus}/>{say(:add)}</button>
     </ActForm>
     if not @upcoming.is_empty() {
@@ -112,16 +94,11 @@ pub view ProgramScreen(on.finish) {
 
   // This is outside the list, which would take a drag in it for a drag of its row.
   if @edited is some(act) {
-    <ActEditor
-      key={act.id}
-      act={act}
-      has_begun={not @upcoming.has(act)}
-      on.close={@editing = none}
-    />
+    <ActEditor key={act.id} act={act} on.close={@editing = none}/>
   }
 }
 
-view Occasion() {
+view AssociationAndStart() {
   <div class="fields">
     <label class="grow">
       {say(:association)}
@@ -173,41 +150,6 @@ view ActRow(act: Act, has_begun: Bool = false, on.edit) {
   </div>
 }
 
-view ActEditor(act: Act, has_begun: Bool, on.close) {
-  var opened = act
-  var draft = draft_of(act)
-  var was_refused = false
-  live heading = say(:change(reader.text(act.title)))
-
-  task guard_draft {
-    run while @draft != draft_of(@opened)
-
-    await unsaved.ask_before_leaving()
-  }
-
-  <dialog.AlertDialog aria-label={@heading} on.close={on.close()}>
-    <h2>{@heading}</h2>
-    if @was_refused {
-      <p class="alert danger" role="alert">{say(:changed_elsewhere)}</p>
-    }
-    <ActForm
-      id="edited-act"
-      draft={edit @draft}
-      has_begun={has_begun}
-      on.save={
-        if state.revise_act(@opened, value.0, value.1, value.2) {
-          on.close()
-        } else {
-          @was_refused = true
-        }
-      }
-    >
-      <button type="button" on.click={on.close()}>{say(:cancel)}</button>
-      <button class="primary">{say(:save)}</button>
-    </ActForm>
-  </dialog.AlertDialog>
-}
-
 action ask_to_remove(act: Act) {
   skip if running
 
@@ -220,68 +162,4 @@ action ask_to_remove(act: Act) {
   ) {
     state.remove_act(act)
   }
-}
-
-// `children` are the form's buttons.
-view ActForm(
-  id: HtmlName,
-  edit draft: ActDraft,
-  has_begun: Bool = false,
-  on.save: (Words, Minutes, BreakCount),
-  children: view(),
-) {
-  // The reason for a refusal stays until she changes the draft.
-  var refused: ActDraft? = none
-
-  fn submit() {
-    if @draft.minutes is some(minutes) and not @draft.title.is_blank() {
-      if @draft.break_count() is some(breaks) and minutes >= minutes_needed(breaks) {
-        on.save((@draft.title, minutes, breaks))
-      } else {
-        @refused = @draft
-      }
-    } else {
-      Window.focus(id)
-    }
-  }
-
-  <form class="fields" on.submit={submit()}>
-    <label class="grow">
-      {say(:spanish)}
-      <input
-        id={id}
-        lang="es"
-        placeholder="La coronación"
-        required={@draft.title.is_blank()}
-        value={edit @draft.title.spanish}
-      />
-    </label>
-    <label class="grow">
-      {say(:english)} <input
-        lang="en"
-        placeholder="The coronation"
-        value={edit @draft.title.english}
-      />
-    </label>
-    <label class="minutes">
-      {say(:minutes)} <input
-        inputmode="numeric"
-        required
-        disabled={has_begun}
-        value={edit @draft.minutes}
-      />
-    </label>
-    <label class="breaks">
-      {say(:breaks)} <input inputmode="numeric" disabled={has_begun} value={edit @draft.breaks}/>
-    </label>
-    if @refused == @draft {
-      <p class="alert danger" role="alert">{why_refused(@draft)}</p>
-    }
-    children()
-  </form>
-}
-
-fn why_refused(draft: ActDraft) -> Text {
-  breaks = draft.break_count() else return say(:not_a_count(most_breaks))
-  say(:too_short(shortest_part, breaks, minutes_needed(breaks)))
 }
