@@ -156,3 +156,19 @@ test "in any window, no row of the door is behind the notices when the keys reac
     expect_below_notices(tab, css(".door :focus"), height)
   }
 }
+
+test "an act's editor has its two buttons side by side, in both languages" with test_tabs {
+  set_time_limit(120s)
+  (width, height) = each((1280, 800), (340, 700))
+  is_spanish = each(true, false)
+  tab = open_sample()
+  tab.resize(width, height)
+  go_to(tab, "Program")
+  if is_spanish { tab.click("Español") }
+  tab.click(if is_spanish { "Editar La gran rifa" } else { "Edit The grand raffle" })
+  wait(1s)
+  buttons = tab.bounding_boxes(css("dialog form button"))
+  expect buttons.size == 2 and buttons[0].y == buttons[1].y
+  expect 0.0 < buttons[1].x - (buttons[0].x + buttons[0].width) < 20.0
+  expect not tab.overflows_horizontally(css("dialog"))
+}

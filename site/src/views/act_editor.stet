@@ -44,8 +44,10 @@ pub view ActEditor(act: Act, on.close) {
       has_begun={state.dance.has_begun(act.id)}
       on.save={save(value)}
     >
-      <button type="button" on.click={on.close()}>{say(:cancel)}</button>
-      <button class="primary">{say(:save)}</button>
+      <footer>
+        <button type="button" on.click={on.close()}>{say(:cancel)}</button>
+        <button class="primary">{say(:save)}</button>
+      </footer>
     </ActForm>
   </dialog.AlertDialog>
 }
