@@ -5,6 +5,8 @@ import ./phrases
 import ./sponsors { Sponsor }
 import ./words { Language, Words }
 
+part proofs/script
+
 // There's one script for both languages. A sentence has two wordings, and a name has only one.
 // A name carries its own note, which isn't one of the words that are read.
 pub type Line = speech(Words) | gift(Words) | name(Text, Note?) | unnamed(Words) | ending(Words)
@@ -45,13 +47,18 @@ spec fn heading(lines: [Line]) -> Words? {
 
 spec fn greets_absent(lines: [Line]) -> Bool { lines.has(:speech(phrases.to_the_absent)) }
 
-spec fn is_owed(sponsor: Sponsor, mention: Mention) -> Bool {
-  opaque
-  sponsor.name is not none
-    and mention.name == sponsor.name
-    and mention.note == sponsor.note
-    and mention.under == thanks_for_own_gifts(sponsor)
-    and mention.is_among_absent == sponsor.is_absent()
+// How these sponsors should be read. An anonymous donor has no name to mention.
+spec fn owed(sponsors: [Sponsor]) -> [Mention] {
+  sponsors.filter(sponsor => sponsor.name is not none).map(sponsor => mention_of(sponsor))
+}
+
+spec fn mention_of(sponsor: Sponsor) -> Mention {
+  Mention {
+    name: sponsor.name,
+    note: sponsor.note,
+    under: thanks_for_own_gifts(sponsor),
+    is_among_absent: sponsor.is_absent(),
+  }
 }
 
 // Only claims use this, so that a slip in `lead` can't get into them too.
@@ -60,33 +67,38 @@ fn thanks_for_own_gifts(sponsor: Sponsor) -> Words {
 }
 
 pub fn script(dance: Evening, card: Card) -> List<Line> {
-  // Each name on the card is read once for each sponsor who has it, and no other name is read.
+  spec on_card = card.sponsors.map(id => dance.sponsors[id])
+
+  // Each name is read once for each sponsor who has it, with its own note and under its own gifts,
+  // and no other name is read. The absent, and only they, follow the words for the absent.
+  claim is_permutation(mentions(result), owed(on_card))
+
+  // Those words are only said if someone on the card is absent.
+  claim greets_absent(result) == any id in card.sponsors { dance.sponsors[id].is_absent() }
+
+  // These two follow from the first, and stay because `HeldCard.lines` is proved from them. It
+  // can't use the first, since a card in hand still names as absent a family that has since
+  // arrived.
   claim every name: Text {
     times_named(result, name) == card.sponsors.count(id => dance.sponsors[id].name == name)
+  } by {
+    mentions_give_counts(result, on_card, name, none)
   }
 
-  // No note strays to another name, or to a namesake as well, and none is left out.
   claim every name: Text {
     every note: Note? {
       result.count_of(:name(name, note))
         == card.sponsors.count(id => dance.sponsors[id].goes_by(name, note))
     }
+  } by {
+    mentions_give_counts(result, on_card, name, note)
   }
-
-  // Each is read with its own note, under its own gifts. The absent, and only they, follow the
-  // words for the absent.
-  claim every mention: Mention {
-    mentions(result).count_of(mention)
-      == card.sponsors.count(id => is_owed(dance.sponsors[id], mention))
-  }
-
-  // Those words are only said if someone on the card is absent.
-  claim greets_absent(result) == any id in card.sponsors { dance.sponsors[id].is_absent() }
 
   var lines = List<Line>()
   if opening(dance, card) is some(said) { lines.push(:speech(said)) }
   body = thanks(in_reading_order(dance, card))
   spec heard = mentions(body)
+  prove is_permutation(heard, owed(on_card))
   proof opening_changes_nothing(lines, body)
   lines.append(body)
   prove mentions(lines) == heard
@@ -122,24 +134,7 @@ fn ending(dance: Evening, card: Card) -> Words? {
 
 fn in_reading_order(dance: Evening, card: Card) -> List<Sponsor> {
   claim absent_are_last(result)
-  claim (any sponsor in result { sponsor.is_absent() })
-    == any id in card.sponsors { dance.sponsors[id].is_absent() }
-  claim every name: Text {
-    result.count(sponsor => sponsor.name == name)
-      == card.sponsors.count(id => dance.sponsors[id].name == name)
-  }
-
-  claim every name: Text {
-    every note: Note? {
-      result.count(sponsor => sponsor.goes_by(name, note))
-        == card.sponsors.count(id => dance.sponsors[id].goes_by(name, note))
-    }
-  }
-
-  claim every mention: Mention {
-    result.count(sponsor => is_owed(sponsor, mention))
-      == card.sponsors.count(id => is_owed(dance.sponsors[id], mention))
-  }
+  claim is_permutation(result, card.sponsors.map(id => dance.sponsors[id]))
 
   card.sponsors.map(id => dance.sponsors[id]).sorted_by(sponsor => place(sponsor, card))
 }
@@ -178,39 +173,13 @@ spec fn absent_are_last(ordered: [Sponsor]) -> Bool {
 
 fn thanks(ordered: [Sponsor]) -> List<Line> {
   proved require absent_are_last(ordered)
-  claim every name: Text {
-    times_named(result, name) == ordered.count(sponsor => sponsor.name == name)
-  }
-
-  claim every name: Text {
-    every note: Note? {
-      result.count_of(:name(name, note)) == ordered.count(sponsor => sponsor.goes_by(name, note))
-    }
-  }
-
-  claim every mention: Mention {
-    mentions(result).count_of(mention) == ordered.count(sponsor => is_owed(sponsor, mention))
-  }
-
+  claim mentions(result) == owed(ordered)
   claim greets_absent(result) == any sponsor in ordered { sponsor.is_absent() }
 
   var lines = List<Line>(), unnamed = 0
   for i, sponsor in ordered {
-    invariant every name: Text {
-      times_named(lines, name) == ordered[..i].count(done => done.name == name)
-    }
-
-    invariant every name: Text {
-      every note: Note? {
-        lines.count_of(:name(name, note)) == ordered[..i].count(done => done.goes_by(name, note))
-      }
-    }
-
     invariant greets_absent(lines) == any done in ordered[..i] { done.is_absent() }
-    invariant every mention: Mention {
-      mentions(lines).count_of(mention) == ordered[..i].count(done => is_owed(done, mention))
-    }
-
+    invariant mentions(lines) == owed(ordered[..i])
     invariant if 0 < i < ordered.size and share_a_sentence(ordered[i - 1], ordered[i]) {
       heading(lines) == lead(ordered[i])
     }
@@ -226,11 +195,7 @@ fn thanks(ordered: [Sponsor]) -> List<Line> {
     prove greets_absent(lines) == sponsor.is_absent()
     if sponsor.name is some(name) { lines.push(:name(name, sponsor.note)) } else { unnamed += 1 }
     prove heading(lines) == thanks_for_own_gifts(sponsor)
-    prove every mention: Mention {
-      mentions(lines).count_of(mention)
-        == mentions(start).count_of(mention) + if is_owed(sponsor, mention) { 1 } else { 0 }
-    }
-
+    prove mentions(lines) == mentions(start) + owed([sponsor])
     ends_sentence = i + 1 == ordered.size or not share_a_sentence(sponsor, ordered[i + 1])
     if ends_sentence and unnamed > 0 {
       lines.push(:unnamed(phrases.unnamed_donors(unnamed)))
@@ -239,13 +204,4 @@ fn thanks(ordered: [Sponsor]) -> List<Line> {
   }
 
   lines
-}
-
-proof fn opening_changes_nothing(start: [Line], rest: [Line]) {
-  require every line in start { line is :speech(_) }
-  require not greets_absent(start)
-  claim heading(start + rest) == heading(rest)
-  claim mentions(start + rest) == mentions(rest)
-
-  if rest.size > 0 { opening_changes_nothing(start, rest[..rest.size - 1]) }
 }
