@@ -309,13 +309,13 @@ pub fn Evening.revise_sponsor(
   }
 
   claim every other, was in old @sponsors { other == id or @sponsors.get(other) == was }
-  claim if old @is_thanked(id) and (old @sponsors).get(id) is some(was) and was.name is none {
-    @sponsors.get(id) is some(now) and now.name is none
-  }
 
-  // Short of a correction, a name that counts as thanked is one that the room heard.
-  claim if not is_correction and old @is_thanked(id) and @sponsors.get(id)?.name is some(name) {
-    (old @sponsors).get(id)?.name is some(heard) and differ_only_in_typography(heard, name)
+  // Short of a correction, a name that counts as thanked is one that the room heard. This follows
+  // from the claims above. It stays because it states the harm and not the rule, so it would catch
+  // a later change that loosened the rule and its code together.
+  claim if old @is_thanked(id) and @sponsors.get(id)?.name is some(name) {
+    (old @sponsors).get(id)?.name is some(heard)
+      and (is_correction or differ_only_in_typography(heard, name))
   }
 
   sponsor = @sponsors.get(id) else fail Refusal.unknown_sponsor
