@@ -1,6 +1,6 @@
 // Chooses who goes on each card.
 import ./departures { leaving_by, must_warn_of, next_card_at, part_ends_at, planned_for }
-import ./evening { Card, Evening, Reading, differ_only_in_notes }
+import ./evening { Card, Evening, Occasion, Reading, differ_only_in_notes }
 import ./night { NightTime }
 import ./program { Act, ActId, Break }
 import ./sponsors { Sponsor, SponsorId }
@@ -168,46 +168,53 @@ pub fn next_card(dance: Evening, now: NightTime) -> Card {
     }
   }
 
-  if dance.next_break() is some(coming) {
-    on_stage = dance.act_of(coming)
-    following_at = max(now, part_ends_at(dance, on_stage, coming.number + 1))
-    proof departures.parts_end_in_order(dance, coming.act, coming.number)
-    prove next_card_at(dance, now) <= following_at
-    chosen =
-      choose_from_queue(dance, on_stage.id, following_at, on_stage.breaks + 1 - coming.number)
-    prove every id in departures.at_risk(dance, now) { chosen.has(id) and waiting(dance).has(id) }
-    return Card { occasion: :in_break(coming), sponsors: in_order(dance, chosen) }
-  }
-
-  act = dance.upcoming_acts().first() else return last_card(dance)
-  chosen = if act.breaks == 0 {
-    choose_for_act(dance, act, now)
+  slot = next_slot(dance, now) else return last_card(dance)
+  chosen = if slot.act.breaks == 0 {
+    choose_for_act(dance, slot.act.id, slot.following_at)
   } else {
-    following_at = night.later(next_card_at(dance, now), act.part_ends(1))
-    choose_from_queue(dance, act.id, following_at, act.breaks + 1)
+    choose_from_queue(dance, slot.act.id, slot.following_at, slot.cards_left)
   }
 
   prove every id in departures.at_risk(dance, now) { chosen.has(id) and waiting(dance).has(id) }
-  Card { occasion: :before_act(act.id), sponsors: in_order(dance, chosen) }
+  Card { occasion: slot.occasion, sponsors: in_order(dance, chosen) }
 }
 
-fn choose_for_act(dance: Evening, act: Act, now: NightTime) -> Set<SponsorId> {
-  proved require act.breaks == 0
-  spec turn = Turn { act, number: 0 }
-  claim every id in departures.at_risk(dance, now) { result.has(id) }
-  claim every id in waiting_for(dance, act.id) { result.has(id) }
-  claim every id, sponsor in dance.sponsors {
-    if may_miss_card_after(dance, turn, now, sponsor) { dance.is_thanked(id) or result.has(id) }
-  }
+// A card's place in the program. `following_at` is when the card after it is due, and `cards_left`
+// is how many its act has left, counting this one.
+data Slot { occasion: Occasion, act: Act, following_at: NightTime, cards_left: Int }
 
-  claim every id, sponsor in dance.sponsors {
-    if result.has(id) and has_gift_to_come(dance, sponsor) {
-      sponsor.gave_for(act.id) or may_miss_card_after(dance, turn, now, sponsor)
+// The next break, or else the next act's introduction.
+fn next_slot(dance: Evening, now: NightTime) -> Slot? {
+  claim if result is some(slot) { next_card_at(dance, now) <= slot.following_at }
+
+  if dance.next_break() is some(coming) {
+    act = dance.act_of(coming)
+    following_at = max(now, part_ends_at(dance, act, coming.number + 1))
+    proof departures.parts_end_in_order(dance, coming.act, coming.number)
+    return Slot {
+      occasion: :in_break(coming),
+      act,
+      following_at,
+      cards_left: act.breaks + 1 - coming.number,
     }
   }
 
-  act_ends = night.later(next_card_at(dance, now), act.minutes)
-  cannot_wait = leaving_by(dance, act_ends) + waiting_for(dance, act.id)
+  act = try dance.upcoming_acts().first()
+  following_at = night.later(next_card_at(dance, now), act.part_ends(1))
+  Slot { occasion: :before_act(act.id), act, following_at, cards_left: act.breaks + 1 }
+}
+
+// For the introduction of an act that has no breaks.
+fn choose_for_act(dance: Evening, act: ActId, following_at: NightTime) -> Set<SponsorId> {
+  claim every id in leaving_by(dance, following_at) { result.has(id) }
+  claim every id in waiting_for(dance, act) { result.has(id) }
+  claim every id, sponsor in dance.sponsors {
+    if result.has(id) and has_gift_to_come(dance, sponsor) {
+      sponsor.gave_for(act) or must_warn_of(sponsor, following_at)
+    }
+  }
+
+  cannot_wait = leaving_by(dance, following_at) + waiting_for(dance, act)
 
   // Each card takes its share of the rest, so that they don't pile up at the end.
   share = waiting(dance).size.ceil_div(dance.upcoming_acts().size)
