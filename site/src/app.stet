@@ -11,6 +11,7 @@ import ./rules/sample
 import ./state
 import ./store
 import ./views/break_notice { BreakNotice }
+import ./views/curtain { Curtain }
 import ./views/garland { Garland }
 import ./views/leaving_warning { LeavingWarning }
 import ./views/masthead { Masthead, Screen }
@@ -96,6 +97,7 @@ view Page() {
         }
       </tabs.Panel>
     </main>
+    <Curtain/>
     <Prompter/>
     <dialog.ConfirmDialog/>
     <tooltips.Tooltips/>

@@ -27,16 +27,3 @@ h2 { margin: 0; color: #e6cfe4; font-size: 1.25rem; outline: none; overflow-wrap
 .words { font-size: clamp(1.35rem, 2.3vw, 2.4rem) }
 footer { display: flex; justify-content: center; margin-top: 5vh }
 footer button { width: min(24rem, 100%); min-height: 3.5rem }
-
-.curtain {
-  position: fixed;
-  z-index: 3;
-  inset: 0;
-  background: #190a20;
-  opacity: 0;
-  animation: fade 0.5s;
-}
-
-@keyframes fade {
-  from { opacity: 1 }
-}

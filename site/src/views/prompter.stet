@@ -9,10 +9,10 @@ import widgets/dialog
 import ../rules/evening { Card }
 import ../rules/held_card { HeldCard }
 import ../rules/planner
-import ../rules/program { Break }
 import ../rules/script { Line }
 import ../state
 import ./card_face { CardFace }
+import ./curtain
 import ./reader
 
 table Say     | text: Literal? {
@@ -39,23 +39,10 @@ pub fn fill_pause() {
 
 fn put_down() { @hand.set(Hand {}) }
 
-// The curtain fades in the prompter's place, so that a second tap can't check a family in.
-action lower_curtain() {
-  restart if running
-
-  await sleep(500ms)
-}
-
 fn finish(held: HeldCard) {
   if not state.record(held) { return }
   put_down()
-  lower_curtain()
-}
-
-// The curtain falls here too, so that a second tap can't skip the break after this one.
-pub fn skip_break(skipped: Break) {
-  state.skip_break(state.dance.act_of(skipped), skipped.number)
-  lower_curtain()
+  curtain.lower()
 }
 
 // Keeps a phone from dimming in the middle of a long card. A browser is free to refuse.
@@ -71,8 +58,6 @@ task stay_awake {
 }
 
 pub view Prompter() {
-  if lower_curtain.running { <div class="curtain"></div> }
-
   held = @hand.value.held else return
 
   <dialog.AlertDialog class="prompter dark" aria-label={say(:label)} on.close={put_down()}>

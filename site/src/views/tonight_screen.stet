@@ -2,9 +2,11 @@
 import icons { Icon }
 import messages
 import ../rules/planner
+import ../rules/program { Break }
 import ../rules/script { script }
 import ../state
 import ./card_face { CardFace }
+import ./curtain
 import ./door { Door }
 import ./prompter
 import ./reader
@@ -49,7 +51,7 @@ view NextCard() {
         <Icon name={icons.hourglass}/>{say(:fill_pause)}
       </button>
       if @card.occasion is :in_break(coming) {
-        <button class="large" on.click={prompter.skip_break(coming)}>
+        <button class="large" on.click={skip_break(coming)}>
           <Icon name={icons.skip_forward}/>{say(:skip_break)}
         </button>
       }
@@ -60,6 +62,11 @@ view NextCard() {
     <CardFace lines={script(state.dance, @card)}/>
     if not @can_pause { <p class="aside">{say(:nobody_waits)}</p> }
   </section>
+}
+
+fn skip_break(skipped: Break) {
+  state.skip_break(state.dance.act_of(skipped), skipped.number)
+  curtain.lower()
 }
 
 view Finale() {
