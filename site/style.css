@@ -102,9 +102,14 @@ button.large { min-height: 3rem; padding-inline: 1.1rem; font-size: 1rem; font-w
 /* These stay in sight while she scrolls down the door's list. */
 .notices { position: sticky; z-index: 2; top: 0.5rem; display: grid; gap: 0.25rem }
 .notices:has(.notice) { margin-bottom: 1rem }
+
+/* "Check families in" scrolls to the door on a narrow screen. 12rem is about what both notices take
+   on a phone while one family is leaving, and door.css allows for a single notice. This needn't be
+   exact, since what's nearest to them is only the door's heading. */
 main:has(.notice + .notice) #door { scroll-margin-top: 12rem }
 
-/* A control that the keys reach is scrolled clear of them. */
+/* A control that the keys reach has to be wholly clear, so it gets more. 15rem is the 13.5rem that
+   both take on the smallest phone with the warning's list at its tallest, and a line to spare. */
 main:has(.notice) [role="tabpanel"] :is(button, input):not(dialog *) { scroll-margin-top: 15rem }
 
 .notice {

@@ -8,6 +8,9 @@ import ../state
 import ./prompter
 import ./reader
 
+// A card and a skip share "Take back" and "Yes, take it back" only in English. The Spanish for a
+// card says that it wasn't read, and for a skip that the break is restored, so each needs its own
+// row.
 table Say                  | text: Literal? {
   heading                  | `The whole evening`
   lead                     | `The cards to come change as families arrive and leave.`
