@@ -90,6 +90,7 @@
   "site/src/views/door.Say.thanked: Thanked": "Gracias dadas",
   "site/src/views/garland.Say.progress: Padrinos thanked: {thanked} of {total}": "Padrinos mencionados: {thanked} de {total}",
   "site/src/views/gift_fields.Say.all_evening: All evening": "Toda la noche",
+  "site/src/views/gift_fields.Say.another_gift: Add another gift": "Agregar otro donativo",
   "site/src/views/gift_fields.Say.english: Gift in English": "Donativo en inglés",
   "site/src/views/gift_fields.Say.legend: Gift {number}": "Donativo {number}",
   "site/src/views/gift_fields.Say.moment: When it appears": "Cuándo aparece",
@@ -133,7 +134,6 @@
   "site/src/views/reader.Say.removed_act: An act that was removed": "Un número que se quitó",
   "site/src/views/sponsor_fields.Say.anonymous: Keep this donor anonymous": "Mantener su anonimato",
   "site/src/views/sponsor_fields.Say.anonymous_hint: No name is kept. Keep it out of the gifts and the acts too, since those are read aloud.": "No se guarda ningún nombre. Tampoco lo escribas en los donativos ni en los números del programa, porque se leen en voz alta.",
-  "site/src/views/sponsor_fields.Say.another_gift: Add another gift": "Agregar otro donativo",
   "site/src/views/sponsor_fields.Say.leaves_at: Leaving early? At what time": "¿Se va temprano? A qué hora",
   "site/src/views/sponsor_fields.Say.long_note: “How to say it” can have {most} characters at most. Shorten it, and save again.": "En “Cómo se pronuncia” caben {most} caracteres como máximo. Acórtalo y vuelve a guardar.",
   "site/src/views/sponsor_fields.Say.name: Name, as you'll say it": "Nombre, tal como lo dirás",

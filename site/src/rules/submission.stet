@@ -1,7 +1,6 @@
 // A sponsor that the host has asked to save, and what she has to be asked first.
 import ./evening { Evening, Seen }
 import ./namesakes { Namesake }
-import ./sponsor_draft { SponsorDraft }
 import ./sponsors { Sponsor }
 import ./withholding
 
@@ -29,10 +28,8 @@ pub fn Submission.sponsor(self) -> Sponsor {
   if is_note_left_over { Sponsor { ..@entered, note: none } } else { @entered }
 }
 
-// A question, and the answers so far, only stand while the form holds what she asked to save.
-pub fn Submission.question(self, dance: Evening, draft: SponsorDraft) -> Question? {
-  if draft.sponsor() != @entered { return none }
-
+// `typed_name` and `typed_note` are what the form held, even if the donor was then made anonymous.
+pub fn Submission.question(self, dance: Evening, typed_name: Str, typed_note: Str) -> Question? {
   // This is asked first, since the answer decides whether the form holds a new sponsor.
   if @renaming is none
       and @opened is some(seen)
@@ -46,7 +43,7 @@ pub fn Submission.question(self, dance: Evening, draft: SponsorDraft) -> Questio
     found = namesakes.to_ask_about(dance, id, name)
     if found.is_empty() { none } else { :namesakes(found) }
   } else {
-    texts = withholding.giveaways(dance, id, @entered, draft.name, typed_note: draft.note_line)
+    texts = withholding.giveaways(dance, id, @entered, typed_name, typed_note: typed_note)
     if texts.is_empty() { none } else { :giveaways(texts) }
   }
 }

@@ -1,5 +1,6 @@
 import ./evening { Card }
 import ./fixtures { family, three_acts }
+import ./sponsor_draft { SponsorDraft }
 
 const ruiz = Sponsor { ..family("Ruiz"), note: "RWEES" }
 
@@ -14,18 +15,10 @@ fn typed_over_ruiz(draft: SponsorDraft) -> (Evening, Submission) {
 }
 
 test "a thanked name that's typed over is asked about first, and its namesakes after" {
-  draft = SponsorDraft { name: "Vega" }
-  (dance, first) = typed_over_ruiz(draft)
-  expect first.question(dance, draft) == :renaming(ruiz)
+  (dance, first) = typed_over_ruiz(SponsorDraft { name: "Vega" })
+  expect first.question(dance, "Vega", "") == :renaming(ruiz)
   second = Submission { ..first, renaming: each(Renaming.all) }
-  expect second.question(dance, draft) is some(:namesakes([_]))
-}
-
-test "a question goes once the form holds something else" {
-  (dance, submission) = typed_over_ruiz(SponsorDraft { name: "Vega" })
-  changed =
-    each(SponsorDraft { name: "Soto" }, SponsorDraft { name: "Vega", note_line: "ñ".repeat(61) })
-  expect submission.question(dance, changed) is none
+  expect second.question(dance, "Vega", "") is some(:namesakes([_]))
 }
 
 test "someone else replaces nobody, and keeps any note but the thanked sponsor's" {

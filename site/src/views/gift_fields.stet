@@ -1,9 +1,10 @@
-// The fields for one gift.
+// The fields for a sponsor's gifts.
 import icons { Icon }
 import messages
 import text_search
 import widgets/combobox { Combobox }
 import ../rules/program { ActId }
+import ../rules/sponsor_draft { blank_gift }
 import ../rules/sponsors { Gift }
 import ../rules/words { Words }
 import ../state
@@ -16,6 +17,7 @@ table Say             | text: Literal? {
   english             | `Gift in English`
   moment              | `When it appears`
   all_evening         | `All evening`
+  another_gift        | `Add another gift`
 }
 
 Say is translated
@@ -33,7 +35,24 @@ const usual_gifts = [
   Words("los premios de la rifa", "the raffle prizes"),
 ]
 
-pub view GiftFields(number: Int, edit gift: Gift, on.remove) {
+pub view GiftList(edit gifts: List<Gift>) {
+  // Another gift's bin takes this one's place, so the second tap of a double tap mustn't count.
+  action remove(position: Size) {
+    skip if running
+
+    _ = @gifts.remove(position)
+    await sleep(500ms)
+  }
+
+  for i, _ in @gifts key i {
+    <GiftFields number={i + 1} gift={edit @gifts[i]} on.remove={remove(i)}/>
+  }
+  <button type="button" class="ghost" on.click={@gifts.push(blank_gift)}>
+    <Icon name={icons.plus}/>{say(:another_gift)}
+  </button>
+}
+
+view GiftFields(number: Int, edit gift: Gift, on.remove) {
   live suggestions =
     usual_gifts.filter(usual => text_search.contains(usual.spanish, @gift.what.spanish))
 

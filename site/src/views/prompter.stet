@@ -27,8 +27,8 @@ Say is translated
 
 data Hand { held: HeldCard? = none }
 
-// An older page saved the bare `card`, with nothing to tell whether its words had changed. That field
-// is ignored, so a card that was in hand when the page was updated is put down.
+// An older page saved the bare `card`, with nothing to tell whether its words had changed. That
+// field is ignored, so a card that was in hand when the page was updated is put down.
 Hand is Json { removed = ["card"] }
 
 // A reload in the middle of a card brings back the same one.

@@ -1,9 +1,8 @@
-// The fields of a sponsor's form.
-import icons { Icon }
+// The fields of a sponsor's form, but for the gifts. Each view takes just what it edits, and not
+// the whole draft, so that a key typed in one doesn't redraw the rest.
 import messages
+import time { TimeOfDay }
 import ../rules/notes { longest_note }
-import ../rules/sponsor_draft { SponsorDraft, blank_gift }
-import ./gift_fields { GiftFields }
 
 table Say              | text: Literal? {
   name                 | `Name, as you'll say it`
@@ -11,7 +10,6 @@ table Say              | text: Literal? {
   long_note(most: Int) | `“How to say it” can have {most} characters at most. Shorten it, and save again.`
   anonymous            | `Keep this donor anonymous`
   anonymous_hint       | `No name is kept. Keep it out of the gifts and the acts too, since those are read aloud.`
-  another_gift         | `Add another gift`
   leaves_at            | `Leaving early? At what time`
 }
 
@@ -19,38 +17,7 @@ Say is translated
 
 pub fn focus_note() { Window.focus("note") }
 
-pub view SponsorFields(edit draft: SponsorDraft, must_stay_anonymous: Bool) {
-  // Another gift's bin takes this one's place, so the second tap of a double tap mustn't count.
-  action remove_gift(position: Size) {
-    skip if running
-
-    _ = @draft.gifts.remove(position)
-    await sleep(500ms)
-  }
-
-  if @draft.is_anonymous {
-    <p class="alert">{say(:anonymous_hint)}</p>
-  } else {
-    <NameFields draft={edit @draft}/>
-  }
-  <label>
-    <input type="checkbox" disabled={must_stay_anonymous} checked={edit @draft.is_anonymous}/>
-    {say(:anonymous)}
-  </label>
-  for i, _ in @draft.gifts key i {
-    <GiftFields number={i + 1} gift={edit @draft.gifts[i]} on.remove={remove_gift(i)}/>
-  }
-  <button type="button" class="ghost" on.click={@draft.gifts.push(blank_gift)}>
-    <Icon name={icons.plus}/>{say(:another_gift)}
-  </button>
-  if not @draft.is_anonymous {
-    <label>{say(:leaves_at)} <input type="time" value={edit @draft.leaves_at}/></label>
-  }
-}
-
-view NameFields(edit draft: SponsorDraft) {
-  live is_too_long = @draft.is_note_too_long()
-
+pub view NameField(edit name: Text) {
   <label>
     {say(:name)}
     <input
@@ -59,9 +26,14 @@ view NameFields(edit draft: SponsorDraft) {
       autocomplete="off"
       spellcheck="false"
       placeholder="Familia Ortega Luna"
-      value={edit @draft.name}
+      value={edit @name}
     />
   </label>
+}
+
+pub view NoteField(edit line: Text) {
+  live is_too_long = notes.is_too_long(@line)
+
   <label>
     {say(:note)}
     <input
@@ -70,10 +42,22 @@ view NameFields(edit draft: SponsorDraft) {
       autocapitalize="off"
       spellcheck="false"
       aria-invalid={@is_too_long}
-      value={edit @draft.note_line}
+      value={edit @line}
     />
   </label>
   if @is_too_long {
     <p class="alert danger" role="alert">{say(:long_note(longest_note))}</p>
   }
+}
+
+pub view AnonymityField(edit is_anonymous: Bool, is_fixed: Bool) {
+  if @is_anonymous { <p class="alert">{say(:anonymous_hint)}</p> }
+  <label>
+    <input type="checkbox" disabled={is_fixed} checked={edit @is_anonymous}/>
+    {say(:anonymous)}
+  </label>
+}
+
+pub view LeavingField(edit leaves_at: TimeOfDay?) {
+  <label>{say(:leaves_at)} <input type="time" value={edit @leaves_at}/></label>
 }

@@ -7,7 +7,8 @@ import ../rules/sponsor_draft { SponsorDraft }
 import ../rules/sponsors { SponsorId }
 import ../rules/submission { Renaming, Submission }
 import ../state
-import ./sponsor_fields { SponsorFields, focus_note }
+import ./gift_fields { GiftList }
+import ./sponsor_fields { AnonymityField, LeavingField, NameField, NoteField, focus_note }
 import ./sponsor_questions { AskAboutGiveaways, AskAboutNamesakes, AskAboutRenaming }
 import ./unsaved
 
@@ -43,9 +44,16 @@ pub view SponsorForm(id: SponsorId?, on.close) {
   var submitted: Submission? = none
   var refusal: Refusal? = none
 
-  live question = @submitted?.question(state.dance, @draft)
+  live entered = @draft.sponsor()
   live is_thanked = id is some(known) and state.dance.is_thanked(known)
   live heading = say(if id is none { :new_heading } else { :edit_heading })
+
+  // A question is raised when she saves, and goes as soon as the form holds something else.
+  live question = if @submitted is some(ready) and ready.entered == @entered {
+    ready.question(state.dance, @draft.name, @draft.note_line)
+  } else {
+    none
+  }
 
   task guard_typing {
     run while @draft.has_changed_from(@opened?.sponsor)
@@ -54,8 +62,8 @@ pub view SponsorForm(id: SponsorId?, on.close) {
   }
 
   fn submit(renaming: Renaming? = none) {
-    entered = @draft.sponsor() else return focus_note()
-    ready = Submission { opened: @opened, entered, renaming }
+    sponsor = @entered else return focus_note()
+    ready = Submission { opened: @opened, entered: sponsor, renaming }
     @submitted = ready
     if @question is none { save(ready) }
   }
@@ -79,10 +87,16 @@ pub view SponsorForm(id: SponsorId?, on.close) {
     <form on.submit={submit()}>
       <h2>{@heading}</h2>
       if @is_thanked { <p class="alert success">{say(:was_thanked)}</p> }
-      <SponsorFields
-        draft={edit @draft}
-        must_stay_anonymous={@is_thanked and @opened?.sponsor.name is none}
+      if not @draft.is_anonymous {
+        <NameField name={edit @draft.name}/>
+        <NoteField line={edit @draft.note_line}/>
+      }
+      <AnonymityField
+        is_anonymous={edit @draft.is_anonymous}
+        is_fixed={@is_thanked and @opened?.sponsor.name is none}
       />
+      <GiftList gifts={edit @draft.gifts}/>
+      if not @draft.is_anonymous { <LeavingField leaves_at={edit @draft.leaves_at}/> }
       if @submitted is some(ready) and @question is some(question) {
         match question {
           :renaming(thanked) => <AskAboutRenaming
